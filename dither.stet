@@ -3,7 +3,12 @@
 
 pub module
 
+import ./src/kernel as kernels
 import ./src/picture as pictures
+
+pub type Share = kernels.Share
 
 pub type Picture = pictures.Picture
 pub type UnevenRow = pictures.UnevenRow
+pub type Kernel = kernels.Kernel
+pub type InvalidKernel = kernels.InvalidKernel

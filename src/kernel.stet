@@ -1,0 +1,75 @@
+// The table that says how a cell's neighbors share its rounding error.
+
+// One neighbor's part of the error. `right` is negative for a neighbor to the left.
+pub data Share { right: Int, down: Size, weight: Int }
+  // Error only goes to cells that haven't been chosen yet.
+  where (down > 0 or right > 0) and weight > 0
+
+pub type Kernel { pub readonly shares: List<Share>, pub readonly divisor: Int } where divisor > 0
+
+pub type InvalidKernel =
+  | negative_weight
+  | uncentered_row(Size)  // This row of `below` has no middle.
+  | divisor_too_small
+
+pub InvalidKernel is Shown {
+  fn text(self) -> Text {
+    match self {
+      :negative_weight => "a weight can't be negative"
+      :uncentered_row(row) => "row {row} below the cell needs an odd number of weights"
+      :divisor_too_small => "the divisor must be at least 1, and at least the sum of the weights"
+    }
+  }
+}
+
+// Makes a kernel in which each neighbor gets `weight / divisor` of a cell's error. `ahead` has the
+// weights of the cells to its right, nearest first. `below` has those of the rows under it, each
+// centered on the cell. If the weights add up to less than the divisor, the rest is left over.
+pub fn Kernel.new(ahead: [Int], below: [List<Int>], divisor: Int) -> Kernel fails InvalidKernel {
+  var shares = row_shares(ahead, first_right: 1, down: 0)
+  for row, weights in below {
+    if weights.size % 2 == 0 { fail :uncentered_row(row) }
+    shares.append(row_shares(weights, first_right: -(weights.size / 2), down: row + 1))
+  }
+
+  // Passing on more than the whole error would make it grow without limit.
+  if divisor < 1 or shares.sum(share => i128(share.weight)) > divisor { fail :divisor_too_small }
+  Kernel { shares, divisor }
+}
+
+fn row_shares(weights: [Int], first_right: Int, down: Size) -> List<Share> fails InvalidKernel {
+  var shares = List<Share>()
+  for column, weight in weights {
+    if weight < 0 { fail :negative_weight }
+    if weight > 0 {
+      shares.push(Share { right: first_right + column, down, weight })
+    }
+  }
+
+  shares
+}
+
+// The usual choice, with a fine grain.
+pub fn Kernel.floyd_steinberg() -> Kernel { built_in([7], [[3, 5, 1]], 16) }
+
+// Spreads error more widely, for a coarser grain with fewer streaks.
+pub fn Kernel.jarvis() -> Kernel { built_in([7, 5], [[3, 5, 7, 5, 3], [1, 3, 5, 3, 1]], 48) }
+
+// Passes on only three quarters of the error, for more contrast.
+pub fn Kernel.atkinson() -> Kernel { built_in([1, 1], [[1, 1, 1], [1]], 8) }
+
+fn built_in(ahead: [Int], below: [List<Int>], divisor: Int) -> Kernel {
+  Kernel.new(ahead, below, divisor) catch _ { panic("a built-in kernel is invalid") }
+}
+
+// Divides an error into whole amounts, and calls `deliver` with each share and its amount.
+pub fn Kernel.split(self, error: i128, deliver: fn(Share, i128)) {
+  // The running total is rounded, and not each amount, so that a small error doesn't round away.
+  var weight = 0, given: i128 = 0
+  for share in @shares {
+    weight += share.weight
+    due = error.mul_div(weight, @divisor, :half_up) else panic("the weights exceed the divisor")
+    deliver(share, due - given)
+    given = due
+  }
+}
