@@ -5,6 +5,8 @@ pub module
 
 import ./src/kernel as kernels
 import ./src/picture as pictures
+import ./src/rules { are_counts_of, fills, input_total, output_total }
+import ./src/sweep
 
 pub type Share = kernels.Share
 
@@ -12,3 +14,77 @@ pub type Picture = pictures.Picture
 pub type UnevenRow = pictures.UnevenRow
 pub type Kernel = kernels.Kernel
 pub type InvalidKernel = kernels.InvalidKernel
+
+// One line of a palette: an item of your own, and the shade that it shows.
+pub data Swatch<Item: Owned> { item: Item, shade: Int }
+
+pub type Pattern<Item: Owned> {
+  pub readonly width: Size,
+  pub readonly height: Size,
+  pub readonly palette: List<Swatch<Item>>,
+  // Each cell's item, row by row, as a position in the palette. A masked cell has none.
+  pub readonly choices: List<Size?>,
+  // How many of each item the pattern uses, in the palette's order.
+  pub readonly counts: List<Size>,
+  // The error that each cell didn't pass on, row by row.
+  pub readonly leftovers: List<i128>,
+  // The picture's total shade minus the pattern's, which may be too large for an Int.
+  pub readonly leftover: i128,
+} where choices.size == width * height
+
+// The picture has `needed` cells to fill, and the whole palette has only `available` items.
+pub data TooLittleStock { needed: Size, available: Size }
+
+pub TooLittleStock is Shown {
+  fn text(self) -> Text {
+    "the picture needs {@needed.with_noun("item", "items")}, but the stock is only {@available}"
+  }
+}
+
+// Chooses an item for each cell that isn't masked.
+pub fn make<Item: Owned + Copy>(
+  picture: Picture,
+  palette: [Swatch<Item>],
+  kernel: Kernel = Kernel.floyd_steinberg(),
+) -> Pattern<Item> fails TooLittleStock {
+  // Every cell gets one item, a masked cell gets none, and the counts are those of the pattern.
+  claim if succeeds {
+    result.width == picture.width
+      and result.height == picture.height
+      and identical(result.palette, palette)
+      and fills(picture, result.choices, palette.size)
+      and result.counts.size == palette.size
+      and are_counts_of(result.counts, result.choices)
+  }
+
+  // The input total is the output total plus the leftover.
+  claim if succeeds {
+    input_total(picture.shades)
+        == output_total(result.choices, levels_of(palette)) + result.leftover
+      and result.leftover == result.leftovers.sum()
+  }
+
+  needed = picture.items_needed()
+  if palette.is_empty() and needed > 0 { fail TooLittleStock { needed, available: 0 } }
+
+  draft = sweep.sweep(picture, palette.map(swatch => swatch.shade), kernel)
+  Pattern {
+    width: picture.width,
+    height: picture.height,
+    palette,
+    choices: draft.choices,
+    counts: draft.counts,
+    leftover: draft.leftovers.sum(),
+    leftovers: draft.leftovers,
+  }
+}
+
+pub spec fn levels_of<Item: Owned>(palette: [Swatch<Item>]) -> [Int] {
+  palette.map(swatch => swatch.shade)
+}
+
+// Returns none for a cell that's masked or outside the pattern.
+pub fn Pattern.item_at(self, x: Int, y: Int) -> read Item? {
+  if not (0 <= x < @width and 0 <= y < @height) { return none }
+  @palette[try @choices[y * @width + x]].item
+}

@@ -1,0 +1,18 @@
+import dither { Pattern, Picture, Swatch }
+
+pub fn black_and_white() -> List<Swatch<Char>> {
+  [Swatch { item: '#', shade: 0 }, Swatch { item: '.', shade: 100 }]
+}
+
+pub fn flat(width: Size, height: Size, shade: Int) -> Picture {
+  Picture.new(width, height, (_, _) => shade)
+}
+
+// Returns a line for each row, with a space for each masked cell.
+pub fn chart(pattern: Pattern<Char>) -> List<Text> {
+  List.filled_by(pattern.height, y => {
+    var line = ""
+    for x in 0..pattern.width { line.push_char(pattern.item_at(x, y) else ' ') }
+    line
+  })
+}
