@@ -5,7 +5,9 @@ pub module
 
 import ./src/kernel as kernels
 import ./src/picture as pictures
-import ./src/rules { are_counts_of, fills, input_total, output_total }
+import ./src/rules {
+  are_counts_of, difference_in, error_in, fills, input_total, is_sealed_off, output_total,
+}
 import ./src/sweep
 
 pub type Share = kernels.Share
@@ -62,6 +64,16 @@ pub fn make<Item: Owned + Copy>(
     input_total(picture.shades)
         == output_total(result.choices, levels_of(palette)) + result.leftover
       and result.leftover == result.leftovers.sum()
+  }
+
+  // An area that's sealed all round balances by itself, so it neither gains error nor loses any.
+  claim if succeeds {
+    every area: List<Bool> {
+      if is_sealed_off(picture, area) {
+        difference_in(area, picture.shades, result.choices, levels_of(palette))
+          == error_in(area, result.leftovers)
+      }
+    }
   }
 
   needed = picture.items_needed()

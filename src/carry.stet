@@ -2,18 +2,89 @@
 
 import ./kernel { Kernel }
 import ./picture { Picture }
+import ./rules { error_in, has_no_leak_at, is_in, is_sealed_off }
 
 // Passes `error` from a cell to its neighbors. A share that can't be delivered stays in the cell.
 pub fn spread(edit errors: [i128], picture: Picture, kernel: Kernel, cell: Size, error: i128) {
   require cell < errors.size and errors.size == picture.shades.size
   claim errors.sum() == (old errors).sum()
+  claim every area: List<Bool> {
+    if is_sealed_off(picture, area) { error_in(area, errors) == error_in(area, old errors) }
+  }
 
   (x, y) = (cell % picture.width, cell / picture.width)
   kernel.split(error, (share, amount) => {
-    (to_x, to_y) = (x + share.right, y + share.down)
-    if picture.shade_at(to_x, to_y) is not none {
-      errors[cell] -= amount
-      errors[picture.position(to_x, to_y)] += amount
+    invariant every area: List<Bool> {
+      if is_sealed_off(picture, area) { error_in(area, errors) == error_in(area, old errors) }
     }
+
+    transfer(edit errors, picture, x, y, x + share.right, y + share.down, amount)
   })
+}
+
+fn transfer(
+  edit errors: [i128],
+  picture: Picture,
+  x: Int,
+  y: Int,
+  to_x: Int,
+  to_y: Int,
+  amount: i128,
+) {
+  require picture.has_cell(x, y) and errors.size == picture.shades.size
+  claim errors.sum() == (old errors).sum()
+  claim every area: List<Bool> {
+    if is_sealed_off(picture, area) { error_in(area, errors) == error_in(area, old errors) }
+  }
+
+  if picture.shade_at(to_x, to_y) is none or not picture.is_open_between(x, y, to_x, to_y) {
+    return
+  }
+
+  (source, target) = (picture.position(x, y), picture.position(to_x, to_y))
+  prove every area: List<Bool> {
+    if is_sealed_off(picture, area) { is_in(area, source) == is_in(area, target) }
+  } by {
+    open_cells_are_on_one_side(picture, area, x, y, to_x, to_y)
+  }
+
+  add(edit errors, source, -amount)
+  add(edit errors, target, amount)
+}
+
+// Adds to one cell's error.
+pub fn add(edit errors: [i128], cell: Size, amount: i128) {
+  require cell < errors.size
+  claim errors.sum() == (old errors).sum() + amount
+  claim every area: List<Bool> {
+    error_in(area, errors)
+      == error_in(area, old errors) + if is_in(area, cell) { amount } else { 0 }
+  }
+
+  errors[cell] += amount
+}
+
+// The proof walks from one cell to the other, an open edge at a time.
+proof fn open_cells_are_on_one_side(
+  picture: Picture,
+  area: [Bool],
+  x: Int,
+  y: Int,
+  to_x: Int,
+  to_y: Int,
+) {
+  require picture.has_cell(x, y) and picture.has_cell(to_x, to_y)
+  require is_sealed_off(picture, area) and picture.is_open_between(x, y, to_x, to_y)
+  decreases (to_x - x).abs() + (to_y - y).abs()
+  claim is_in(area, y * picture.width + x) == is_in(area, to_y * picture.width + to_x)
+
+  if x != to_x {
+    next = if x < to_x { x + 1 } else { x - 1 }
+    prove has_no_leak_at(picture, area, min(x, next), y)
+    open_cells_are_on_one_side(picture, area, next, y, to_x, to_y)
+  } else if y != to_y {
+    next = if y < to_y { y + 1 } else { y - 1 }
+    prove has_no_leak_at(picture, area, x, min(y, next))
+    open_cells_are_on_one_side(picture, area, x, next, to_x, to_y)
+  }
 }

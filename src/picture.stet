@@ -1,11 +1,15 @@
-// The grid of shades that a pattern is made from.
+// The grid of shades that a pattern is made from, with its masks and seals.
 
 // The cell in column x and row y is at position `y * width + x`, and (0, 0) is the top left.
 pub type Picture {
   pub readonly width: Size,
   pub readonly height: Size,
   pub readonly shades: List<Int?>,  // A masked cell has none.
-} where shades.size == width * height
+  seals: List<Seals>,
+} where shades.size == width * height and seals.size == shades.size
+
+// Which of a cell's edges are sealed. Its other two edges belong to its neighbors.
+data Seals { right: Bool = false, below: Bool = false }
 
 // The row at this position isn't as long as the first.
 pub data UnevenRow { row: Size }
@@ -17,7 +21,7 @@ pub UnevenRow is Shown {
 // Makes a picture by calling `shade_at(x, y)` for each cell.
 pub fn Picture.new(width: Size, height: Size, shade_at: fn(Int, Int) -> Int) -> Picture {
   shades = List.filled_by(width * height, cell => some(shade_at(cell % width, cell / width)))
-  Picture { width, height, shades }
+  Picture { width, height, shades, seals: List.filled(width * height, Seals {}) }
 }
 
 // Makes a picture from its rows, top first.
@@ -52,3 +56,51 @@ pub fn Picture.mask(edit self, is_left_out: fn(Int, Int) -> Bool) {
 
 // The number of items that a pattern of this picture takes.
 pub fn Picture.items_needed(self) -> Size { @shades.count(shade => shade is not none) }
+
+// Seals the edge between a cell and the one to its right.
+pub fn Picture.seal_right_of(edit self, x: Int, y: Int) {
+  require @has_cell(x, y)
+
+  @seals[@position(x, y)].right = true
+}
+
+// Seals the edge between a cell and the one below it.
+pub fn Picture.seal_below(edit self, x: Int, y: Int) {
+  require @has_cell(x, y)
+
+  @seals[@position(x, y)].below = true
+}
+
+// Seals each edge between two cells for which `region_of(x, y)` differs. To seal the outline of one
+// shape, return whether the cell is inside it. Earlier seals stay.
+pub fn Picture.seal_regions<Region: Equal>(edit self, region_of: fn(Int, Int) -> Region) {
+  for y in 0..@height {
+    for x in 0..@width {
+      region = region_of(x, y)
+      if x + 1 < @width and region_of(x + 1, y) != region { @seal_right_of(x, y) }
+      if y + 1 < @height and region_of(x, y + 1) != region { @seal_below(x, y) }
+    }
+  }
+}
+
+pub fn Picture.is_sealed_right_of(self, x: Int, y: Int) -> Bool {
+  @has_cell(x, y) and @seals[@position(x, y)].right
+}
+
+pub fn Picture.is_sealed_below(self, x: Int, y: Int) -> Bool {
+  @has_cell(x, y) and @seals[@position(x, y)].below
+}
+
+// Whether no edge is sealed inside the rectangle that has these two cells at its corners. Looking
+// at all of it keeps error from jumping a thin strip, or cutting the corner of a seal.
+pub fn Picture.is_open_between(self, x: Int, y: Int, to_x: Int, to_y: Int) -> Bool {
+  require @has_cell(x, y) and @has_cell(to_x, to_y)
+
+  (left, right, top, bottom) = (min(x, to_x), max(x, to_x), min(y, to_y), max(y, to_y))
+  every row in top..=bottom {
+    every column in left..=right {
+      (column == right or not @is_sealed_right_of(column, row))
+        and (row == bottom or not @is_sealed_below(column, row))
+    }
+  }
+}

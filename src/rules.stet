@@ -26,3 +26,34 @@ pub spec fn output_total(choices: [Size?], levels: [Int]) -> Int {
 pub spec fn output_shade(choice: Size?, levels: [Int]) -> Int {
   if choice is some(item) { levels.get(item) else 0 } else { 0 }
 }
+
+// An area is any set of cells, and has `true` at each of their positions.
+pub spec fn is_in(area: [Bool], cell: Int) -> Bool { area.get(cell) == true }
+
+// Every edge between a cell in the area and a cell outside it is sealed.
+pub spec fn is_sealed_off(picture: Picture, area: [Bool]) -> Bool {
+  every y in 0..picture.height {
+    every x in 0..picture.width { has_no_leak_at(picture, area, x, y) }
+  }
+}
+
+pub spec fn has_no_leak_at(picture: Picture, area: [Bool], x: Int, y: Int) -> Bool {
+  cell = y * picture.width + x
+  is_open_right = x + 1 < picture.width and not picture.is_sealed_right_of(x, y)
+  is_open_below = y + 1 < picture.height and not picture.is_sealed_below(x, y)
+  (not is_open_right or is_in(area, cell) == is_in(area, cell + 1))
+    and (not is_open_below or is_in(area, cell) == is_in(area, cell + picture.width))
+}
+
+pub spec fn error_in(area: [Bool], errors: [i128]) -> Int {
+  range_list(0, errors.size).sum(cell => if is_in(area, cell) { errors[cell] } else { 0 })
+}
+
+// The area's input total minus its output total, over the cells that have been chosen.
+pub spec fn difference_in(area: [Bool], shades: [Int?], choices: [Size?], levels: [Int]) -> Int {
+  if choices.is_empty() { return 0 }
+  cell = choices.size - 1
+  input = if cell < shades.size { shades[cell] else 0 } else { 0 }
+  difference_in(area, shades, choices[..cell], levels)
+    + if is_in(area, cell) { input - output_shade(choices[cell], levels) } else { 0 }
+}

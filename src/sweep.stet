@@ -3,7 +3,9 @@
 import ./carry
 import ./kernel { Kernel }
 import ./picture { Picture }
-import ./rules { are_counts_of, fills, input_total, output_total, suits }
+import ./rules {
+  are_counts_of, difference_in, error_in, fills, input_total, is_sealed_off, output_total, suits,
+}
 
 // A pattern whose items are positions in the palette.
 pub data Draft { choices: List<Size?>, counts: List<Size>, leftovers: List<i128> }
@@ -14,6 +16,12 @@ pub fn sweep(picture: Picture, levels: [Int], kernel: Kernel) -> Draft {
   claim result.counts.size == levels.size and are_counts_of(result.counts, result.choices)
   claim result.leftovers.size == picture.shades.size
   claim input_total(picture.shades) == output_total(result.choices, levels) + result.leftovers.sum()
+  claim every area: List<Bool> {
+    if is_sealed_off(picture, area) {
+      difference_in(area, picture.shades, result.choices, levels)
+        == error_in(area, result.leftovers)
+    }
+  }
 
   var choices = List<Size?>(), counts = List.filled(levels.size, Size(0))
 
@@ -23,6 +31,11 @@ pub fn sweep(picture: Picture, levels: [Int], kernel: Kernel) -> Draft {
     invariant choices.size == cell and are_counts_of(counts, choices)
     invariant every done, choice in choices { suits(picture.shades[done], choice, levels.size) }
     invariant input_total(picture.shades[..cell]) == output_total(choices, levels) + errors.sum()
+    invariant every area: List<Bool> {
+      if is_sealed_off(picture, area) {
+        difference_in(area, picture.shades, choices, levels) == error_in(area, errors)
+      }
+    }
 
     shade = input else {
       choices.push(none)
@@ -33,7 +46,7 @@ pub fn sweep(picture: Picture, levels: [Int], kernel: Kernel) -> Draft {
     item = levels.find_min_by(level => (wanted - level).abs()) else panic("no item is left")
     choices.push(item)
     counts[item] += 1
-    errors[cell] = wanted - levels[item]
+    carry.add(edit errors, cell, i128(shade) - levels[item])
     carry.spread(edit errors, picture, kernel, cell, wanted - levels[item])
   }
 

@@ -1,0 +1,70 @@
+import dither { Kernel, Picture, make }
+import ./helpers { black_and_white, chart, flat }
+
+test "a seal stops error along a row" {
+  var picture = flat(2, 1, 40)
+  expect chart(make(picture, black_and_white())) == ["#."]
+  picture.seal_right_of(0, 0)
+  expect make(picture, black_and_white()).leftovers == [40, 40]
+}
+
+test "error doesn't jump a thin sealed strip" {
+  var picture = Picture.from_rows([[48], [0], [48]])
+  expect chart(make(picture, black_and_white(), Kernel.jarvis())) == ["#", "#", "."]
+  picture.seal_regions((_, y) => y == 1)
+  expect make(picture, black_and_white(), Kernel.jarvis()).leftovers == [48, 0, 48]
+}
+
+test "any one edge between two cells stops a share, and no other edge does" {
+  // All of the error goes from (2, 0) to a knight's move away.
+  (weights, left) = each(([1, 0, 0, 0, 0], 0), ([0, 0, 0, 0, 1], 2))
+  (x, y, is_right_edge) = (each(0..5), each(0..3), each(true, false))
+  var picture = Picture.new(5, 3, (column, row) => if (column, row) == (2, 0) { 40 } else { 0 })
+  if is_right_edge { picture.seal_right_of(x, y) } else { picture.seal_below(x, y) }
+
+  is_between = if is_right_edge {
+    left <= x < left + 2 and y <= 1
+  } else {
+    left <= x <= left + 2 and y == 0
+  }
+
+  pattern = make(picture, black_and_white(), Kernel.new([], [copy weights[..]], 1))
+  expect pattern.leftovers[2] == if is_between { 40 } else { 0 }
+}
+
+test "the shades outside a sealed shape make no difference inside it" (
+  shape: [Bool; 25],
+  shades: [i8; 25],
+  others: [i8; 25],
+) {
+  var first = Picture.new(5, 5, (x, y) => shades[y * 5 + x])
+  var second = Picture.new(5, 5, (x, y) => if shape[y * 5 + x] {
+    shades[y * 5 + x]
+  } else {
+    others[y * 5 + x]
+  })
+
+  first.seal_regions((x, y) => shape[y * 5 + x])
+  second.seal_regions((x, y) => shape[y * 5 + x])
+
+  one = make(first, black_and_white(), Kernel.jarvis())
+  other = make(second, black_and_white(), Kernel.jarvis())
+  for cell, is_inside in shape {
+    if is_inside {
+      expect one.choices[cell] == other.choices[cell]
+      expect one.leftovers[cell] == other.leftovers[cell]
+    }
+  }
+}
+
+test "sealing regions seals just their borders, and keeps earlier seals" (regions: [u8; 12]) {
+  var picture = flat(4, 3, 0)
+  picture.seal_below(1, 1)
+  picture.seal_regions((x, y) => regions[y * 4 + x] % 3)
+  for cell, region in regions {
+    (x, y) = (cell % 4, cell / 4)
+    expect picture.is_sealed_right_of(x, y) == (x < 3 and regions[cell + 1] % 3 != region % 3)
+    expect picture.is_sealed_below(x, y)
+      == (cell == 5 or (y < 2 and regions[cell + 4] % 3 != region % 3))
+  }
+}
