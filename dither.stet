@@ -17,8 +17,9 @@ pub type UnevenRow = pictures.UnevenRow
 pub type Kernel = kernels.Kernel
 pub type InvalidKernel = kernels.InvalidKernel
 
-// One line of a palette: an item of your own, and the shade that it shows.
-pub data Swatch<Item: Owned> { item: Item, shade: Int }
+// One line of a palette: an item of your own, the shade that it shows, and how many cells you
+// can fill with it. With no stock given, there's no limit.
+pub data Swatch<Item: Owned> { item: Item, shade: Int, stock: Size? = none }
 
 pub type Pattern<Item: Owned> {
   pub readonly width: Size,
@@ -49,6 +50,12 @@ pub fn make<Item: Owned + Copy>(
   palette: [Swatch<Item>],
   kernel: Kernel = Kernel.floyd_steinberg(),
 ) -> Pattern<Item> fails TooLittleStock {
+  // It's refused exactly when the whole stock can't fill the picture.
+  claim fails
+    == (palette.all(swatch => swatch.stock is not none)
+      and palette.sum(swatch => swatch.stock else 0)
+        < picture.shades.count(shade => shade is not none))
+
   // Every cell gets one item, a masked cell gets none, and the counts are those of the pattern.
   claim if succeeds {
     result.width == picture.width
@@ -57,6 +64,13 @@ pub fn make<Item: Owned + Copy>(
       and fills(picture, result.choices, palette.size)
       and result.counts.size == palette.size
       and are_counts_of(result.counts, result.choices)
+  }
+
+  // No item is used beyond its stock.
+  claim if succeeds {
+    every item, swatch in palette {
+      if swatch.stock is some(stock) { result.counts[item] <= stock }
+    }
   }
 
   // The input total is the output total plus the leftover.
@@ -76,10 +90,13 @@ pub fn make<Item: Owned + Copy>(
     }
   }
 
+  // Having no limit is the same as having enough for every cell.
   needed = picture.items_needed()
-  if palette.is_empty() and needed > 0 { fail TooLittleStock { needed, available: 0 } }
+  stocks = palette.map(swatch => swatch.stock else needed)
+  available = stocks.sum(stock => i128(stock))
+  if available < needed { fail TooLittleStock { needed, available: Size(available) } }
 
-  draft = sweep.sweep(picture, palette.map(swatch => swatch.shade), kernel)
+  draft = sweep.sweep(picture, palette.map(swatch => swatch.shade), stocks, kernel)
   Pattern {
     width: picture.width,
     height: picture.height,

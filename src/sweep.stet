@@ -11,9 +11,12 @@ import ./rules {
 pub data Draft { choices: List<Size?>, counts: List<Size>, leftovers: List<i128> }
 
 // `levels` has the shade of each item.
-pub fn sweep(picture: Picture, levels: [Int], kernel: Kernel) -> Draft {
+pub fn sweep(picture: Picture, levels: [Int], stocks: [Size], kernel: Kernel) -> Draft {
+  require stocks.size == levels.size
+  proved require stocks.sum() >= picture.items_needed()
   claim fills(picture, result.choices, levels.size)
   claim result.counts.size == levels.size and are_counts_of(result.counts, result.choices)
+  claim every item, count in result.counts { count <= stocks[item] }
   claim result.leftovers.size == picture.shades.size
   claim input_total(picture.shades) == output_total(result.choices, levels) + result.leftovers.sum()
   claim every area: List<Bool> {
@@ -29,6 +32,8 @@ pub fn sweep(picture: Picture, levels: [Int], kernel: Kernel) -> Draft {
   var errors = List.filled(picture.shades.size, i128(0))
   for cell, input in picture.shades {
     invariant choices.size == cell and are_counts_of(counts, choices)
+    invariant every item, count in counts { count <= stocks[item] }
+    invariant counts.sum() == picture.shades[..cell].count(shade => shade is not none)
     invariant every done, choice in choices { suits(picture.shades[done], choice, levels.size) }
     invariant input_total(picture.shades[..cell]) == output_total(choices, levels) + errors.sum()
     invariant every area: List<Bool> {
@@ -43,7 +48,7 @@ pub fn sweep(picture: Picture, levels: [Int], kernel: Kernel) -> Draft {
     }
 
     wanted = errors[cell] + shade
-    item = levels.find_min_by(level => (wanted - level).abs()) else panic("no item is left")
+    item = nearest(wanted, levels, stocks, counts)
     choices.push(item)
     counts[item] += 1
     carry.add(edit errors, cell, i128(shade) - levels[item])
@@ -51,4 +56,26 @@ pub fn sweep(picture: Picture, levels: [Int], kernel: Kernel) -> Draft {
   }
 
   Draft { choices, counts, leftovers: errors }
+}
+
+// Returns the item that's nearest to the wanted shade, of those that haven't run out.
+fn nearest(wanted: i128, levels: [Int], stocks: [Size], counts: [Size]) -> Size {
+  require stocks.size == levels.size and counts.size == levels.size
+  proved require any item, count in counts { count < stocks[item] }
+  claim result < levels.size and counts[result] < stocks[result]
+
+  var best: (Size, i128)? = none
+  for item, level in levels {
+    invariant if best is some((chosen, _)) {
+      chosen < levels.size and counts[chosen] < stocks[chosen]
+    }
+
+    if counts[item] >= stocks[item] { continue }
+    distance = (wanted - level).abs()
+    if best is some((_, least)) and least <= distance { continue }
+    best = (item, distance)
+  }
+
+  (item, _) = best else panic("no item is left")
+  item
 }

@@ -4,6 +4,14 @@ pub fn black_and_white() -> List<Swatch<Char>> {
   [Swatch { item: '#', shade: 0 }, Swatch { item: '.', shade: 100 }]
 }
 
+pub fn three_grays(black: Size?, gray: Size?, white: Size?) -> List<Swatch<Char>> {
+  [
+    Swatch { item: '#', shade: 0, stock: black },
+    Swatch { item: '+', shade: 50, stock: gray },
+    Swatch { item: '.', shade: 100, stock: white },
+  ]
+}
+
 pub fn flat(width: Size, height: Size, shade: Int) -> Picture {
   Picture.new(width, height, (_, _) => shade)
 }

@@ -1,0 +1,31 @@
+import dither { Swatch, TooLittleStock, make }
+import ./helpers { chart, flat, three_grays }
+
+test "one item too few is refused" {
+  expect make(flat(4, 3, 50), three_grays(5, 0, 6)) fails TooLittleStock {
+    needed: 12,
+    available: 11,
+  }
+}
+
+expect "{TooLittleStock { needed: 12, available: 11 }}"
+  == "the picture needs 12 items, but the stock is only 11"
+
+test "just enough stock is all used, however badly it suits the picture" {
+  expect make(flat(4, 3, each(0, 50, 100)), three_grays(5, 1, 6)).counts == [5, 1, 6]
+}
+
+test "masked cells need no stock" {
+  var picture = flat(4, 3, 50)
+  picture.mask((x, _) => x > 0)
+  expect make(picture, three_grays(1, 1, 1)).counts == [1, 1, 1]
+}
+
+test "other items are mixed to stand in for one that's out of stock" {
+  expect chart(make(flat(4, 2, 50), three_grays(none, 0, none))) == ["#.#.", ".#.#"]
+}
+
+test "stocks may add up to more than an Int holds" {
+  palette = List.filled_by(300, shade => Swatch { item: shade, shade, stock: 1 << 56 })
+  expect make(flat(1, 1, 7), palette).item_at(0, 0) == 7
+}
