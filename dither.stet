@@ -5,10 +5,10 @@ pub module
 
 import ./src/kernel as kernels
 import ./src/picture as pictures
+import ./src/plan
 import ./src/rules {
   are_counts_of, difference_in, error_in, fills, input_total, is_sealed_off, output_total,
 }
-import ./src/sweep
 
 pub type Share = kernels.Share
 
@@ -96,7 +96,7 @@ pub fn make<Item: Owned + Copy>(
   available = stocks.sum(stock => i128(stock))
   if available < needed { fail TooLittleStock { needed, available: Size(available) } }
 
-  draft = sweep.sweep(picture, palette.map(swatch => swatch.shade), stocks, kernel)
+  draft = plan.within_stock(picture, palette.map(swatch => swatch.shade), stocks, kernel)
   Pattern {
     width: picture.width,
     height: picture.height,

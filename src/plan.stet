@@ -1,0 +1,39 @@
+// Finds out which items are scarce, and where they're wanted, by sweeping the picture on trial.
+
+import ./kernel { Kernel }
+import ./picture { Picture }
+import ./ration { Ration }
+import ./sweep as sweeps { Draft, sweep }
+
+// Every item starts with no limit. One that a sweep overdraws is rationed from then on. That puts
+// more demand on other items, so it may take one more sweep for each item.
+pub fn within_stock(picture: Picture, levels: [Int], stocks: [Size], kernel: Kernel) -> Draft {
+  require stocks.size == levels.size
+  proved require stocks.sum() >= picture.items_needed()
+  claim result.accounts_for(picture, levels)
+  claim every item, count in result.counts { count <= stocks[item] }
+
+  needed = picture.items_needed()
+  var rations = stocks.map(stock => Ration { limit: max(stock, needed) })
+  loop {
+    invariant rations.size == stocks.size
+    invariant every item, ration in rations { ration.limit >= stocks[item] }
+    decreases rations.sum(ration => ration.limit)
+
+    draft = sweep(picture, levels, rations, kernel)
+    if every item, count in draft.counts { count <= stocks[item] } { return draft }
+    ration_overdrawn(edit rations, stocks, draft)
+  }
+}
+
+fn ration_overdrawn(edit rations: [Ration], stocks: [Size], draft: Draft) {
+  require stocks.size == rations.size and draft.counts.size == rations.size
+  claim every item, ration in rations {
+    ration.limit
+      == if draft.counts[item] > stocks[item] { stocks[item] } else { (old rations)[item].limit }
+  }
+
+  for item, stock in stocks {
+    if draft.counts[item] > stock { rations[item] = Ration.paced(stock, draft.cells_with(item)) }
+  }
+}
