@@ -4,6 +4,7 @@ import ./kernel { Kernel }
 import ./picture { Picture }
 import ./ration { Ration }
 import ./sweep as sweeps { Draft, sweep }
+import ./tone
 
 // Every item starts with no limit. One that a sweep overdraws is rationed from then on. That puts
 // more demand on other items, so it may take one more sweep for each item.
@@ -14,16 +15,29 @@ pub fn within_stock(picture: Picture, levels: [Int], stocks: [Size], kernel: Ker
   claim every item, count in result.counts { count <= stocks[item] }
 
   needed = picture.items_needed()
-  var rations = stocks.map(stock => Ration { limit: max(stock, needed) })
+  plenty: List<Size> = stocks.map(stock => max(stock, needed))
+  var rations = plenty.map(limit => Ration { limit })
+
+  // A stock that covers the ideal pattern mustn't change it.
+  proof limits_cover_stocks(rations, stocks)
+  ideal = sweep(picture, tone.targets(picture.shades, levels, plenty), levels, rations, kernel)
+  if is_covered(ideal, stocks) { return ideal }
+
+  targets = tone.targets(picture.shades, levels, stocks)
   loop {
     invariant rations.size == stocks.size
     invariant every item, ration in rations { ration.limit >= stocks[item] }
     decreases rations.sum(ration => ration.limit)
 
-    draft = sweep(picture, levels, rations, kernel)
-    if every item, count in draft.counts { count <= stocks[item] } { return draft }
+    proof limits_cover_stocks(rations, stocks)
+    draft = sweep(picture, targets, levels, rations, kernel)
+    if is_covered(draft, stocks) { return draft }
     ration_overdrawn(edit rations, stocks, draft)
   }
+}
+
+fn is_covered(draft: Draft, stocks: [Size]) -> Bool {
+  every item, count in draft.counts { count <= stocks[item] }
 }
 
 fn ration_overdrawn(edit rations: [Ration], stocks: [Size], draft: Draft) {
@@ -36,4 +50,10 @@ fn ration_overdrawn(edit rations: [Ration], stocks: [Size], draft: Draft) {
   for item, stock in stocks {
     if draft.counts[item] > stock { rations[item] = Ration.paced(stock, draft.cells_with(item)) }
   }
+}
+
+proof fn limits_cover_stocks(rations: [Ration], stocks: [Size]) {
+  require rations.size == stocks.size
+  require every item, ration in rations { ration.limit >= stocks[item] }
+  claim rations.sum(ration => ration.limit) >= stocks.sum()
 }

@@ -34,8 +34,14 @@ pub fn Draft.cells_with(self, item: Size) -> List<Size> {
   cells
 }
 
-// `levels` has the shade of each item.
-pub fn sweep(picture: Picture, levels: [Int], rations: [Ration], kernel: Kernel) -> Draft {
+// `targets` has the shade that each cell aims for, and `levels` has the shade of each item.
+pub fn sweep(
+  picture: Picture,
+  targets: [Int?],
+  levels: [Int],
+  rations: [Ration],
+  kernel: Kernel,
+) -> Draft {
   require rations.size == levels.size
   proved require rations.sum(ration => ration.limit) >= picture.items_needed()
   claim result.accounts_for(picture, levels)
@@ -62,7 +68,8 @@ pub fn sweep(picture: Picture, levels: [Int], rations: [Ration], kernel: Kernel)
       continue
     }
 
-    wanted = errors[cell] + shade
+    target = targets[cell] else panic("only a masked cell has no target")
+    wanted = errors[cell] + target
     item = nearest(wanted, levels, rations, counts, cell)
     choices.push(item)
     counts[item] += 1

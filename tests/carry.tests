@@ -47,3 +47,8 @@ test "an empty palette will only do for an empty picture" {
   expect make(flat(0, 3, 0), palette).choices == []
   expect make(flat(2, 1, 0), palette) fails TooLittleStock { needed: 2, available: 0 }
 }
+
+test "the part of a shade that's beyond the palette is left over where it is" {
+  pattern = make(Picture.from_rows([[900, 0, 0]]), black_and_white())
+  expect chart(pattern) == [".##"] and pattern.leftovers == [800, 0, 0]
+}

@@ -44,7 +44,12 @@ test "a scarce item is spread over just the rows that want it" {
 
 test "an item that's only scarce because it stands in for another is rationed too" {
   pattern = make(flat(20, 20, 0), three_grays(100, 100, none))
-  for row in chart(pattern) { expect 4 <= row.count("#") <= 6 and 4 <= row.count("+") <= 6 }
+
+  // The grain of this shade repeats every two rows.
+  for rows in chart(pattern).chunks(2) {
+    both = rows.join("")
+    expect 9 <= both.count("#") <= 11 and 9 <= both.count("+") <= 11
+  }
 }
 
 test "buying just what a pattern takes gives that pattern again" (shades: [i8; 30]) {
@@ -52,4 +57,11 @@ test "buying just what a pattern takes gives that pattern again" (shades: [i8; 3
   ideal = make(picture, three_grays(none, none, none))
   bought = three_grays(ideal.counts[0], ideal.counts[1], ideal.counts[2])
   expect make(picture, bought).choices == ideal.choices
+}
+
+test "a shortage of black doesn't smear into the light area below" {
+  picture = Picture.new(20, 20, (_, y) => if y < 10 { 0 } else { 100 })
+  rows = chart(make(picture, three_grays(50, none, none)))
+  expect rows[..10].all(row => not row.contains("."))
+  expect rows[10..].all(row => row == ".".repeat(20))
 }

@@ -1,0 +1,66 @@
+// Fits a picture's shades to what the stock can show.
+//
+// Carried error only helps if some later cell can make up for it. Where the picture is darker or
+// lighter than any mix of the stock, error would pile up and smear over whatever comes next. So
+// each cell aims for a shade that's within reach, and the difference is left over in that cell.
+
+// The cells whose shades are above the previous band's, up to `lightest`. If they're filled with
+// the darkest items that remain, they come out too light by a total of `excess`.
+data Band { lightest: Int, cells: Int, excess: i128 }
+
+// Returns the shade that each cell should aim for. The stocks must be enough to fill the picture.
+// If none is short, this only brings each shade into the palette's range.
+pub fn targets(shades: [Int?], levels: [Int], stocks: [Size]) -> List<Int?> {
+  up = rises(shades, levels, stocks)
+
+  // A fall is a rise with every shade inverted. Unlike negating, that can't overflow.
+  inverted = shades.map(cell => cell.map(shade => ~shade))
+  down = rises(inverted, levels.map(level => ~level), stocks)
+  List.filled_by(shades.size, cell => shades[cell].map(shade => Int(up[cell] - down[cell] + shade)))
+}
+
+// Returns how far each cell's shade has to rise for there to be enough dark items to show them all.
+fn rises(shades: [Int?], levels: [Int], stocks: [Size]) -> List<i128> {
+  bands = find_bands(shades, levels, stocks)
+
+  // A band's excess seldom divides evenly, so its remainder is carried from cell to cell.
+  var remainders = List.filled(bands.size, i128(0))
+  shades.map(cell => {
+    shade = cell else return 0
+    at = bands.partition_point(band => band.lightest < shade)
+    if bands[at].excess <= 0 { return 0 }
+    due = remainders[at] + bands[at].excess
+    remainders[at] = due % bands[at].cells
+    due / bands[at].cells
+  })
+}
+
+// Pairs the cells with the stock, darkest with darkest, and groups them into bands.
+fn find_bands(shades: [Int?], levels: [Int], stocks: [Size]) -> List<Band> {
+  var darkest_first = shades.filter_map(shade => shade)
+  darkest_first.sort_by_int(shade => shade)
+
+  var bands = List<Band>(), paired = 0
+  for (level, stock) in List.filled_by(levels.size, item => (levels[item], stocks[item])).sorted() {
+    for shade in darkest_first[paired..].first_items(stock) {
+      add_band(edit bands, Band { lightest: shade, cells: 1, excess: i128(level) - shade })
+      paired += 1
+    }
+  }
+
+  bands
+}
+
+// A band that would rise at least as far as a darker one is merged with it, so that they share
+// their dark items and rise together. (This is the "pool adjacent violators" algorithm.)
+fn add_band(edit bands: List<Band>, band: Band) {
+  var merged = band
+  while bands.last() is some(darker)
+      and darker.excess * merged.cells <= merged.excess * darker.cells {
+    merged.cells += darker.cells
+    merged.excess += darker.excess
+    _ = bands.pop()
+  }
+
+  bands.push(merged)
+}
