@@ -3,11 +3,13 @@
 
 pub module
 
+import ./src/choose
 import ./src/kernel as kernels
 import ./src/picture as pictures
 import ./src/plan
 import ./src/rules {
-  are_counts_of, difference_in, error_in, fills, input_total, is_sealed_off, output_total,
+  are_counts_of, difference_in, error_in, fills, input_total, is_sealed_off, keeps_runs,
+  output_total,
 }
 
 pub type Share = kernels.Share
@@ -16,6 +18,7 @@ pub type Picture = pictures.Picture
 pub type UnevenRow = pictures.UnevenRow
 pub type Kernel = kernels.Kernel
 pub type InvalidKernel = kernels.InvalidKernel
+pub type RunLength = choose.RunLength
 
 // One line of a palette: an item of your own, the shade that it shows, and how many cells you
 // can fill with it. With no stock given, there's no limit.
@@ -44,11 +47,13 @@ pub TooLittleStock is Shown {
   }
 }
 
-// Chooses an item for each cell that isn't masked.
+// Chooses an item for each cell that isn't masked. Along a row, each item is kept for at least
+// `min_run` cells, wherever there's room and stock for that.
 pub fn make<Item: Owned + Copy>(
   picture: Picture,
   palette: [Swatch<Item>],
   kernel: Kernel = Kernel.floyd_steinberg(),
+  min_run: RunLength = 1,
 ) -> Pattern<Item> fails TooLittleStock {
   // It's refused exactly when the whole stock can't fill the picture.
   claim fails
@@ -90,13 +95,19 @@ pub fn make<Item: Owned + Copy>(
     }
   }
 
+  // A run is only cut short by a row's end, a mask, a seal or the end of an item's stock.
+  spec limits = palette.map(swatch => swatch.stock else picture.items_needed())
+  claim if succeeds {
+    keeps_runs(picture, result.choices, result.counts, limits, min_run)
+  }
+
   // Having no limit is the same as having enough for every cell.
   needed = picture.items_needed()
   stocks = palette.map(swatch => swatch.stock else needed)
   available = stocks.sum(stock => i128(stock))
   if available < needed { fail TooLittleStock { needed, available: Size(available) } }
 
-  draft = plan.within_stock(picture, palette.map(swatch => swatch.shade), stocks, kernel)
+  draft = plan.within_stock(picture, palette.map(swatch => swatch.shade), stocks, kernel, min_run)
   Pattern {
     width: picture.width,
     height: picture.height,

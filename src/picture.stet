@@ -104,3 +104,13 @@ pub fn Picture.is_open_between(self, x: Int, y: Int, to_x: Int, to_y: Int) -> Bo
     }
   }
 }
+
+// Whether a run can go on from the cell at this position to the next: they're in the same row,
+// neither is masked, and there's no seal between them.
+pub fn Picture.is_joined_to_next(self, cell: Int) -> Bool {
+  0 <= cell < @shades.size - 1
+    and (cell + 1) % @width != 0
+    and @shades[cell] is not none
+    and @shades[cell + 1] is not none
+    and not @seals[cell].right
+}

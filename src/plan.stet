@@ -1,26 +1,36 @@
 // Finds out which items are scarce, and where they're wanted, by sweeping the picture on trial.
 
+import ./choose { RunLength }
 import ./kernel { Kernel }
 import ./picture { Picture }
 import ./ration { Ration }
+import ./rules { keeps_runs }
 import ./sweep as sweeps { Draft, sweep }
 import ./tone
 
 // Every item starts with no limit. One that a sweep overdraws is rationed from then on. That puts
 // more demand on other items, so it may take one more sweep for each item.
-pub fn within_stock(picture: Picture, levels: [Int], stocks: [Size], kernel: Kernel) -> Draft {
+pub fn within_stock(
+  picture: Picture,
+  levels: [Int],
+  stocks: [Size],
+  kernel: Kernel,
+  min_run: RunLength,
+) -> Draft {
   require stocks.size == levels.size
   proved require stocks.sum() >= picture.items_needed()
   claim result.accounts_for(picture, levels)
   claim every item, count in result.counts { count <= stocks[item] }
+  claim keeps_runs(picture, result.choices, result.counts, stocks, min_run)
 
   needed = picture.items_needed()
   plenty: List<Size> = stocks.map(stock => max(stock, needed))
   var rations = plenty.map(limit => Ration { limit })
 
   // A stock that covers the ideal pattern mustn't change it.
+  in_range = tone.targets(picture.shades, levels, plenty)
   proof limits_cover_stocks(rations, stocks)
-  ideal = sweep(picture, tone.targets(picture.shades, levels, plenty), levels, rations, kernel)
+  ideal = sweep(picture, in_range, levels, rations, kernel, min_run)
   if is_covered(ideal, stocks) { return ideal }
 
   targets = tone.targets(picture.shades, levels, stocks)
@@ -30,7 +40,7 @@ pub fn within_stock(picture: Picture, levels: [Int], stocks: [Size], kernel: Ker
     decreases rations.sum(ration => ration.limit)
 
     proof limits_cover_stocks(rations, stocks)
-    draft = sweep(picture, targets, levels, rations, kernel)
+    draft = sweep(picture, targets, levels, rations, kernel, min_run)
     if is_covered(draft, stocks) { return draft }
     ration_overdrawn(edit rations, stocks, draft)
   }

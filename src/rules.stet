@@ -57,3 +57,43 @@ pub spec fn difference_in(area: [Bool], shades: [Int?], choices: [Size?], levels
   difference_in(area, shades, choices[..cell], levels)
     + if is_in(area, cell) { input - output_shade(choices[cell], levels) } else { 0 }
 }
+
+// Wherever the item changes between two joined cells, either the first item is all used, or it has
+// had a whole run and there's room for another.
+pub spec fn keeps_runs(
+  picture: Picture,
+  choices: [Size?],
+  counts: [Size],
+  stocks: [Size],
+  min_run: Int,
+) -> Bool {
+  every last in 0..choices.size - 1 {
+    if is_joined(picture, last) and choices[last] != choices[last + 1] {
+      is_all_used(choices[last], counts, stocks)
+        or (ends_whole_run(picture, choices, last, min_run)
+          and has_room(picture, last + 1, min_run))
+    }
+  }
+}
+
+pub spec fn is_joined(picture: Picture, cell: Int) -> Bool {
+  0 <= cell < picture.shades.size and picture.is_joined_to_next(cell)
+}
+
+pub spec fn is_all_used(choice: Size?, counts: [Size], stocks: [Size]) -> Bool {
+  choice is some(item)
+    and item < counts.size
+    and item < stocks.size
+    and counts[item] >= stocks[item]
+}
+
+pub spec fn ends_whole_run(picture: Picture, choices: [Size?], last: Int, length: Int) -> Bool {
+  first = last + 1 - length
+  0 <= first
+    and last < choices.size
+    and every cell in first..last { is_joined(picture, cell) and choices[cell] == choices[last] }
+}
+
+pub spec fn has_room(picture: Picture, first: Int, length: Int) -> Bool {
+  every cell in first..first + length - 1 { is_joined(picture, cell) }
+}

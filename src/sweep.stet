@@ -1,11 +1,13 @@
 // One pass over a picture, which chooses an item for each cell in reading order.
 
 import ./carry
+import ./choose { Run, RunLength, Shelf }
 import ./kernel { Kernel }
 import ./picture { Picture }
 import ./ration { Ration }
 import ./rules {
-  are_counts_of, difference_in, error_in, fills, input_total, is_sealed_off, output_total, suits,
+  are_counts_of, difference_in, ends_whole_run, error_in, fills, has_room, input_total, is_joined,
+  is_sealed_off, keeps_runs, output_total, suits,
 }
 
 // A pattern whose items are positions in the palette.
@@ -41,13 +43,18 @@ pub fn sweep(
   levels: [Int],
   rations: [Ration],
   kernel: Kernel,
+  min_run: RunLength,
 ) -> Draft {
   require rations.size == levels.size
   proved require rations.sum(ration => ration.limit) >= picture.items_needed()
   claim result.accounts_for(picture, levels)
   claim every item, count in result.counts { count <= rations[item].limit }
 
+  spec limits = rations.map(ration => ration.limit)
+  claim keeps_runs(picture, result.choices, result.counts, limits, min_run)
+
   var choices = List<Size?>(), counts = List.filled(levels.size, Size(0))
+  var run: Run? = none, stretch_end: Size = 0, wanted = List<i128>()
 
   // A cell holds the error that's carried to it, and after its turn, whatever it didn't pass on.
   var errors = List.filled(picture.shades.size, i128(0))
@@ -63,42 +70,69 @@ pub fn sweep(
       }
     }
 
+    invariant keeps_runs(picture, choices, counts, limits, min_run)
+    invariant stretch_end <= picture.shades.size
+      and not is_joined(picture, max(cell, stretch_end) - 1)
+    invariant if cell < stretch_end {
+      run is some(current)
+        and 1 <= current.length <= cell
+        and choices[cell - 1] == current.item
+        and ends_whole_run(picture, choices, cell - 1, current.length)
+        and has_room(picture, cell - 1, stretch_end - cell + 1)
+    }
+
     shade = input else {
       choices.push(none)
       continue
     }
 
-    target = targets[cell] else panic("only a masked cell has no target")
-    wanted = errors[cell] + target
-    item = nearest(wanted, levels, rations, counts, cell)
+    if cell >= stretch_end { (run, stretch_end) = (none, end_of_stretch(picture, cell)) }
+    room = stretch_end - cell
+    shelf = Shelf { levels, rations, counts }
+    item = if run is some(current)
+        and not current.can_end(room, min_run)
+        and shelf.has(current.item) {
+      current.item
+    } else {
+      wanted.clear()
+      for ahead in cell..cell + min(room, min_run) {
+        wanted.push(wanted_at(targets, errors, ahead))
+      }
+
+      shelf.choose(wanted, run, cell)
+    }
+
+    length = if run is some(current) and current.item == item { current.length + 1 } else { 1 }
+    run = Run { item, length }
     choices.push(item)
     counts[item] += 1
+
+    // The cell holds its whole difference, but only passes on what it missed its target by.
+    error = wanted_at(targets, errors, cell) - levels[item]
     carry.add(edit errors, cell, i128(shade) - levels[item])
-    carry.spread(edit errors, picture, kernel, cell, wanted - levels[item])
+    carry.spread(edit errors, picture, kernel, cell, error)
   }
 
   Draft { choices, counts, leftovers: errors }
 }
 
-// Returns the item that's nearest to the wanted shade, of those that are due. If none is due, it
-// takes one early, but never one that has run out.
-fn nearest(wanted: i128, levels: [Int], rations: [Ration], counts: [Size], cell: Size) -> Size {
-  require rations.size == levels.size and counts.size == levels.size
-  proved require any item, count in counts { count < rations[item].limit }
-  claim result < levels.size and counts[result] < rations[result].limit
+fn wanted_at(targets: [Int?], errors: [i128], cell: Size) -> i128 {
+  errors[cell] + (targets[cell] else panic("only a masked cell has no target"))
+}
 
-  var best: (Size, (Bool, i128))? = none
-  for item, level in levels {
-    invariant if best is some((chosen, _)) {
-      chosen < levels.size and counts[chosen] < rations[chosen].limit
-    }
+// A stretch is the part of a row between two masks, seals or ends. This returns the position just
+// past the one that `first` is in.
+fn end_of_stretch(picture: Picture, first: Size) -> Size {
+  require first < picture.shades.size
+  claim first < result <= picture.shades.size
+  claim has_room(picture, first, result - first) and not is_joined(picture, result - 1)
 
-    if counts[item] >= rations[item].limit { continue }
-    rank = (not rations[item].is_due(counts[item], cell), (wanted - level).abs())
-    if best is some((_, least)) and least <= rank { continue }
-    best = (item, rank)
+  var last = first
+  while picture.is_joined_to_next(last) {
+    decreases picture.shades.size - last
+
+    last += 1
   }
 
-  (item, _) = best else panic("no item is left")
-  item
+  last + 1
 }

@@ -1,0 +1,63 @@
+// Decides which item goes in one cell.
+
+import ./ration { Ration }
+
+pub type RunLength = Int where it >= 1
+
+// The cells just before this one that have the same item, with no seal among them.
+pub data Run { item: Size, length: Size }
+
+// A run can end once it's long enough, if there's room for a whole run after it.
+pub fn Run.can_end(self, room: Int, min_run: RunLength) -> Bool {
+  @length >= min_run and room >= min_run
+}
+
+// Each item's shade and ration, and how many of it have been used so far.
+pub data Shelf { levels: [Int], rations: [Ration], counts: [Size] }
+  where rations.size == levels.size and counts.size == levels.size
+
+pub fn Shelf.has(self, item: Size, quantity: Int = 1) -> Bool {
+  item < @levels.size and @rations[item].limit - @counts[item] >= quantity
+}
+
+fn Shelf.is_due(self, item: Size, cell: Size) -> Bool { @rations[item].is_due(@counts[item], cell) }
+
+// Chooses for a cell where a new run may start. `wanted` has the shades, with their carried error,
+// of the cells that such a run would have to cover.
+pub fn Shelf.choose(self, wanted: [i128], run: Run?, cell: Size) -> Size {
+  require not wanted.is_empty()
+  proved require any item in 0..@levels.size { @has(item) }
+  claim @has(result)
+
+  best = @nearest(wanted, cell)
+
+  // Looking ahead would start each run early, and so move the picture's edges to the left. To
+  // prevent that, the current item stays for as long as it's the better match for the cell itself.
+  current = run?.item else return best
+  is_nearer = (wanted[0] - @levels[current]).abs() < (wanted[0] - @levels[best]).abs()
+  if is_nearer and @has(current) and @is_due(current, cell) { current } else { best }
+}
+
+// Returns the item that's nearest to the mean of `wanted`. It takes one that isn't due only if it
+// must, and one that would run out partway only as a last resort.
+fn Shelf.nearest(self, wanted: [i128], cell: Size) -> Size {
+  proved require any item in 0..@levels.size { @has(item) }
+  claim @has(result)
+
+  total = wanted.sum()
+  var best: (Size, (Bool, Bool, i128))? = none
+  for item, level in @levels {
+    invariant if best is some((chosen, _)) { @has(chosen) }
+
+    if not @has(item) { continue }
+    distance = (total - i128(level) * wanted.size).abs()
+    rank = (not @has(item, wanted.size), not @is_due(item, cell), distance)
+    if best is some((_, least)) and least <= rank { continue }
+    best = (item, rank)
+  }
+
+  // The stock was checked at the start, so a sweep is never left without an item.
+  prove best is not none
+  (item, _) = best else panic("no item is left")
+  item
+}

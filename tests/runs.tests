@@ -1,0 +1,41 @@
+import dither { Kernel, Picture, make }
+import ./helpers { black_and_white, chart, flat, three_grays }
+
+test "a middle gray is made of whole runs, and the last takes up the slack" {
+  pattern = make(flat(14, 1, 50), black_and_white(), Kernel.new([1], [], 1), min_run: 3)
+  expect chart(pattern) == ["###...###....."]
+}
+
+test "an edge stays where it is" {
+  picture = Picture.new(14, 1, (x, _) => if x < 7 { 0 } else { 100 })
+  expect chart(make(picture, black_and_white(), min_run: each(1..=7))) == ["#######......."]
+}
+
+test "a seal or a mask ends a run" {
+  var picture = Picture.from_rows([[0, 100, 100, 0, 0]])
+  picture.seal_right_of(0, 0)
+  picture.mask((x, _) => x == 3)
+  expect chart(make(picture, black_and_white(), min_run: 4)) == ["#.. #"]
+}
+
+test "a minimum that's longer than a row gives each row the item nearest its mean" {
+  picture = Picture.from_rows([[100, 0, 0], [0, 100, 100]])
+  expect chart(make(picture, black_and_white(), min_run: Int.max_value())) == ["###", "..."]
+}
+
+test "an item with too few for a run is passed over" {
+  expect make(flat(12, 4, 50), three_grays(none, 2, none), min_run: 3).counts[1] == 0
+}
+
+test "a short run is better than no pattern" {
+  expect make(flat(6, 1, 50), three_grays(2, 2, 2), min_run: 3).counts == [2, 2, 2]
+}
+
+test "long runs still show each shade, to within 2 in 100" {
+  (shade, min_run) = (each(10, 35, 50, 80), each(1, 3, 6))
+  pattern = make(flat(60, 40, shade), black_and_white(), min_run: min_run)
+  expect (pattern.counts[1] * 100 - shade * 2400).abs() <= 2 * 2400
+  for row in chart(pattern) {
+    expect row.bytes.chunks_by(item => item).all(run => run.size >= min_run)
+  }
+}
