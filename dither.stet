@@ -128,3 +128,23 @@ pub fn Pattern.item_at(self, x: Int, y: Int) -> read Item? {
   if not (0 <= x < @width and 0 <= y < @height) { return none }
   @palette[try @choices[y * @width + x]].item
 }
+
+// Some cells side by side that all have one item, the first of them in column `x`.
+pub data Run<Item: Owned> { item: Item, x: Size, length: Size }
+
+// Lists a row from left to right as a knitter would read it, as in "3 navy, 5 cream". A masked cell
+// leaves a gap between two runs, and a row that's outside the pattern has no runs.
+pub fn Pattern.runs<Item: Owned + Copy>(self, y: Int) -> List<Run<Item>> {
+  if not (0 <= y < @height) { return [] }
+
+  var runs = List<Run<Item>>(), x: Size = 0
+  for cells in @choices[y * @width..(y + 1) * @width].chunks_by(choice => choice) {
+    if cells[0] is some(choice) {
+      runs.push(Run { item: @palette[choice].item, x, length: cells.size })
+    }
+
+    x += cells.size
+  }
+
+  runs
+}

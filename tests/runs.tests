@@ -39,3 +39,12 @@ test "long runs still show each shade, to within 2 in 100" {
     expect row.bytes.chunks_by(item => item).all(run => run.size >= min_run)
   }
 }
+
+test "a row is listed as runs, with gaps for its masked cells" {
+  var picture = Picture.from_rows([[0, 0, 0, 0, 0, 0], [0, 0, 100, 100, 100, 100]])
+  picture.mask((x, _) => x == 3)
+  pattern = make(picture, black_and_white())
+  expect pattern.runs(1).map(run => (run.item, run.x, run.length))
+    == [('#', 0, 2), ('.', 2, 1), ('.', 4, 2)]
+  expect pattern.runs(each(-1, 2)).is_empty()
+}
