@@ -55,6 +55,8 @@ pub fn make<Item: Owned + Copy>(
   kernel: Kernel = Kernel.floyd_steinberg(),
   min_run: RunLength = 1,
 ) -> Pattern<Item> fails TooLittleStock {
+  claim terminates
+
   // It's refused exactly when the whole stock can't fill the picture.
   claim fails
     == (palette.all(swatch => swatch.stock is not none)
