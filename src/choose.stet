@@ -7,9 +7,20 @@ pub type RunLength = Int where it >= 1
 // The cells just before this one that have the same item, with no seal among them.
 pub data Run { item: Size, length: Size }
 
-// A run can end once it's long enough, if there's room for a whole run after it.
-pub fn Run.can_end(self, room: Int, min_run: RunLength) -> Bool {
-  @length >= min_run and room >= min_run
+// The cell that's being chosen for. `room` counts the cells from it to the next mask, seal or end
+// of the row.
+pub data Place { cell: Size, room: Int, run: Run?, min_run: RunLength } where room >= 1
+
+// Returns the item whose run has to go on, because it's too short or there's no room for another.
+pub fn Place.unfinished_item(self) -> Size? {
+  run = try @run
+  if run.length < @min_run or @room < @min_run { run.item } else { none }
+}
+
+// The number of cells that an item will have to fill if it's chosen here.
+fn Place.commitment(self, item: Size) -> Int {
+  least = if @run?.item == item { 1 } else { @min_run }
+  if @room - least < @min_run { @room } else { least }
 }
 
 // Each item's shade and ration, and how many of it have been used so far.
@@ -24,23 +35,24 @@ fn Shelf.is_due(self, item: Size, cell: Size) -> Bool { @rations[item].is_due(@c
 
 // Chooses for a cell where a new run may start. `wanted` has the shades, with their carried error,
 // of the cells that such a run would have to cover.
-pub fn Shelf.choose(self, wanted: [i128], run: Run?, cell: Size) -> Size {
+pub fn Shelf.choose(self, wanted: [i128], place: Place) -> Size {
   require not wanted.is_empty()
   proved require any item in 0..@levels.size { @has(item) }
   claim @has(result)
 
-  best = @nearest(wanted, cell)
+  best = @nearest(wanted, place)
 
   // Looking ahead would start each run early, and so move the picture's edges to the left. To
   // prevent that, the current item stays for as long as it's the better match for the cell itself.
-  current = run?.item else return best
+  current = place.run?.item else return best
   is_nearer = (wanted[0] - @levels[current]).abs() < (wanted[0] - @levels[best]).abs()
-  if is_nearer and @has(current) and @is_due(current, cell) { current } else { best }
+  can_stay = @has(current, place.commitment(current)) and @is_due(current, place.cell)
+  if is_nearer and can_stay { current } else { best }
 }
 
 // Returns the item that's nearest to the mean of `wanted`. It takes one that isn't due only if it
 // must, and one that would run out partway only as a last resort.
-fn Shelf.nearest(self, wanted: [i128], cell: Size) -> Size {
+fn Shelf.nearest(self, wanted: [i128], place: Place) -> Size {
   proved require any item in 0..@levels.size { @has(item) }
   claim @has(result)
 
@@ -51,7 +63,7 @@ fn Shelf.nearest(self, wanted: [i128], cell: Size) -> Size {
 
     if not @has(item) { continue }
     distance = (total - i128(level) * wanted.size).abs()
-    rank = (not @has(item, wanted.size), not @is_due(item, cell), distance)
+    rank = (not @has(item, place.commitment(item)), not @is_due(item, place.cell), distance)
     if best is some((_, least)) and least <= rank { continue }
     best = (item, rank)
   }

@@ -1,7 +1,7 @@
 // One pass over a picture, which chooses an item for each cell in reading order.
 
 import ./carry
-import ./choose { Run, RunLength, Shelf }
+import ./choose { Place, Run, RunLength, Shelf }
 import ./kernel { Kernel }
 import ./picture { Picture }
 import ./ration { Ration }
@@ -87,19 +87,17 @@ pub fn sweep(
     }
 
     if cell >= stretch_end { (run, stretch_end) = (none, end_of_stretch(picture, cell)) }
-    room = stretch_end - cell
+    place = Place { cell, room: stretch_end - cell, run, min_run }
     shelf = Shelf { levels, rations, counts }
-    item = if run is some(current)
-        and not current.can_end(room, min_run)
-        and shelf.has(current.item) {
-      current.item
+    item = if place.unfinished_item() is some(unfinished) and shelf.has(unfinished) {
+      unfinished
     } else {
       wanted.clear()
-      for ahead in cell..cell + min(room, min_run) {
+      for ahead in cell..cell + min(place.room, min_run) {
         wanted.push(wanted_at(targets, errors, ahead))
       }
 
-      shelf.choose(wanted, run, cell)
+      shelf.choose(wanted, place)
     }
 
     length = if run is some(current) and current.item == item { current.length + 1 } else { 1 }

@@ -48,3 +48,12 @@ test "a row is listed as runs, with gaps for its masked cells" {
     == [('#', 0, 2), ('.', 2, 1), ('.', 4, 2)]
   expect pattern.runs(each(-1, 2)).is_empty()
 }
+
+test "while one item is unlimited, scarce ones never leave a short run" {
+  for width in 3..=9 {
+    for gray in 0..=20 {
+      pattern = make(flat(width, 3, 40), three_grays(4, gray, none), min_run: 3)
+      for y in 0..3 { expect pattern.runs(y).all(run => run.length >= 3) }
+    }
+  }
+}
