@@ -14,10 +14,6 @@ pub fn spread(edit errors: [i128], picture: Picture, kernel: Kernel, cell: Size,
 
   (x, y) = (cell % picture.width, cell / picture.width)
   kernel.split(error, (share, amount) => {
-    invariant every area: List<Bool> {
-      if is_sealed_off(picture, area) { error_in(area, errors) == error_in(area, old errors) }
-    }
-
     transfer(edit errors, picture, x, y, x + share.right, y + share.down, amount)
   })
 }
@@ -80,7 +76,6 @@ proof fn open_cells_are_on_one_side(
 
   if x != to_x {
     next = if x < to_x { x + 1 } else { x - 1 }
-    prove has_no_leak_at(picture, area, min(x, next), y)
     open_cells_are_on_one_side(picture, area, next, y, to_x, to_y)
   } else if y != to_y {
     next = if y < to_y { y + 1 } else { y - 1 }

@@ -70,6 +70,7 @@ pub fn sweep(
       }
     }
 
+    // The runs so far keep the minimum, and `run` and `stretch_end` describe the one in progress.
     invariant keeps_runs(picture, choices, counts, limits, min_run)
     invariant stretch_end <= picture.shades.size
       and not is_joined(picture, max(cell, stretch_end) - 1)
