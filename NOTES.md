@@ -1,7 +1,7 @@
 # Notes
 
 ## Open questions
-- **How firm is the minimum run?** SPEC.md speaks both of "a minimum run length" and of "discouraging" short runs. We keep the minimum wherever there's room and stock for it, and never refuse a picture over it.
+- **How firm is the minimum run?** SPEC.md speaks both of "a minimum run length" and of "discouraging" short runs. We keep the minimum unless room or an item runs out, and never refuse a picture over it. When every item is limited, we don't search for an arrangement that avoids all short runs.
 - **What becomes of a share that can't be delivered,** because of an edge, a mask or a seal? We report it as leftover, and don't divide it among the other neighbors.
 - **What does a mask mean?** We take it as a hole: a masked cell gets no item, uses no stock and counts in no total.
 
@@ -11,4 +11,17 @@
 3. Every cell gets one item, a masked cell gets none, and the counts are those of the pattern.
 4. My shades add up to the pattern's shades plus the reported leftover, exactly.
 5. No error crosses a boundary that I've sealed.
-6. A run is only too short where there's no room or no stock for a longer one.
+6. A run is only too short where there's no room for a longer one, or an item has run out.
+
+## Other rules
+- Cells are chosen left to right and top to bottom, and the same input always gives the same pattern.
+- When two items match equally well, the one that's earlier in the palette wins.
+- An item that's listed twice is two swatches, each with its own stock and count.
+- Runs lie along rows only. A mask or a seal ends one as far as the minimum goes, but `runs` lists equal items on both sides of a seal as one run.
+- A share is stopped by any sealed edge inside the rectangle that has the giving and receiving cells at its corners.
+- A mask isn't a seal: a table that reaches two cells away passes error over a masked cell.
+- Sealed areas draw on one stock, so a shortage caused by one of them can change the items in another.
+- The part of a shade that's beyond the palette's range is left over in its own cell, and isn't passed on.
+- Shares are rounded as a running total in the table's reading order, with halves going away from zero.
+- A table's weights can't be negative or add up to more than its divisor. If they add up to less, the rest is left over.
+- An empty or fully masked picture needs no stock, and is accepted even with an empty palette.

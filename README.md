@@ -1,2 +1,78 @@
 # dither
-A Stet package that turns a grid of shades into a pattern of a few items, by passing each cell's rounding error to its neighbors.
+A Stet package that turns a grid of whole-number shades into a pattern of a few items, such as beads, yarns or pixels. Each cell's rounding error is passed to its neighbors, so that a few items suggest many shades. You can mask cells out, seal boundaries, limit each item's stock and ask for a minimum run length.
+
+Add it with `stet add DIR local/dither`, where DIR is this folder.
+
+```stet
+import local/dither { Picture, Swatch }
+
+fn main() {
+  var picture = Picture.new(60, 4, (x, _) => x * 100 / 59)
+  picture.mask((x, y) => x < 2 and y < 2)  // These cells get no item.
+  picture.seal_regions((x, _) => x < 30)  // No error crosses the middle.
+
+  palette = [
+    Swatch { item: '#', shade: 0 },
+    Swatch { item: '+', shade: 50, stock: 100 },
+    Swatch { item: '.', shade: 100 },
+  ]
+  pattern = dither.make(picture, palette, min_run: 2)
+
+  for y in 0..pattern.height {
+    var line = ""
+    for x in 0..pattern.width { line.push_char(pattern.item_at(x, y) else ' ') }
+    Console.print(line)
+  }
+
+  Console.print("counts {pattern.counts}, leftover {pattern.leftover}")
+}
+```
+```text
+  ##########++##++++##+++++++++++..++++++..++..++...........
+  #####++#####++###++##++##+++++##+++..++++..++...++........
+##########++###++##++..##+++++++..+++++..+++...++.....++....
+#####++#########++####++++++++++++..+++..++..++.............
+counts [68, 99, 69], leftover 32
+```
+demo/main.stet charts a moon for beads and for knitting. Build and run it with `stet run demo/main.stet`.
+
+## The calls
+(0, 0) is the top left. A shade is any Int, and an item is a value of your own type.
+
+| Call | What it does |
+|-|-|
+| `Picture.new(width, height, shade_at)`, `Picture.from_rows(rows)` | Makes a picture. Rows of different lengths fail with `UnevenRow`. |
+| `picture.mask(is_left_out)` | Leaves cells out of the pattern and its totals. |
+| `picture.seal_regions(region_of)` | Seals every border between two regions. |
+| `picture.seal_right_of(x, y)`, `picture.seal_below(x, y)` | Seals one edge of a cell, which must be in the picture. |
+| `Kernel.new(ahead: [7], below: [[3, 5, 1]], divisor: 16)` | Makes the table of each neighbor's share, or fails with `InvalidKernel`. Each row of `below` is centered under the cell. |
+| `Kernel.floyd_steinberg()`, `Kernel.jarvis()`, `Kernel.atkinson()` | The well-known tables. The first is the default. |
+| `make(picture, palette, kernel, min_run)` | Makes a pattern, or fails with `TooLittleStock`. The last two are optional. |
+| `pattern.item_at(x, y)`, `pattern.runs(y)` | Reads a cell, or a row as in "3 navy, 5 cream". |
+| `pattern.counts`, `pattern.leftover` | How many of each swatch were used, and the error left over. |
+| `pattern.choices`, `pattern.leftovers` | Each cell's position in the palette and its leftover, row by row. |
+
+Error is shared in whole numbers, so a scale such as 0 to 255 gives a smoother grain than 0 to 3.
+
+## When stock is short
+If your stock covers the pattern that you'd get with no limits, you get that pattern. Otherwise a scarce item is spread over all the places that want it, and other items are mixed to stand in for it. If no mix is dark or light enough, those shades are moved just as far as the stock requires, and the difference is in the leftover.
+
+That can take one more pass for each scarce item, so it suits a palette of dozens of items better than one of hundreds. On one machine, 1920 × 1080 cells took half a second in two unlimited items, and 4 seconds in 16 with none to spare. 200 × 200 cells in 256 items with none to spare took up to 10 seconds.
+
+## What's proved
+These are claims on `make`, for any picture, shades, stocks, table and run length. They're checked for the types of item that this project uses, and the code that chooses never sees an item.
+- No swatch is used beyond its stock.
+- A picture is refused exactly when the whole stock is less than its number of unmasked cells.
+- Every unmasked cell gets one item, a masked cell gets none, and the counts are those of the pattern.
+- The input total equals the output total plus the leftover, exactly.
+- An area that's sealed all round balances in the same way by itself, so it neither gains error nor loses any.
+- Between masks, seals and the ends of a row, the item only changes after a whole run and with room for another, unless it's an item whose stock the pattern uses up.
+- It never loops forever.
+
+## What's only tested
+- That each cell gets a good item and each neighbor its share. With no limits, that's compared with textbook error diffusion.
+- That scarce items are spread evenly, and that they leave no short runs while some item is unlimited.
+- That a seal with open ends stops the shares that would cross it, and that with unlimited stock, the shades outside a sealed shape make no difference inside it.
+- Building a picture and its masks and seals, finding where those break a row, checking a table, and reading a pattern with `item_at` and `runs`.
+
+Indexes and overflow are checked at run time. Error is kept in 128 bits, and the tests include the most extreme shades.
