@@ -1,4 +1,4 @@
-import dither { Picture, Swatch, TooLittleStock, make }
+import dither { Kernel, Pattern, Picture, Swatch, TooLittleStock, make }
 import ./helpers { chart, flat, three_grays }
 
 test "one item too few is refused" {
@@ -52,11 +52,68 @@ test "an item that's only scarce because it stands in for another is rationed to
   }
 }
 
-test "buying just what a pattern takes gives that pattern again" (shades: [i8; 30]) {
-  picture = Picture.new(6, 5, (x, y) => shades[y * 6 + x])
-  ideal = make(picture, three_grays(none, none, none))
-  bought = three_grays(ideal.counts[0], ideal.counts[1], ideal.counts[2])
-  expect make(picture, bought).choices == ideal.choices
+// How far an item's use is ahead of an even pace, at the end of each row.
+fn leads(pattern: Pattern<Char>, item: Size, per_row: Int) -> List<Int> {
+  List.filled_by(pattern.height, y => {
+    used = pattern.choices[..(y + 1) * pattern.width].count(choice => choice == item)
+    used - (y + 1) * per_row
+  })
+}
+
+test "with a minimum run, a scarce item keeps within two runs of an even pace" {
+  (min_run, per_row) = (each(1..=7), each(2, 5, 10))
+  pattern = make(flat(20, 20, 50), three_grays(none, Size(20 * per_row), none), min_run: min_run)
+
+  // It gets ahead by the rest of a run, and the slack at a row's end. It falls behind while the
+  // carried error calls for other items.
+  for lead in leads(pattern, 1, per_row) { expect -2 * min_run <= lead <= 2 * (min_run - 1) }
+}
+
+test "with a minimum run, a stand-in that's scarce too lasts to the bottom" {
+  min_run = each(1..=7)
+  pattern = make(flat(40, 20, 0), three_grays(200, 200, none), min_run: min_run)
+
+  // These are paced by the grain of a trial pattern, so they may be a row's share further off.
+  for lead in leads(pattern, each(0, 1), 10) { expect lead.abs() <= 10 + min_run }
+}
+
+test "with short stock, an empty table still passes nothing on" {
+  pattern =
+    make(flat(12, 6, 50), three_grays(none, 20, none), Kernel.new([], [], 1), min_run: each(1, 3))
+  expect pattern.counts[1] > 0
+  for cell, choice in pattern.choices {
+    expect pattern.leftovers[cell] == 50 - pattern.palette[try choice].shade
+  }
+}
+
+test "with short stock, a table that only reaches down keeps error in its column" {
+  // With 28 blacks, black only runs short once it has to stand in for gray.
+  palette = three_grays(each(400, 28), 20, none)
+  pattern = make(flat(12, 6, 40), palette, Kernel.new([], [[1]], 1), min_run: each(1, 3))
+  for x in 0..12 {
+    column = List.filled_by(6, y => y * 12 + x)
+    shown = column.filter_map(cell => pattern.choices[cell]).sum(item => palette[item].shade)
+    expect column.sum(cell => pattern.leftovers[cell]) == 6 * 40 - shown
+  }
+}
+
+type Spare = Int where 0 <= it <= 3
+
+test "buying at least what a pattern takes gives that pattern again" (
+  shades: [i8; 40],
+  spares: [Spare; 3],
+) {
+  picture = Picture.new(8, 5, (x, y) => shades[y * 8 + x])
+  for kernel in [Kernel.floyd_steinberg(), Kernel.atkinson()] {
+    for min_run in 1..=4 {
+      ideal = make(picture, three_grays(none, none, none), kernel, min_run)
+      for extra in [[0, 0, 0], spares] {
+        stocks = List.filled_by(3, item => Size(ideal.counts[item] + extra[item]))
+        again = make(picture, three_grays(stocks[0], stocks[1], stocks[2]), kernel, min_run)
+        expect again.choices == ideal.choices and again.leftovers == ideal.leftovers
+      }
+    }
+  }
 }
 
 test "a shortage of black doesn't smear into the light area below" {
