@@ -1,0 +1,80 @@
+// Makes small jobs that use every feature at once.
+
+import dither { Kernel, Pattern, Picture, RunLength, Swatch, make }
+import random
+
+// All that a user gives the package, as plain values. The lists of cells are row by row.
+pub data Job {
+  width: Size,
+  height: Size,
+  shades: List<Int?>,
+  sealed_right: List<Bool>,
+  sealed_below: List<Bool>,
+  levels: List<Int>,
+  stocks: List<Size?>,
+  table: List<List<Int>>,  // The first row is the weights ahead of the cell.
+  divisor: Int,
+  min_run: RunLength,
+}
+
+// The stock is always enough to fill the picture, and often only just.
+pub fn any_job(edit rng: random.Rng) -> Job {
+  (width, height) = (Size(1 + rng.below(9)), Size(1 + rng.below(4)))
+  cells = width * height
+
+  // A coarse scale makes ties common. Some of the shades are beyond any palette.
+  scale = [4, 12, 256][rng.below(3)]
+  (mask_rate, seal_rate) = (rng.below(3), rng.below(3))
+  shades = List.filled_by(cells, _ => {
+    if rng.below(10) < mask_rate { none } else { some(rng.below(scale + 2) - 1) }
+  })
+
+  levels = List.filled_by(1 + rng.below(4), _ => Int(rng.below(scale)))
+  var stocks = List.filled(levels.size, Size(0))
+  for _ in 0..shades.count(shade => shade is not none) + [0, 0, 2, 9][rng.below(4)] {
+    stocks[rng.below(levels.size)] += 1
+  }
+
+  table = List.filled_by(1 + rng.below(4), row => {
+    List.filled_by(
+      if row == 0 { rng.below(4) } else { 1 + 2 * rng.below(4) },
+      _ => Int(rng.below(4)),
+    )
+  })
+
+  unlimited_rate = [0, 0, 1, 3][rng.below(4)]
+  Job {
+    width,
+    height,
+    shades,
+    sealed_right: List.filled_by(cells, _ => rng.below(12) < seal_rate),
+    sealed_below: List.filled_by(cells, _ => rng.below(12) < seal_rate),
+    levels,
+    stocks: stocks.map(stock => if rng.below(3) < unlimited_rate { none } else { some(stock) }),
+    table,
+    divisor: max(table.sum(row => row.sum()) + rng.below(2), 1),
+    min_run: RunLength(1 + rng.below(4)),
+  }
+}
+
+pub fn Job.picture(self) -> Picture {
+  var picture = Picture.new(@width, @height, (x, y) => @shades[y * @width + x] else 0)
+  picture.mask((x, y) => @shades[y * @width + x] is none)
+  for cell in 0..@shades.size {
+    if @sealed_right[cell] { picture.seal_right_of(cell % @width, cell / @width) }
+    if @sealed_below[cell] { picture.seal_below(cell % @width, cell / @width) }
+  }
+
+  picture
+}
+
+// Each item is its own position in the palette.
+pub fn Job.pattern(self) -> Pattern<Int> {
+  palette = List.filled_by(@levels.size, item => Swatch {
+    item: Int(item),
+    shade: @levels[item],
+    stock: @stocks[item],
+  })
+
+  make(@picture(), palette, Kernel.new(@table[0], @table[1..], @divisor), @min_run)
+}

@@ -1,0 +1,188 @@
+// Compares the package with a slow, plain version of all of it, which shares none of its code.
+
+import random
+import ./jobs { Job, any_job }
+
+data Outcome { choices: List<Size?>, leftovers: List<i128> }
+
+// An item that has no limit, or else the cell at which each unit of its stock is due.
+type Schedule = List<Int>?
+
+fn plain_pattern(job: Job) -> Outcome {
+  var schedules = List<Schedule>.filled(job.levels.size, none)
+  ideal = plain_sweep(job, aims(job, job.stocks.map(_ => none)), schedules)
+  if overdrawn(job, ideal).is_empty() { return ideal }
+
+  fitted = aims(job, job.stocks)
+  loop {
+    trial = plain_sweep(job, fitted, schedules)
+    scarce = overdrawn(job, trial)
+    if scarce.is_empty() { return trial }
+    for (item, stock) in scarce {
+      cells = List.filled_by(job.shades.size, cell => Int(cell))
+      wanted_at = cells.filter(cell => trial.choices[cell] == item)
+      schedules[item] = List.filled_by(stock, nth => wanted_at[nth * wanted_at.size / stock])
+    }
+  }
+}
+
+// Returns each item that's used beyond its stock, with that stock.
+fn overdrawn(job: Job, outcome: Outcome) -> List<(Int, Int)> {
+  List
+    .filled_by(job.stocks.size, item => (item, job.stocks[item] else job.shades.size))
+    .filter(((item, stock)) => outcome.choices.count(choice => choice == item) > stock)
+}
+
+// Returns the shade that each cell aims for. A masked cell's means nothing.
+fn aims(job: Job, stocks: [Size?]) -> List<Int> {
+  var supply = List<Int>()
+  for item, level in job.levels { supply.grow_by(stocks[item] else job.shades.size, level) }
+
+  up = rises(job.shades, supply)
+  down = rises(job.shades.map(cell => cell.map(shade => -shade)), supply.map(level => -level))
+  List.filled_by(job.shades.size, cell => (job.shades[cell] else 0) + up[cell] - down[cell])
+}
+
+// A multiple of any number of cells that a job can have, which makes every mean a whole number.
+const unit: i128 = 144_403_552_893_600
+
+// Pairs the darkest cells with the darkest items, and smooths the differences by the textbook's
+// "min-max" formula, so that no cell rises further than a darker one.
+fn rises(shades: [Int?], supply: [Int]) -> List<Int> {
+  (cells, items) = (shades.filter_map(shade => shade).sorted(), supply.sorted())
+  var totals: List<Int> = [0]
+  for at, shade in cells { totals.push(totals[at] + items[at] - shade) }
+
+  var earlier = List<i128>()
+  shades.map(cell => {
+    at = cells.find(cell else return 0) else panic("a shade is missing")
+    var rise = i128.max_value()
+    for first in 0..=at {
+      var most: i128 = 0
+      for end in at + 1..=cells.size {
+        most = max(most, unit * (totals[end] - totals[first]) / (end - first))
+      }
+
+      rise = min(rise, most)
+    }
+
+    // Cells with the same rise take turns to round up.
+    turn = earlier.count(other => other == rise)
+    earlier.push(rise)
+    Int(rise * (turn + 1) / unit - rise * turn / unit)
+  })
+}
+
+fn plain_sweep(job: Job, aimed: [Int], schedules: [Schedule]) -> Outcome {
+  var choices = List<Size?>(), wanted = copy aimed
+  var leftovers = List.filled(job.shades.size, i128(0))
+  for cell, input in job.shades {
+    shade = input else {
+      choices.push(none)
+      continue
+    }
+
+    item = plain_choice(job, choices, wanted, schedules)
+    choices.push(item)
+    leftovers[cell] += shade - job.levels[item]
+    for (to, amount) in shares(job, cell, wanted[cell] - job.levels[item]) {
+      wanted[to] += amount
+      leftovers[to] += amount
+      leftovers[cell] -= amount
+    }
+  }
+
+  Outcome { choices, leftovers }
+}
+
+fn joins_next(job: Job, cell: Int) -> Bool {
+  cell >= 0
+    and cell % job.width + 1 < job.width
+    and not job.sealed_right[cell]
+    and job.shades[cell..cell + 2].all(shade => shade is not none)
+}
+
+// Chooses for the cell after `choices`.
+fn plain_choice(job: Job, choices: [Size?], wanted: [Int], schedules: [Schedule]) -> Size {
+  cell = choices.size
+  current = if joins_next(job, cell - 1) { choices[cell - 1] } else { none }
+  var room = 1, length = 0
+  while joins_next(job, cell + room - 1) { room += 1 }
+  while joins_next(job, cell - length - 1) and choices[cell - length - 1] == current { length += 1 }
+
+  // Each item that's left is listed with what counts against it, worst first.
+  ahead = wanted[cell..cell + min(room, job.min_run)]
+  var options = List<((Bool, Bool, Int), Size)>()
+  for item, level in job.levels {
+    used = choices.count(choice => choice == item)
+    due_at = if schedules[item] is some(schedule) {
+      copy schedule[used..]
+    } else {
+      List.filled(room, 0)
+    }
+
+    if due_at.is_empty() { continue }
+    if item == current and (length < job.min_run or room < job.min_run) { return item }
+
+    var needed = if item == current { 1 } else { Int(job.min_run) }
+    if needed + job.min_run > room { needed = room }
+    miss = ahead.sum(shade => shade - level).abs()
+    options.push(((due_at.size < needed, due_at[0] > cell, miss), item))
+  }
+
+  (_, best) = options.min() else panic("no item is left")
+  for ((is_short, is_early, _), item) in options {
+    is_nearer = (ahead[0] - job.levels[item]).abs() < (ahead[0] - job.levels[best]).abs()
+    if item == current and is_nearer and not is_short and not is_early { return item }
+  }
+
+  best
+}
+
+// Returns each cell that gets some of a cell's error, and how much.
+fn shares(job: Job, cell: Int, error: Int) -> List<(Int, Int)> {
+  (x, y) = (cell % job.width, cell / job.width)
+  var shares = List<(Int, Int)>(), total = 0
+  for down, row in job.table {
+    for column, weight in row {
+      before = part(error, total, job.divisor)
+      total += weight
+      (to_x, to_y) = (x + if down == 0 { column + 1 } else { column - row.size / 2 }, y + down)
+      if not (0 <= to_x < job.width and to_y < job.height) { continue }
+
+      to = to_y * job.width + to_x
+      if job.shades[to] is none or has_seal(job, min(x, to_x), max(x, to_x), y, to_y) { continue }
+      shares.push((to, part(error, total, job.divisor) - before))
+    }
+  }
+
+  shares
+}
+
+fn part(error: Int, weight: Int, divisor: Int) -> Int {
+  error.sign() * ((2 * error.abs() * weight + divisor) / (2 * divisor))
+}
+
+fn has_seal(job: Job, left: Int, right: Int, top: Int, bottom: Int) -> Bool {
+  for y in top..=bottom {
+    row = y * job.width
+    if job.sealed_right[row + left..row + right].has(true) { return true }
+    if y < bottom and job.sealed_below[row + left..row + right + 1].has(true) { return true }
+  }
+
+  false
+}
+
+fn compare(seed: u64, jobs: Int) {
+  var rng = random.new(seed)
+  for _ in 0..jobs {
+    job = any_job(edit rng)
+    (pattern, plain) = (job.pattern(), plain_pattern(job))
+    expect pattern.choices == plain.choices
+    expect pattern.leftovers == plain.leftovers
+  }
+}
+
+test "a thousand jobs come out as they do in the plain version" { compare(u64(each(0..20)), 50) }
+
+test "any job comes out as it does in the plain version" (seed: u64) { compare(seed, 2) }
