@@ -37,6 +37,9 @@ pub type Pattern<Item: Owned> {
   // The picture's total shade minus the pattern's, which may be too large for an Int.
   pub readonly leftover: i128,
 } where choices.size == width * height
+  claim every choice in @choices {
+    if choice is some(item) { item < @palette.size }
+  }
 
 // The picture has `needed` cells to fill, and the whole palette has only `available` items.
 pub data TooLittleStock { needed: Size, available: Size }
@@ -125,8 +128,19 @@ pub spec fn levels_of<Item: Owned>(palette: [Swatch<Item>]) -> [Int] {
   palette.map(swatch => swatch.shade)
 }
 
+pub spec fn Pattern.choice_at(self, x: Int, y: Int) -> Size? {
+  if 0 <= x < @width and 0 <= y < @height { @choices[y * @width + x] } else { none }
+}
+
 // Returns none for a cell that's masked or outside the pattern.
 pub fn Pattern.item_at(self, x: Int, y: Int) -> read Item? {
+  claim never panics
+  claim if @choice_at(x, y) is some(choice) {
+    result is some(item) and identical(item, @palette[choice].item)
+  } else {
+    result is none
+  }
+
   if not (0 <= x < @width and 0 <= y < @height) { return none }
   @palette[try @choices[y * @width + x]].item
 }
@@ -134,18 +148,52 @@ pub fn Pattern.item_at(self, x: Int, y: Int) -> read Item? {
 // Some cells side by side that all have one item, the first of them in column `x`.
 pub data Run<Item: Owned> { item: Item, x: Size, length: Size }
 
+// The run's cells all have one swatch, whose item it names, and the cells at either side don't.
+pub spec fn Pattern.has_run(self, run: Run<Item>, y: Int) -> Bool {
+  @choice_at(run.x, y) is some(choice)
+    and choice < @palette.size
+    and identical(run.item, @palette[choice].item)
+    and run.length >= 1
+    and (every x in run.x..run.x + run.length { @choice_at(x, y) == choice })
+    and @choice_at(run.x - 1, y) != choice
+    and @choice_at(run.x + run.length, y) != choice
+}
+
 // Lists a row from left to right as a knitter would read it, as in "3 navy, 5 cream". A masked cell
 // leaves a gap between two runs, and a row that's outside the pattern has no runs.
 pub fn Pattern.runs<Item: Owned + Copy>(self, y: Int) -> List<Run<Item>> {
+  claim never panics
+
+  // Each run is a whole one of that row, they're in order, and no cell with an item is left out.
+  claim every run in result { @has_run(run, y) }
+  claim every at in 1..result.size { result[at - 1].x + result[at - 1].length <= result[at].x }
+  claim every x in 0..@width {
+    if @choice_at(x, y) is not none {
+      any run in result { run.x <= x < run.x + run.length }
+    }
+  }
+
   if not (0 <= y < @height) { return [] }
 
+  row = @choices[y * @width..(y + 1) * @width]
+  prove every x in 0..@width { @choice_at(x, y) == row[x] }
   var runs = List<Run<Item>>(), x: Size = 0
-  for cells in @choices[y * @width..(y + 1) * @width].chunks_by(choice => choice) {
-    if cells[0] is some(choice) {
-      runs.push(Run { item: @palette[choice].item, x, length: cells.size })
+  while x < row.size {
+    invariant x <= row.size and (x == 0 or x == row.size or row[x - 1] != row[x])
+    invariant every run in runs { @has_run(run, y) and run.x + run.length <= x }
+    invariant every at in 1..runs.size { runs[at - 1].x + runs[at - 1].length <= runs[at].x }
+    invariant every done in 0..x {
+      if row[done] is not none {
+        any run in runs { run.x <= done < run.x + run.length }
+      }
     }
 
-    x += cells.size
+    decreases row.size - x
+
+    length = row[x..].find_where(choice => choice != row[x]) else (row.size - x)
+    prove every cell in x..x + length { row[cell] == row[x] }
+    if row[x] is some(choice) { runs.push(Run { item: @palette[choice].item, x, length }) }
+    x += length
   }
 
   runs
