@@ -20,12 +20,24 @@ pub UnevenRow is Shown {
 
 // Makes a picture by calling `shade_at(x, y)` for each cell.
 pub fn Picture.new(width: Size, height: Size, shade_at: fn(Int, Int) -> Int) -> Picture {
+  claim result.width == width and result.height == height and result.has_no_seals()
+  claim every y in 0..height {
+    every x in 0..width { result.shade_at(x, y) == shade_at(x, y) }
+  }
+
   shades = List.filled_by(width * height, cell => some(shade_at(cell % width, cell / width)))
   Picture { width, height, shades, seals: List.filled(width * height, Seals {}) }
 }
 
 // Makes a picture from its rows, top first.
 pub fn Picture.from_rows(rows: [List<Int>]) -> Picture fails UnevenRow {
+  claim fails == rows.any(row => row.size != rows[0].size)
+  claim if succeeds {
+    result.height == rows.size and result.has_no_seals() and every y, row in rows {
+      result.width == row.size and every x, shade in row { result.shade_at(x, y) == shade }
+    }
+  }
+
   width = rows.first()?.size else 0
   if rows.find_where(row => row.size != width) is some(row) { fail UnevenRow { row } }
   Picture.new(width, rows.size, (x, y) => rows[y][x])
@@ -49,6 +61,13 @@ pub fn Picture.shade_at(self, x: Int, y: Int) -> Int? {
 // Leaves out each cell for which `is_left_out(x, y)` is true, as well as any that were masked
 // before. A masked cell gets no item and no error.
 pub fn Picture.mask(edit self, is_left_out: fn(Int, Int) -> Bool) {
+  claim identical(self, Picture { ..old self, shades: @shades })
+  claim every y in 0..@height {
+    every x in 0..@width {
+      @shade_at(x, y) == if is_left_out(x, y) { none } else { (old self).shade_at(x, y) }
+    }
+  }
+
   for cell in 0..@shades.size {
     if is_left_out(cell % @width, cell / @width) { @shades[cell] = none }
   }
@@ -60,6 +79,14 @@ pub fn Picture.items_needed(self) -> Size { @shades.count(shade => shade is not 
 // Seals the edge between a cell and the one to its right.
 pub fn Picture.seal_right_of(edit self, x: Int, y: Int) {
   require @has_cell(x, y)
+  claim identical(self, Picture { ..old self, seals: @seals })
+  claim every row in 0..@height {
+    every column in 0..@width {
+      @is_sealed_right_of(column, row)
+          == ((old self).is_sealed_right_of(column, row) or (column, row) == (x, y))
+        and @is_sealed_below(column, row) == ((old self).is_sealed_below(column, row))
+    }
+  }
 
   @seals[@position(x, y)].right = true
 }
@@ -67,6 +94,14 @@ pub fn Picture.seal_right_of(edit self, x: Int, y: Int) {
 // Seals the edge between a cell and the one below it.
 pub fn Picture.seal_below(edit self, x: Int, y: Int) {
   require @has_cell(x, y)
+  claim identical(self, Picture { ..old self, seals: @seals })
+  claim every row in 0..@height {
+    every column in 0..@width {
+      @is_sealed_right_of(column, row) == ((old self).is_sealed_right_of(column, row))
+        and @is_sealed_below(column, row)
+          == ((old self).is_sealed_below(column, row) or (column, row) == (x, y))
+    }
+  }
 
   @seals[@position(x, y)].below = true
 }
@@ -74,12 +109,24 @@ pub fn Picture.seal_below(edit self, x: Int, y: Int) {
 // Seals each edge between two cells for which `region_of(x, y)` differs. To seal the outline of one
 // shape, return whether the cell is inside it. Earlier seals stay.
 pub fn Picture.seal_regions<Region: Equal>(edit self, region_of: fn(Int, Int) -> Region) {
-  for y in 0..@height {
-    for x in 0..@width {
-      region = region_of(x, y)
-      if x + 1 < @width and region_of(x + 1, y) != region { @seal_right_of(x, y) }
-      if y + 1 < @height and region_of(x, y + 1) != region { @seal_below(x, y) }
+  claim identical(self, Picture { ..old self, seals: @seals })
+  claim every y in 0..@height {
+    every x in 0..@width {
+      @is_sealed_right_of(x, y)
+          == ((old self).is_sealed_right_of(x, y)
+            or (x + 1 < @width and region_of(x + 1, y) != region_of(x, y)))
+        and @is_sealed_below(x, y)
+          == ((old self).is_sealed_below(x, y)
+            or (y + 1 < @height and region_of(x, y + 1) != region_of(x, y)))
     }
+  }
+
+  for cell in 0..@seals.size {
+    (x, y) = (cell % @width, cell / @width)
+    region = region_of(x, y)
+    edit seals = @seals[cell]
+    if x + 1 < @width and region_of(x + 1, y) != region { seals.right = true }
+    if y + 1 < @height and region_of(x, y + 1) != region { seals.below = true }
   }
 }
 
@@ -89,6 +136,12 @@ pub fn Picture.is_sealed_right_of(self, x: Int, y: Int) -> Bool {
 
 pub fn Picture.is_sealed_below(self, x: Int, y: Int) -> Bool {
   @has_cell(x, y) and @seals[@position(x, y)].below
+}
+
+pub spec fn Picture.has_no_seals(self) -> Bool {
+  every y in 0..@height {
+    every x in 0..@width { not @is_sealed_right_of(x, y) and not @is_sealed_below(x, y) }
+  }
 }
 
 // Whether no edge is sealed inside the rectangle that has these two cells at its corners. Looking
@@ -108,6 +161,17 @@ pub fn Picture.is_open_between(self, x: Int, y: Int, to_x: Int, to_y: Int) -> Bo
 // Whether a run can go on from the cell at this position to the next: they're in the same row,
 // neither is masked, and there's no seal between them.
 pub fn Picture.is_joined_to_next(self, cell: Int) -> Bool {
+  claim every y in 0..@height {
+    every x in 0..@width {
+      if cell == y * @width + x {
+        result
+          == (@shade_at(x, y) is not none
+            and @shade_at(x + 1, y) is not none
+            and not @is_sealed_right_of(x, y))
+      }
+    }
+  }
+
   0 <= cell < @shades.size - 1
     and (cell + 1) % @width != 0
     and @shades[cell] is not none

@@ -12,6 +12,8 @@ test "a cell past the end of a row isn't in the next one" {
 }
 
 expect Picture.from_rows([[1, 2], [3, 4], [5]]) fails UnevenRow { row: 2 }
+expect Picture.from_rows([[1], [2, 3], []]) fails UnevenRow { row: 1 }
+expect "{UnevenRow { row: 2 }}" == "row 2 isn't the same length as row 0"
 expect Picture.from_rows([]).items_needed() == 0
 expect Picture.from_rows([[], []]).height == 2
 
