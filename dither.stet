@@ -100,11 +100,10 @@ pub fn make<Item: Owned + Copy>(
     }
   }
 
-  // A run is only cut short by a row's end, a mask, a seal or the end of an item's stock.
+  // A run is only cut short by a row's end, a mask or a seal, or where it uses the last of its item
+  // and every other item is nearly gone too.
   spec limits = palette.map(swatch => swatch.stock else picture.items_needed())
-  claim if succeeds {
-    keeps_runs(picture, result.choices, result.counts, limits, min_run)
-  }
+  claim if succeeds { keeps_runs(picture, result.choices, limits, min_run) }
 
   // Having no limit is the same as having enough for every cell.
   needed = picture.items_needed()

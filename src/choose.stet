@@ -31,6 +31,11 @@ pub fn Shelf.has(self, item: Size, quantity: Int = 1) -> Bool {
   item < @levels.size and @rations[item].limit - @counts[item] >= quantity
 }
 
+// Whether there's enough of an item for all the cells that choosing it here would commit it to.
+pub fn Shelf.can_finish(self, item: Size, place: Place) -> Bool {
+  @has(item, place.commitment(item))
+}
+
 fn Shelf.is_due(self, item: Size, cell: Size) -> Bool { @rations[item].is_due(@counts[item], cell) }
 
 // Chooses for a cell where a new run may start. `wanted` has the shades, with their carried error,
@@ -39,6 +44,9 @@ pub fn Shelf.choose(self, wanted: [i128], place: Place) -> Size {
   require not wanted.is_empty()
   proved require any item in 0..@levels.size { @has(item) }
   claim @has(result)
+  claim every item in 0..@levels.size {
+    if @can_finish(item, place) { @can_finish(result, place) }
+  }
 
   best = @nearest(wanted, place)
 
@@ -46,7 +54,7 @@ pub fn Shelf.choose(self, wanted: [i128], place: Place) -> Size {
   // prevent that, the current item stays for as long as it's the better match for the cell itself.
   current = place.run?.item else return best
   is_nearer = (wanted[0] - @levels[current]).abs() < (wanted[0] - @levels[best]).abs()
-  can_stay = @has(current, place.commitment(current)) and @is_due(current, place.cell)
+  can_stay = @can_finish(current, place) and @is_due(current, place.cell)
   if is_nearer and can_stay { current } else { best }
 }
 
@@ -55,15 +63,26 @@ pub fn Shelf.choose(self, wanted: [i128], place: Place) -> Size {
 fn Shelf.nearest(self, wanted: [i128], place: Place) -> Size {
   proved require any item in 0..@levels.size { @has(item) }
   claim @has(result)
+  claim every item in 0..@levels.size {
+    if @can_finish(item, place) { @can_finish(result, place) }
+  }
 
   total = wanted.sum()
   var best: (Size, (Bool, Bool, i128))? = none
   for item, level in @levels {
-    invariant if best is some((chosen, _)) { @has(chosen) }
+    invariant if best is some((chosen, least)) {
+      @has(chosen) and least.0 == not @can_finish(chosen, place)
+    }
+
+    invariant every earlier in 0..item {
+      if @has(earlier) {
+        best is some((_, least)) and (not least.0 or not @can_finish(earlier, place))
+      }
+    }
 
     if not @has(item) { continue }
     distance = (total - i128(level) * wanted.size).abs()
-    rank = (not @has(item, place.commitment(item)), not @is_due(item, place.cell), distance)
+    rank = (not @can_finish(item, place), not @is_due(item, place.cell), distance)
     if best is some((_, least)) and least <= rank { continue }
     best = (item, rank)
   }

@@ -21,7 +21,7 @@ pub fn within_stock(
   proved require stocks.sum() >= picture.items_needed()
   claim result.accounts_for(picture, levels)
   claim every item, count in result.counts { count <= stocks[item] }
-  claim keeps_runs(picture, result.choices, result.counts, stocks, min_run)
+  claim keeps_runs(picture, result.choices, stocks, min_run)
 
   needed = picture.items_needed()
   plenty: List<Size> = stocks.map(stock => max(stock, needed))

@@ -58,33 +58,37 @@ pub spec fn difference_in(area: [Bool], shades: [Int?], choices: [Size?], levels
     + if is_in(area, cell) { input - output_shade(choices[cell], levels) } else { 0 }
 }
 
-// Wherever the item changes between two joined cells, either the first item is all used, or it has
-// had a whole run and there's room for another.
-pub spec fn keeps_runs(
-  picture: Picture,
-  choices: [Size?],
-  counts: [Size],
-  stocks: [Size],
-  min_run: Int,
-) -> Bool {
+// Wherever the item changes between two joined cells, the first item has had a whole run and
+// there's room for another, unless the stock has run out right there.
+pub spec fn keeps_runs(picture: Picture, choices: [Size?], stocks: [Size], min_run: Int) -> Bool {
   every last in 0..choices.size - 1 {
     if is_joined(picture, last) and choices[last] != choices[last + 1] {
-      is_all_used(choices[last], counts, stocks)
-        or (ends_whole_run(picture, choices, last, min_run)
-          and has_room(picture, last + 1, min_run))
+      (ends_whole_run(picture, choices, last, min_run) and has_room(picture, last + 1, min_run))
+        or runs_out(picture, choices[..last + 1], stocks, min_run)
     }
   }
 }
 
-pub spec fn is_joined(picture: Picture, cell: Int) -> Bool {
-  0 <= cell < picture.shades.size and picture.is_joined_to_next(cell)
+// The last of these choices uses up its item, and no other item could have done better, because
+// each one is limited and has too few left for a run. Near the end of a stretch, a run may have to
+// be almost twice as long, to take up the slack.
+pub spec fn runs_out(picture: Picture, choices: [Size?], stocks: [Size], min_run: Int) -> Bool {
+  longest = 2 * min_run - 1
+  enough = if has_room(picture, choices.size, longest) { min_run } else { longest }
+  choices.size > 0 and every item, stock in stocks {
+    left = stock - times_used(choices, item)
+    stock < picture.items_needed()
+      and left < enough
+      and (choices[choices.size - 1] != item or left <= 0)
+  }
 }
 
-pub spec fn is_all_used(choice: Size?, counts: [Size], stocks: [Size]) -> Bool {
-  choice is some(item)
-    and item < counts.size
-    and item < stocks.size
-    and counts[item] >= stocks[item]
+pub spec fn times_used(choices: [Size?], item: Int) -> Int {
+  choices.count(choice => choice == item)
+}
+
+pub spec fn is_joined(picture: Picture, cell: Int) -> Bool {
+  0 <= cell < picture.shades.size and picture.is_joined_to_next(cell)
 }
 
 pub spec fn ends_whole_run(picture: Picture, choices: [Size?], last: Int, length: Int) -> Bool {

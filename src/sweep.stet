@@ -51,7 +51,7 @@ pub fn sweep(
   claim every item, count in result.counts { count <= rations[item].limit }
 
   spec limits = rations.map(ration => ration.limit)
-  claim keeps_runs(picture, result.choices, result.counts, limits, min_run)
+  claim keeps_runs(picture, result.choices, limits, min_run)
 
   var choices = List<Size?>(), counts = List.filled(levels.size, Size(0))
   var run: Run? = none, stretch_end: Size = 0, wanted = List<i128>()
@@ -71,7 +71,7 @@ pub fn sweep(
     }
 
     // The runs so far keep the minimum, and `run` and `stretch_end` describe the one in progress.
-    invariant keeps_runs(picture, choices, counts, limits, min_run)
+    invariant keeps_runs(picture, choices, limits, min_run)
     invariant stretch_end <= picture.shades.size
       and not is_joined(picture, max(cell, stretch_end) - 1)
     invariant if cell < stretch_end {
@@ -82,6 +82,16 @@ pub fn sweep(
         and has_room(picture, cell - 1, stretch_end - cell + 1)
     }
 
+    // The run in progress can be finished, unless no item had enough for one when it was chosen.
+    invariant if cell < stretch_end and run is some(current) {
+      room = stretch_end - cell
+      enough = if room >= 2 * min_run - 1 { min_run } else { 2 * min_run - 1 }
+      limits[current.item] - counts[current.item] >= still_owed(current.length, room, min_run)
+        or every item, limit in limits {
+          limit < picture.items_needed() and limit - counts[item] < enough
+        }
+    }
+
     shade = input else {
       choices.push(none)
       continue
@@ -90,6 +100,8 @@ pub fn sweep(
     if cell >= stretch_end { (run, stretch_end) = (none, end_of_stretch(picture, cell)) }
     place = Place { cell, room: stretch_end - cell, run, min_run }
     shelf = Shelf { levels, rations, counts }
+    proof stretch_needs_items(picture, cell, place.room)
+    prove every count in counts { count + place.room <= picture.items_needed() }
     item = if place.unfinished_item() is some(unfinished) and shelf.has(unfinished) {
       unfinished
     } else {
@@ -113,6 +125,21 @@ pub fn sweep(
   }
 
   Draft { choices, counts, leftovers: errors }
+}
+
+// How many more cells a run of this length has to fill, with `room` cells left in its stretch.
+spec fn still_owed(length: Int, room: Int, min_run: Int) -> Int {
+  least = max(min_run - length, 0)
+  if room - least < min_run { room } else { least }
+}
+
+proof fn stretch_needs_items(picture: Picture, first: Size, length: Int) {
+  require first < picture.shades.size and picture.shades[first] is not none
+  require length >= 1 and has_room(picture, first, length)
+  decreases length
+  claim picture.shades[..first].count(shade => shade is not none) + length <= picture.items_needed()
+
+  if length > 1 { stretch_needs_items(picture, first + 1, length - 1) }
 }
 
 fn wanted_at(targets: [Int?], errors: [i128], cell: Size) -> i128 {

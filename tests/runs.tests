@@ -1,5 +1,7 @@
 import dither { Kernel, Picture, make }
+import random
 import ./helpers { black_and_white, chart, flat, three_grays }
+import ./jobs { any_job }
 
 test "a middle gray is made of whole runs, and the last takes up the slack" {
   pattern = make(flat(14, 1, 50), black_and_white(), Kernel.new([1], [], 1), min_run: 3)
@@ -55,5 +57,37 @@ test "while one item is unlimited, scarce ones never leave a short run" {
       pattern = make(flat(width, 3, 40), three_grays(4, gray, none), min_run: 3)
       for y in 0..3 { expect pattern.runs(y).all(run => run.length >= 3) }
     }
+  }
+}
+
+test "an item that's used up later has whole runs until then" {
+  pattern = make(flat(9, 4, 50), three_grays(13, 10, 13), min_run: 3)
+  expect pattern.counts == [13, 10, 13]
+  for y in 0..3 { expect pattern.runs(y).all(run => run.length >= 3) }
+}
+
+test "a run is only short where an item has just run out, and the rest nearly have" (seed: u64) {
+  var rng = random.new(seed)
+  job = any_job(edit rng)
+  choices = job.pattern().choices
+  var start = 0, may_be_short = true
+  for cell, choice in choices {
+    is_joined = choice is not none
+      and (cell + 1) % job.width != 0
+      and choices[cell + 1] is not none
+      and not job.sealed_right[cell]
+    if is_joined and choices[cell + 1] == choice { continue }
+
+    left = List.filled_by(job.stocks.size, item => {
+      (job.stocks[item] else 1000) - choices[..cell + 1].count(other => other == item)
+    })
+
+    // A short run either ends with its item, or fills what's left of a stretch.
+    runs_out = choice is some(item) and left[item] == 0 and left.all(n => n < 2 * job.min_run - 1)
+    if cell + 1 - start < job.min_run {
+      expect if is_joined { runs_out } else { may_be_short }
+    }
+
+    (start, may_be_short) = (cell + 1, not is_joined or runs_out)
   }
 }
