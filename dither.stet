@@ -74,6 +74,7 @@ pub fn make<Item: Owned + Copy>(
       and fills(picture, result.choices, palette.size)
       and result.counts.size == palette.size
       and are_counts_of(result.counts, result.choices)
+      and result.counts.sum() == picture.items_needed()
   }
 
   // No item is used beyond its stock.
@@ -105,6 +106,16 @@ pub fn make<Item: Owned + Copy>(
   spec limits = palette.map(swatch => swatch.stock else picture.items_needed())
   claim if succeeds { keeps_runs(picture, result.choices, limits, min_run) }
 
+  // A stock that covers the ideal pattern gets that pattern.
+  claim if succeeds {
+    ideal = plan.without_limits(picture, levels_of(palette), kernel, min_run)
+    if has_no_limits(palette) or covers(palette, ideal.counts) {
+      result.choices == ideal.choices
+        and result.counts == ideal.counts
+        and result.leftovers == ideal.leftovers
+    }
+  }
+
   // Having no limit is the same as having enough for every cell.
   needed = picture.items_needed()
   stocks = palette.map(swatch => swatch.stock else needed)
@@ -125,6 +136,17 @@ pub fn make<Item: Owned + Copy>(
 
 pub spec fn levels_of<Item: Owned>(palette: [Swatch<Item>]) -> [Int] {
   palette.map(swatch => swatch.shade)
+}
+
+pub spec fn has_no_limits<Item: Owned>(palette: [Swatch<Item>]) -> Bool {
+  every swatch in palette { swatch.stock is none }
+}
+
+// The palette has at least this many of each item.
+pub spec fn covers<Item: Owned>(palette: [Swatch<Item>], counts: [Size]) -> Bool {
+  counts.size == palette.size and every item, swatch in palette {
+    if swatch.stock is some(stock) { counts[item] <= stock }
+  }
 }
 
 pub spec fn Pattern.choice_at(self, x: Int, y: Int) -> Size? {

@@ -23,16 +23,16 @@ pub fn within_stock(
   claim every item, count in result.counts { count <= stocks[item] }
   claim keeps_runs(picture, result.choices, stocks, min_run)
 
-  needed = picture.items_needed()
-  plenty: List<Size> = stocks.map(stock => max(stock, needed))
-  var rations = plenty.map(limit => Ration { limit })
-
   // A stock that covers the ideal pattern mustn't change it.
-  in_range = tone.targets(picture.shades, levels, plenty)
-  proof limits_cover_stocks(rations, stocks)
-  ideal = sweep(picture, in_range, levels, rations, kernel, min_run)
+  claim if is_covered(without_limits(picture, levels, kernel, min_run), stocks) {
+    result == without_limits(picture, levels, kernel, min_run)
+  }
+
+  ideal = without_limits(picture, levels, kernel, min_run)
   if is_covered(ideal, stocks) { return ideal }
 
+  needed = picture.items_needed()
+  var rations = stocks.map(stock => Ration { limit: max(stock, needed) })
   targets = tone.targets(picture.shades, levels, stocks)
   loop {
     invariant rations.size == stocks.size
@@ -44,6 +44,22 @@ pub fn within_stock(
     if is_covered(draft, stocks) { return draft }
     ration_overdrawn(edit rations, stocks, draft)
   }
+}
+
+// Returns the ideal pattern, which doesn't depend on the stocks.
+pub fn without_limits(
+  picture: Picture,
+  levels: [Int],
+  kernel: Kernel,
+  min_run: RunLength,
+) -> Draft {
+  require not levels.is_empty() or picture.items_needed() == 0
+  claim result.accounts_for(picture, levels)
+  claim every count in result.counts { count <= picture.items_needed() }
+  claim keeps_runs(picture, result.choices, levels.map(_ => picture.items_needed()), min_run)
+
+  rations = List.filled(levels.size, Ration { limit: picture.items_needed() })
+  sweep(picture, tone.in_range(picture.shades, levels), levels, rations, kernel, min_run)
 }
 
 fn is_covered(draft: Draft, stocks: [Size]) -> Bool {

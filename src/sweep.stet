@@ -18,6 +18,7 @@ pub spec fn Draft.accounts_for(self, picture: Picture, levels: [Int]) -> Bool {
   fills(picture, @choices, levels.size)
     and @counts.size == levels.size
     and are_counts_of(@counts, @choices)
+    and @counts.sum() == picture.items_needed()
     and @leftovers.size == picture.shades.size
     and input_total(picture.shades) == output_total(@choices, levels) + @leftovers.sum()
     and every area: List<Bool> {

@@ -8,6 +8,12 @@
 // the darkest items that remain, they come out too light by a total of `excess`.
 data Band { lightest: Int, cells: Int, excess: i128 }
 
+// Returns the shade that each cell should aim for when there are no limits.
+pub fn in_range(shades: [Int?], levels: [Int]) -> List<Int?> {
+  (some(darkest), some(lightest)) = (levels.min(), levels.max()) else return copy shades
+  shades.map(cell => cell.map(shade => shade.clamp(darkest, lightest)))
+}
+
 // Returns the shade that each cell should aim for. The stocks must be enough to fill the picture.
 // If none is short, this only brings each shade into the palette's range.
 pub fn targets(shades: [Int?], levels: [Int], stocks: [Size]) -> List<Int?> {

@@ -5,6 +5,7 @@ test "with plenty of stock, shades are only brought into the palette's range" (
 ) {
   expect targets(shades, [a, b], [shades.size, shades.size])
     == shades.map(cell => cell.map(shade => shade.clamp(min(a, b), max(a, b))))
+  expect in_range(shades, [a, b]) == targets(shades, [a, b], [shades.size, shades.size])
 }
 
 test "a shortage at one end moves only the shades near it, and keeps their differences" {

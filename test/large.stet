@@ -29,6 +29,10 @@ fn check(
   if picture.shades.sum(shade => shade else 0) != pattern.leftover + output {
     panic("the totals differ")
   }
+
+  var listed = 0
+  for y in 0..pattern.height { listed += pattern.runs(y).sum(run => run.length) }
+  if listed != picture.items_needed() { panic("the runs don't cover the picture") }
 }
 
 fn main() {
