@@ -4,6 +4,7 @@
 pub module
 
 import ./src/choose
+import ./src/diffusion { Diffusion }
 import ./src/kernel as kernels
 import ./src/picture as pictures
 import ./src/plan
@@ -11,6 +12,7 @@ import ./src/rules {
   are_counts_of, difference_in, error_in, fills, input_total, is_sealed_off, keeps_runs,
   output_total,
 }
+import ./src/tone
 
 pub type Share = kernels.Share
 
@@ -105,6 +107,18 @@ pub fn make<Item: Owned + Copy>(
   // and every other item is nearly gone too.
   spec limits = palette.map(swatch => swatch.stock else picture.items_needed())
   claim if succeeds { keeps_runs(picture, result.choices, limits, min_run) }
+
+  // Each cell's error is shared as the table says, except that a share stays where it is if it
+  // would cross a seal, even one with open ends. With short stock, cells aim for shades that it can
+  // show.
+  spec diffusion = Diffusion.ideal(picture, kernel, levels_of(palette))
+  claim if succeeds {
+    diffusion.leaves(result.choices, result.leftovers)
+      or Diffusion {
+        ..diffusion,
+        targets: tone.targets(picture.shades, diffusion.levels, limits),
+      }.leaves(result.choices, result.leftovers)
+  }
 
   // A stock that covers the ideal pattern gets that pattern.
   claim if succeeds {

@@ -1,5 +1,6 @@
 // Moves error from one cell to others. No other code does.
 
+import ./diffusion { gain, moved }
 import ./kernel { Kernel }
 import ./picture { Picture }
 import ./rules { error_in, has_no_leak_at, is_in, is_sealed_off }
@@ -12,9 +13,21 @@ pub fn spread(edit errors: [i128], picture: Picture, kernel: Kernel, cell: Size,
     if is_sealed_off(picture, area) { error_in(area, errors) == error_in(area, old errors) }
   }
 
+  claim every other, held in errors {
+    held == (old errors)[other] + moved(picture, kernel, cell, error, kernel.shares.size, other)
+  }
+
+  spec var done = 0
   (x, y) = (cell % picture.width, cell / picture.width)
   kernel.split(error, (share, amount) => {
+    invariant every other, held in errors {
+      held == (old errors)[other] + moved(picture, kernel, cell, error, done, other)
+    }
+
+    prove done < kernel.shares.size and share == kernel.shares[done]
+    prove amount == kernel.part(error, done + 1) - kernel.part(error, done)
     transfer(edit errors, picture, x, y, x + share.right, y + share.down, amount)
+    spec done += 1
   })
 }
 
@@ -31,6 +44,10 @@ fn transfer(
   claim errors.sum() == (old errors).sum()
   claim every area: List<Bool> {
     if is_sealed_off(picture, area) { error_in(area, errors) == error_in(area, old errors) }
+  }
+
+  claim every cell, held in errors {
+    held == (old errors)[cell] + gain(picture, x, y, to_x, to_y, amount, cell)
   }
 
   if picture.shade_at(to_x, to_y) is none or not picture.is_open_between(x, y, to_x, to_y) {

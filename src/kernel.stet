@@ -62,14 +62,57 @@ fn built_in(ahead: [Int], below: [List<Int>], divisor: Int) -> Kernel {
   Kernel.new(ahead, below, divisor) catch _ { panic("a built-in kernel is invalid") }
 }
 
+// What the first `count` shares of an error come to.
+pub spec fn Kernel.part(self, error: Int, count: Int) -> Int {
+  rounded(error * @shares[..count.clamp(0, @shares.size)].sum(share => share.weight), @divisor)
+}
+
+// The whole number that's nearest to a fraction, with a half going away from zero.
+pub spec fn rounded(numerator: Int, denominator: Int) -> Int {
+  opaque
+
+  if denominator <= 0 { return 0 }
+  size = (2 * numerator.abs() + denominator) / (2 * denominator)
+  if numerator < 0 { -size } else { size }
+}
+
 // Divides an error into whole amounts, and calls `deliver` with each share and its amount.
 pub fn Kernel.split(self, error: i128, deliver: fn(Share, i128)) {
   // The running total is rounded, and not each amount, so that a small error doesn't round away.
   var weight = 0, given: i128 = 0
-  for share in @shares {
+  for at, share in @shares {
+    invariant weight == @shares[..at].sum(earlier => earlier.weight) and given == @part(error, at)
+
     weight += share.weight
-    due = error.mul_div(weight, @divisor, :half_up) else panic("the weights exceed the divisor")
+    due = @scale(error, weight)
     deliver(share, due - given)
     given = due
+  }
+}
+
+inline fn Kernel.scale(self, error: i128, weight: Int) -> i128 {
+  claim result == rounded(error * weight, @divisor)
+
+  scaled = error.mul_div(weight, @divisor, :half_up) else panic("the weights exceed the divisor")
+  proof nearest_is_rounded(error * weight, @divisor, scaled)
+  scaled
+}
+
+proof fn nearest_is_rounded(numerator: Int, denominator: Int, nearest: Int) {
+  spec miss = 2 * (numerator - nearest * denominator)
+
+  require denominator > 0
+  require if numerator < 0 {
+    -denominator < miss <= denominator
+  } else {
+    -denominator <= miss < denominator
+  }
+
+  claim nearest == rounded(numerator, denominator)
+
+  if numerator < 0 {
+    division_is_unique(denominator - 2 * numerator, 2 * denominator, -nearest, denominator - miss)
+  } else {
+    division_is_unique(denominator + 2 * numerator, 2 * denominator, nearest, denominator + miss)
   }
 }

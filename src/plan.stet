@@ -1,6 +1,7 @@
 // Finds out which items are scarce, and where they're wanted, by sweeping the picture on trial.
 
 import ./choose { RunLength }
+import ./diffusion { Diffusion }
 import ./kernel { Kernel }
 import ./picture { Picture }
 import ./ration { Ration }
@@ -22,6 +23,15 @@ pub fn within_stock(
   claim result.accounts_for(picture, levels)
   claim every item, count in result.counts { count <= stocks[item] }
   claim keeps_runs(picture, result.choices, stocks, min_run)
+
+  // Whichever sweep is kept, it shared its error by the user's table.
+  claim Diffusion.ideal(picture, kernel, levels).leaves(result.choices, result.leftovers)
+    or Diffusion {
+      picture,
+      kernel,
+      targets: tone.targets(picture.shades, levels, stocks),
+      levels,
+    }.leaves(result.choices, result.leftovers)
 
   // A stock that covers the ideal pattern mustn't change it.
   claim if is_covered(without_limits(picture, levels, kernel, min_run), stocks) {
@@ -57,6 +67,7 @@ pub fn without_limits(
   claim result.accounts_for(picture, levels)
   claim every count in result.counts { count <= picture.items_needed() }
   claim keeps_runs(picture, result.choices, levels.map(_ => picture.items_needed()), min_run)
+  claim Diffusion.ideal(picture, kernel, levels).leaves(result.choices, result.leftovers)
 
   rations = List.filled(levels.size, Ration { limit: picture.items_needed() })
   sweep(picture, tone.in_range(picture.shades, levels), levels, rations, kernel, min_run)

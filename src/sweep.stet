@@ -2,6 +2,7 @@
 
 import ./carry
 import ./choose { Place, Run, RunLength, Shelf }
+import ./diffusion { Diffusion }
 import ./kernel { Kernel }
 import ./picture { Picture }
 import ./ration { Ration }
@@ -51,6 +52,9 @@ pub fn sweep(
   claim result.accounts_for(picture, levels)
   claim every item, count in result.counts { count <= rations[item].limit }
 
+  spec diffusion = Diffusion { picture, kernel, targets, levels }
+  claim diffusion.leaves(result.choices, result.leftovers)
+
   spec limits = rations.map(ration => ration.limit)
   claim keeps_runs(picture, result.choices, limits, min_run)
 
@@ -70,6 +74,8 @@ pub fn sweep(
         difference_in(area, picture.shades, choices, levels) == error_in(area, errors)
       }
     }
+
+    invariant diffusion.leaves(choices, errors)
 
     // The runs so far keep the minimum, and `run` and `stretch_end` describe the one in progress.
     invariant keeps_runs(picture, choices, limits, min_run)

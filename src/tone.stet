@@ -4,12 +4,16 @@
 // lighter than any mix of the stock, error would pile up and smear over whatever comes next. So
 // each cell aims for a shade that's within reach, and the difference is left over in that cell.
 
+import ./diffusion { clamped }
+
 // The cells whose shades are above the previous band's, up to `lightest`. If they're filled with
 // the darkest items that remain, they come out too light by a total of `excess`.
 data Band { lightest: Int, cells: Int, excess: i128 }
 
 // Returns the shade that each cell should aim for when there are no limits.
 pub fn in_range(shades: [Int?], levels: [Int]) -> List<Int?> {
+  claim result == shades.map(cell => clamped(cell, levels))
+
   (some(darkest), some(lightest)) = (levels.min(), levels.max()) else return copy shades
   shades.map(cell => cell.map(shade => shade.clamp(darkest, lightest)))
 }
