@@ -120,6 +120,11 @@ pub fn make<Item: Owned + Copy>(
       }.leaves(result.choices, result.leftovers)
   }
 
+  // With no limits, each cell gets the best item for its shade and the error that's carried to it.
+  claim if succeeds and has_no_limits(palette) {
+    diffusion.picks(result.choices, min_run) and diffusion.leaves(result.choices, result.leftovers)
+  }
+
   // A stock that covers the ideal pattern gets that pattern.
   claim if succeeds {
     ideal = plan.without_limits(picture, levels_of(palette), kernel, min_run)

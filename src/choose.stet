@@ -1,5 +1,6 @@
 // Decides which item goes in one cell.
 
+import ./diffusion { best_item, nearest_item }
 import ./ration { Ration }
 
 pub type RunLength = Int where it >= 1
@@ -36,7 +37,20 @@ pub fn Shelf.can_finish(self, item: Size, place: Place) -> Bool {
   @has(item, place.commitment(item))
 }
 
-fn Shelf.is_due(self, item: Size, cell: Size) -> Bool { @rations[item].is_due(@counts[item], cell) }
+pub fn Shelf.is_due(self, item: Size, cell: Size) -> Bool {
+  @rations[item].is_due(@counts[item], cell)
+}
+
+// What counts against an item here, worst first: that it would run out partway, and that it isn't
+// due.
+pub spec fn Shelf.drawback(self, item: Size, place: Place) -> Int {
+  2 * Int(not @can_finish(item, place)) + Int(not @is_due(item, place.cell))
+}
+
+// No item has a drawback, as when there are no limits.
+pub spec fn Shelf.is_ample(self, place: Place) -> Bool {
+  every item in 0..@levels.size { @drawback(item, place) == 0 }
+}
 
 // Chooses for a cell where a new run may start. `wanted` has the shades, with their carried error,
 // of the cells that such a run would have to cover.
@@ -45,7 +59,11 @@ pub fn Shelf.choose(self, wanted: [i128], place: Place) -> Size {
   proved require any item in 0..@levels.size { @has(item) }
   claim @has(result)
   claim every item in 0..@levels.size {
-    if @can_finish(item, place) { @can_finish(result, place) }
+    if @has(item) { @drawback(result, place) <= @drawback(item, place) }
+  }
+
+  claim if @is_ample(place) and ((place.run?.item else 0) < @levels.size) {
+    result == best_item(@levels, wanted[0], wanted.sum(), wanted.size, place.run?.item)
   }
 
   best = @nearest(wanted, place)
@@ -64,20 +82,29 @@ fn Shelf.nearest(self, wanted: [i128], place: Place) -> Size {
   proved require any item in 0..@levels.size { @has(item) }
   claim @has(result)
   claim every item in 0..@levels.size {
-    if @can_finish(item, place) { @can_finish(result, place) }
+    if @has(item) { @drawback(result, place) <= @drawback(item, place) }
   }
+
+  claim if @is_ample(place) { result == nearest_item(@levels, wanted.sum(), wanted.size) }
 
   total = wanted.sum()
   var best: (Size, (Bool, Bool, i128))? = none
   for item, level in @levels {
     invariant if best is some((chosen, least)) {
-      @has(chosen) and least.0 == not @can_finish(chosen, place)
+      @has(chosen)
+        and least.0 == not @can_finish(chosen, place)
+        and least.1 == not @is_due(chosen, place.cell)
+        and least.2 == (total - @levels[chosen] * wanted.size).abs()
     }
 
     invariant every earlier in 0..item {
       if @has(earlier) {
-        best is some((_, least)) and (not least.0 or not @can_finish(earlier, place))
+        best is some((chosen, _)) and @drawback(chosen, place) <= @drawback(earlier, place)
       }
+    }
+
+    invariant if @is_ample(place) and best is some((chosen, _)) {
+      chosen == nearest_item(@levels[..item], total, wanted.size)
     }
 
     if not @has(item) { continue }

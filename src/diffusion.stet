@@ -3,6 +3,7 @@
 
 import ./kernel { Kernel }
 import ./picture { Picture }
+import ./rules { is_joined }
 
 // What one sweep works from. `targets` has the shade that each cell aims for.
 pub spec data Diffusion { picture: Picture, kernel: Kernel, targets: List<Int?>, levels: List<Int> }
@@ -91,4 +92,71 @@ pub spec fn can_reach(picture: Picture, x: Int, y: Int, to_x: Int, to_y: Int) ->
     and (every row in top..bottom {
       every column in left..=right { not picture.is_sealed_below(column, row) }
     })
+}
+
+// Each of these choices is the one that's made when there are no limits.
+pub spec fn Diffusion.picks(self, choices: [Size?], min_run: Int) -> Bool {
+  if choices.is_empty() { return true }
+  earlier = choices[..choices.size - 1]
+  @picks(earlier, min_run) and @is_next(earlier, choices[earlier.size], min_run)
+}
+
+// A run goes on until it's whole and there's room for another. Then the next item is the best for
+// the cells that it would have to cover.
+pub spec fn Diffusion.is_next(self, earlier: [Size?], choice: Size?, min_run: Int) -> Bool {
+  cell = earlier.size
+  item = choice else return true
+  current = if is_joined(@picture, cell - 1) { earlier[cell - 1] } else { none }
+  ahead = min(room_from(@picture, cell), min_run)
+  if current is not none and (run_length(@picture, earlier) < min_run or ahead < min_run) {
+    return item == current
+  }
+
+  item == best_item(@levels, @wanted(earlier, 1), @wanted(earlier, ahead), ahead, current)
+}
+
+// The total shade that the next `count` cells want, with the error that's been carried to them.
+pub spec fn Diffusion.wanted(self, choices: [Size?], count: Int) -> Int {
+  decreases count
+
+  if count <= 0 { return 0 }
+  cell = choices.size + count - 1
+  @wanted(choices, count - 1) + shade_of(@targets, cell) + @held(choices, cell)
+}
+
+// This is the item that's nearest to the cells' mean, unless the current one is nearer to the
+// first.
+pub spec fn best_item(levels: [Int], first: Int, total: Int, cells: Int, current: Size?) -> Int {
+  nearest = nearest_item(levels, total, cells)
+  item = current else return nearest
+  if miss(levels, item, first, 1) < miss(levels, nearest, first, 1) { item } else { nearest }
+}
+
+// A tie goes to the earlier item.
+pub spec fn nearest_item(levels: [Int], total: Int, cells: Int) -> Int {
+  claim 0 <= result < max(levels.size, 1)
+
+  if levels.size <= 1 { return 0 }
+  last = levels.size - 1
+  rival = nearest_item(levels[..last], total, cells)
+  if miss(levels, last, total, cells) < miss(levels, rival, total, cells) { last } else { rival }
+}
+
+pub spec fn miss(levels: [Int], item: Int, total: Int, cells: Int) -> Int {
+  if 0 <= item < levels.size { (total - levels[item] * cells).abs() } else { 0 }
+}
+
+// The length of the run that these choices end with.
+pub spec fn run_length(picture: Picture, choices: [Size?]) -> Int {
+  last = choices.size - 1
+  goes_on = is_joined(picture, last - 1) and choices[last - 1] == choices[last]
+  if goes_on { 1 + run_length(picture, choices[..last]) } else { 1 }
+}
+
+// The number of cells from this one to the next mask, seal or end of the row.
+pub spec fn room_from(picture: Picture, cell: Int) -> Int {
+  decreases picture.shades.size - cell
+  claim result >= 1
+
+  if is_joined(picture, cell) { 1 + room_from(picture, cell + 1) } else { 1 }
 }

@@ -68,6 +68,7 @@ pub fn without_limits(
   claim every count in result.counts { count <= picture.items_needed() }
   claim keeps_runs(picture, result.choices, levels.map(_ => picture.items_needed()), min_run)
   claim Diffusion.ideal(picture, kernel, levels).leaves(result.choices, result.leftovers)
+  claim Diffusion.ideal(picture, kernel, levels).picks(result.choices, min_run)
 
   rations = List.filled(levels.size, Ration { limit: picture.items_needed() })
   sweep(picture, tone.in_range(picture.shades, levels), levels, rations, kernel, min_run)

@@ -2,7 +2,7 @@
 
 import ./carry
 import ./choose { Place, Run, RunLength, Shelf }
-import ./diffusion { Diffusion }
+import ./diffusion { Diffusion, room_from, run_length }
 import ./kernel { Kernel }
 import ./picture { Picture }
 import ./ration { Ration }
@@ -55,6 +55,12 @@ pub fn sweep(
   spec diffusion = Diffusion { picture, kernel, targets, levels }
   claim diffusion.leaves(result.choices, result.leftovers)
 
+  spec is_unlimited = every ration in rations {
+    ration.limit >= picture.items_needed() and ration.releases.is_empty()
+  }
+
+  claim if is_unlimited { diffusion.picks(result.choices, min_run) }
+
   spec limits = rations.map(ration => ration.limit)
   claim keeps_runs(picture, result.choices, limits, min_run)
 
@@ -76,6 +82,10 @@ pub fn sweep(
     }
 
     invariant diffusion.leaves(choices, errors)
+    invariant if is_unlimited { diffusion.picks(choices, min_run) }
+    invariant if cell < stretch_end {
+      run is some(current) and current.length == run_length(picture, choices)
+    }
 
     // The runs so far keep the minimum, and `run` and `stretch_end` describe the one in progress.
     invariant keeps_runs(picture, choices, limits, min_run)
@@ -107,6 +117,7 @@ pub fn sweep(
     if cell >= stretch_end { (run, stretch_end) = (none, end_of_stretch(picture, cell)) }
     place = Place { cell, room: stretch_end - cell, run, min_run }
     shelf = Shelf { levels, rations, counts }
+    proof room_is_stretch(picture, cell, place.room)
     proof stretch_needs_items(picture, cell, place.room)
     prove every count in counts { count + place.room <= picture.items_needed() }
     item = if place.unfinished_item() is some(unfinished) and shelf.has(unfinished) {
@@ -114,12 +125,18 @@ pub fn sweep(
     } else {
       wanted.clear()
       for ahead in cell..cell + min(place.room, min_run) {
+        invariant wanted.size == ahead - cell
+          and wanted.sum() == diffusion.wanted(choices, wanted.size)
+        invariant if ahead > cell { wanted[0] == diffusion.wanted(choices, 1) }
+
         wanted.push(wanted_at(targets, errors, ahead))
       }
 
+      prove if is_unlimited { shelf.is_ample(place) }
       shelf.choose(wanted, place)
     }
 
+    prove if is_unlimited { diffusion.is_next(choices, item, min_run) }
     length = if run is some(current) and current.item == item { current.length + 1 } else { 1 }
     run = Run { item, length }
     choices.push(item)
@@ -147,6 +164,16 @@ proof fn stretch_needs_items(picture: Picture, first: Size, length: Int) {
   claim picture.shades[..first].count(shade => shade is not none) + length <= picture.items_needed()
 
   if length > 1 { stretch_needs_items(picture, first + 1, length - 1) }
+}
+
+proof fn room_is_stretch(picture: Picture, first: Int, length: Int) {
+  require length >= 1
+    and has_room(picture, first, length)
+    and not is_joined(picture, first + length - 1)
+  decreases length
+  claim room_from(picture, first) == length
+
+  if length > 1 { room_is_stretch(picture, first + 1, length - 1) }
 }
 
 fn wanted_at(targets: [Int?], errors: [i128], cell: Size) -> i128 {
