@@ -74,6 +74,7 @@ pub fn make<Item: Owned + Copy>(
       and result.height == picture.height
       and identical(result.palette, palette)
       and fills(picture, result.choices, palette.size)
+      and result.leftovers.size == picture.shades.size
       and result.counts.size == palette.size
       and are_counts_of(result.counts, result.choices)
       and result.counts.sum() == picture.items_needed()

@@ -78,7 +78,7 @@ pub fn add(edit errors: [i128], cell: Size, amount: i128) {
 }
 
 // The proof walks from one cell to the other, an open edge at a time.
-proof fn open_cells_are_on_one_side(
+pub proof fn open_cells_are_on_one_side(
   picture: Picture,
   area: [Bool],
   x: Int,

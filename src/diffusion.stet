@@ -105,7 +105,8 @@ pub spec fn Diffusion.picks(self, choices: [Size?], min_run: Int) -> Bool {
 // the cells that it would have to cover.
 pub spec fn Diffusion.is_next(self, earlier: [Size?], choice: Size?, min_run: Int) -> Bool {
   cell = earlier.size
-  item = choice else return true
+  if cell >= @picture.shades.size or @picture.shades[cell] is none { return choice is none }
+  item = choice else return false
   current = if is_joined(@picture, cell - 1) { earlier[cell - 1] } else { none }
   ahead = min(room_from(@picture, cell), min_run)
   if current is not none and (run_length(@picture, earlier) < min_run or ahead < min_run) {

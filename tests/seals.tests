@@ -1,5 +1,7 @@
 import dither { Kernel, Picture, make }
+import random
 import ./helpers { black_and_white, chart, flat }
+import ./jobs { any_job }
 
 test "a seal stops error along a row" {
   var picture = flat(2, 1, 40)
@@ -53,6 +55,38 @@ test "the shades outside a sealed shape make no difference inside it" (
     if is_inside {
       expect one.choices[cell] == other.choices[cell]
       expect one.leftovers[cell] == other.leftovers[cell]
+    }
+  }
+}
+
+test "the shades and masks outside make no difference, with any table or minimum run" (seed: u64) {
+  var rng = random.new(seed)
+  var job = any_job(edit rng)
+  job.stocks = job.stocks.map(_ => none)
+
+  // Each row has one span of the shape, which leaves room for runs.
+  spans = List.filled_by(job.height, _ => (rng.below(job.width), 1 + rng.below(job.width)))
+  shape = List.filled_by(job.shades.size, cell => {
+    (first, length) = spans[cell / job.width]
+    first <= cell % job.width < first + length
+  })
+
+  var other = copy job.shades
+  for cell, is_inside in shape {
+    if shape.get(cell + 1) != is_inside { job.sealed_right[cell] = true }
+    if shape.get(cell + job.width) != is_inside { job.sealed_below[cell] = true }
+    if not is_inside {
+      other[cell] = if rng.below(4) == 0 { none } else { some(rng.below(256)) }
+    }
+  }
+
+  before = job.pattern()
+  job.shades = other
+  after = job.pattern()
+  for cell, is_inside in shape {
+    if is_inside {
+      expect before.choices[cell] == after.choices[cell]
+      expect before.leftovers[cell] == after.leftovers[cell]
     }
   }
 }
