@@ -68,6 +68,11 @@ pub fn make<Item: Owned + Copy>(
       and palette.sum(swatch => swatch.stock else 0)
         < picture.shades.count(shade => shade is not none))
 
+  claim if fails TooLittleStock(shortage) {
+    shortage.needed == picture.items_needed()
+      and shortage.available == palette.sum(swatch => swatch.stock else 0)
+  }
+
   // Every cell gets one item, a masked cell gets none, and the counts are those of the pattern.
   claim if succeeds {
     result.width == picture.width

@@ -6,6 +6,8 @@ pub data Share { right: Int, down: Size, weight: Int }
   where (down > 0 or right > 0) and weight > 0
 
 pub type Kernel { pub readonly shares: List<Share>, pub readonly divisor: Int } where divisor > 0
+  // No cell passes on more than its whole error.
+  claim @shares.sum(share => share.weight) <= @divisor
 
 pub type InvalidKernel =
   | negative_weight
@@ -26,8 +28,28 @@ pub InvalidKernel is Shown {
 // weights of the cells to its right, nearest first. `below` has those of the rows under it, each
 // centered on the cell. If the weights add up to less than the divisor, the rest is left over.
 pub fn Kernel.new(ahead: [Int], below: [List<Int>], divisor: Int) -> Kernel fails InvalidKernel {
+  spec total = ahead.sum() + below.sum(row => row.sum())
+  claim succeeds
+    == (ahead.all(weight => weight >= 0)
+      and below.all(row => row.size % 2 == 1 and row.all(weight => weight >= 0))
+      and divisor >= max(total, 1))
+
+  // Each share has the table's weight for its place, they're in reading order, and none is missing.
+  claim if succeeds {
+    result.divisor == divisor
+      and result.shares.all(share => is_in_table(share, ahead, below))
+      and are_in_order(result.shares)
+      and result.shares.sum(share => share.weight) == total
+  }
+
   var shares = row_shares(ahead, first_right: 1, down: 0)
   for row, weights in below {
+    invariant below[..row].all(done => done.size % 2 == 1 and done.all(weight => weight >= 0))
+    invariant every share in shares { share.down <= row and is_in_table(share, ahead, below) }
+    invariant are_in_order(shares)
+    invariant shares.sum(share => share.weight)
+      == ahead.sum() + below[..row].sum(done => done.sum())
+
     if weights.size % 2 == 0 { fail :uncentered_row(row) }
     shares.append(row_shares(weights, first_right: -(weights.size / 2), down: row + 1))
   }
@@ -37,9 +59,31 @@ pub fn Kernel.new(ahead: [Int], below: [List<Int>], divisor: Int) -> Kernel fail
   Kernel { shares, divisor }
 }
 
+pub spec fn is_in_table(share: Share, ahead: [Int], below: [List<Int>]) -> Bool {
+  if share.down == 0 { return ahead.get(share.right - 1) == share.weight }
+  below.get(share.down - 1) is some(row) and row.get(row.size / 2 + share.right) == share.weight
+}
+
+pub spec fn are_in_order(shares: [Share]) -> Bool {
+  every at in 1..shares.size {
+    (shares[at - 1].down, shares[at - 1].right) < (shares[at].down, shares[at].right)
+  }
+}
+
 fn row_shares(weights: [Int], first_right: Int, down: Size) -> List<Share> fails InvalidKernel {
+  claim fails == weights.any(weight => weight < 0)
+  claim if succeeds {
+    are_in_order(result)
+      and result.sum(share => share.weight) == weights.sum()
+      and every share in result {
+        share.down == down and weights.get(share.right - first_right) == share.weight
+      }
+  }
+
   var shares = List<Share>()
   for column, weight in weights {
+    invariant are_in_order(shares) and every share in shares { share.right < first_right + column }
+
     if weight < 0 { fail :negative_weight }
     if weight > 0 {
       shares.push(Share { right: first_right + column, down, weight })
