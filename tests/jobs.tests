@@ -17,9 +17,12 @@ pub data Job {
   min_run: RunLength,
 }
 
+pub const most_cells = 36
+
 // The stock is always enough to fill the picture, and often only just.
 pub fn any_job(edit rng: random.Rng) -> Job {
-  (width, height) = (Size(1 + rng.below(9)), Size(1 + rng.below(4)))
+  height = Size(1 + rng.below(4))
+  width = Size(1 + rng.below(most_cells / height))
   cells = width * height
 
   // A coarse scale makes ties common. Some of the shades are beyond any palette.
@@ -53,7 +56,7 @@ pub fn any_job(edit rng: random.Rng) -> Job {
     stocks: stocks.map(stock => if rng.below(3) < unlimited_rate { none } else { some(stock) }),
     table,
     divisor: max(table.sum(row => row.sum()) + rng.below(2), 1),
-    min_run: RunLength(1 + rng.below(4)),
+    min_run: RunLength(1 + rng.below(if rng.below(3) == 0 { width + 1 } else { 4 })),
   }
 }
 

@@ -43,7 +43,7 @@ fn aims(job: Job, stocks: [Size?]) -> List<Int> {
   List.filled_by(job.shades.size, cell => (job.shades[cell] else 0) + up[cell] - down[cell])
 }
 
-// A multiple of any number of cells that a job can have, which makes every mean a whole number.
+// Every number up to `jobs.most_cells` divides this, which makes every mean a whole number.
 const unit: i128 = 144_403_552_893_600
 
 // Pairs the darkest cells with the darkest items, and smooths the differences by the textbook's
