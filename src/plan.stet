@@ -38,6 +38,11 @@ pub fn within_stock(
     result == without_limits(picture, levels, kernel, min_run)
   }
 
+  claim if every stock in stocks { stock >= picture.items_needed() } {
+    Diffusion.ideal(picture, kernel, levels).picks(result.choices, min_run)
+      and Diffusion.ideal(picture, kernel, levels).leaves(result.choices, result.leftovers)
+  }
+
   ideal = without_limits(picture, levels, kernel, min_run)
   if is_covered(ideal, stocks) { return ideal }
 
@@ -52,7 +57,11 @@ pub fn within_stock(
     proof limits_cover_stocks(rations, stocks)
     draft = sweep(picture, targets, levels, rations, kernel, min_run)
     if is_covered(draft, stocks) { return draft }
+
+    // The loop ends because each pass lowers a limit.
+    spec before = rations
     ration_overdrawn(edit rations, stocks, draft)
+    proof limits_fall(before, rations)
   }
 }
 
@@ -94,4 +103,11 @@ proof fn limits_cover_stocks(rations: [Ration], stocks: [Size]) {
   require rations.size == stocks.size
   require every item, ration in rations { ration.limit >= stocks[item] }
   claim rations.sum(ration => ration.limit) >= stocks.sum()
+}
+
+proof fn limits_fall(before: [Ration], after: [Ration]) {
+  require after.size == before.size
+  require every item, ration in after { ration.limit <= before[item].limit }
+  require any item, ration in after { ration.limit < before[item].limit }
+  claim after.sum(ration => ration.limit) < before.sum(ration => ration.limit)
 }
