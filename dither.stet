@@ -222,12 +222,9 @@ pub fn Pattern.runs<Item: Owned + Copy>(self, y: Int) -> List<Run<Item>> {
   if not (0 <= y < @height) { return [] }
 
   row = @choices[y * @width..(y + 1) * @width]
-  prove every x in 0..@width { @choice_at(x, y) == row[x] }
   var runs = List<Run<Item>>(), x: Size = 0
   while x < row.size {
-    invariant x <= row.size and (x == 0 or x == row.size or row[x - 1] != row[x])
     invariant every run in runs { @has_run(run, y) and run.x + run.length <= x }
-    invariant every at in 1..runs.size { runs[at - 1].x + runs[at - 1].length <= runs[at].x }
     invariant every done in 0..x {
       if row[done] is not none {
         any run in runs { run.x <= done < run.x + run.length }
@@ -237,7 +234,6 @@ pub fn Pattern.runs<Item: Owned + Copy>(self, y: Int) -> List<Run<Item>> {
     decreases row.size - x
 
     length = row[x..].find_where(choice => choice != row[x]) else (row.size - x)
-    prove every cell in x..x + length { row[cell] == row[x] }
     if row[x] is some(choice) { runs.push(Run { item: @palette[choice].item, x, length }) }
     x += length
   }

@@ -96,7 +96,11 @@ proof fn choices_agree(twins: Twins, ours: Size?, theirs: Size?, min_run: Int) {
   joins_agree(one, other, twins.area, cell - 1)
   rooms_agree(one, other, twins.area, cell)
   if is_joined(one, cell - 1) { run_lengths_agree(twins) }
+
+  // A choice looks at the cell itself.
   wants_agree(twins, 1)
+
+  // It also looks ahead, but only within its stretch, which is in the area.
   wants_agree(twins, min(room_from(one, cell), min_run))
 }
 
@@ -107,9 +111,7 @@ proof fn joins_agree(one: Picture, other: Picture, area: [Bool], cell: Int) {
 
   if 0 <= cell < one.shades.size {
     (x, y) = (cell % one.width, cell / one.width)
-    prove one.has_cell(x, y) and cell == y * one.width + x
     prove has_no_leak_at(one, area, x, y)
-    prove one.is_sealed_right_of(x, y) == other.is_sealed_right_of(x, y)
   }
 }
 
@@ -163,7 +165,6 @@ proof fn errors_agree(twins: Twins, cell: Int) {
 
   claim twins.hold_alike(cell)
 
-  prove twins.earlier().hold_alike(giver) and twins.earlier().hold_alike(cell)
   ours = twins.a.wanted(twins.ours[..giver], 1) - output_shade(twins.ours[giver], twins.a.levels)
   theirs =
     twins.b.wanted(twins.theirs[..giver], 1) - output_shade(twins.theirs[giver], twins.b.levels)

@@ -46,7 +46,6 @@ pub fn Kernel.new(ahead: [Int], below: [List<Int>], divisor: Int) -> Kernel fail
   for row, weights in below {
     invariant below[..row].all(done => done.size % 2 == 1 and done.all(weight => weight >= 0))
     invariant every share in shares { share.down <= row and is_in_table(share, ahead, below) }
-    invariant are_in_order(shares)
     invariant shares.sum(share => share.weight)
       == ahead.sum() + below[..row].sum(done => done.sum())
 
@@ -82,8 +81,6 @@ fn row_shares(weights: [Int], first_right: Int, down: Size) -> List<Share> fails
 
   var shares = List<Share>()
   for column, weight in weights {
-    invariant are_in_order(shares) and every share in shares { share.right < first_right + column }
-
     if weight < 0 { fail :negative_weight }
     if weight > 0 {
       shares.push(Share { right: first_right + column, down, weight })
@@ -153,10 +150,4 @@ proof fn nearest_is_rounded(numerator: Int, denominator: Int, nearest: Int) {
   }
 
   claim nearest == rounded(numerator, denominator)
-
-  if numerator < 0 {
-    division_is_unique(denominator - 2 * numerator, 2 * denominator, -nearest, denominator - miss)
-  } else {
-    division_is_unique(denominator + 2 * numerator, 2 * denominator, nearest, denominator + miss)
-  }
 }
