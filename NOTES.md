@@ -11,12 +11,12 @@
 3. Every cell gets one item, a masked cell gets none, and the counts are those of the pattern.
 4. My shades add up to the pattern's shades plus the reported leftover, exactly.
 5. No error crosses a boundary that I've sealed.
-6. A run is only too short where there's no room for a longer one, or an item has run out.
+6. A run is only too short where there's no room for a longer one, or where an item has just run out and the others nearly have.
 
 ## Other rules
 - Cells are chosen left to right and top to bottom, and the same input always gives the same pattern.
 - When two items match equally well, the one that's earlier in the palette wins.
-- An item that's listed twice is two swatches, each with its own stock and count.
+- An item that's listed twice is two swatches, each with its own stock and count, and `runs` lists them separately.
 - Runs lie along rows only. A mask or a seal ends one as far as the minimum goes, but `runs` lists equal items on both sides of a seal as one run.
 - A share is stopped by any sealed edge inside the rectangle that has the giving and receiving cells at its corners.
 - A mask isn't a seal: a table that reaches two cells away passes error over a masked cell.

@@ -57,22 +57,39 @@ Error is shared in whole numbers, so a scale such as 0 to 255 gives a smoother g
 ## When stock is short
 If your stock covers the pattern that you'd get with no limits, you get that pattern. Otherwise a scarce item is spread over all the places that want it, and other items are mixed to stand in for it. If no mix is dark or light enough, those shades are moved just as far as the stock requires, and the difference is in the leftover.
 
-That can take one more pass for each scarce item, so it suits a palette of dozens of items better than one of hundreds. On one machine, 1920 × 1080 cells took half a second in two unlimited items, and 4 seconds in 16 with none to spare. 200 × 200 cells in 256 items with none to spare took up to 10 seconds.
+That can take one more pass for each scarce item, so it suits a palette of dozens of items better than one of hundreds. On one machine, 1920 × 1080 cells took under half a second in two unlimited items, and 4 seconds in 16 with none to spare. 200 × 200 cells in 256 items with none to spare took up to 10 seconds.
 
 ## What's proved
-These are claims on `make`, for any picture, shades, stocks, table and run length. They're checked for the types of item that this project uses, and the code that chooses never sees an item.
+These hold for any picture, shades, stocks, table and run length, whenever the call returns. They're checked for the types of item that this project uses, and the code that chooses never sees an item.
+
+**Stock**
 - No swatch is used beyond its stock.
-- A picture is refused exactly when the whole stock is less than its number of unmasked cells.
+- A picture is refused exactly when the whole stock is less than its number of unmasked cells, and the refusal gives those two numbers.
+- If your stock covers the pattern that you'd get with no limits, you get that pattern and its leftovers.
+
+**Cells and runs**
 - Every unmasked cell gets one item, a masked cell gets none, and the counts are those of the pattern.
+- With no limits, a run that's whole, and has room for another after it, gives way to the item that's nearest to the mean of the cells that a new run would cover, with their carried error. It stays if its own item is nearer to the first of them. With a minimum run of 1, that's just the nearest item for each cell.
+- Between masks, seals and the ends of a row, the item only changes after a whole run and with room for another. The one exception is a cell that takes the very last of its item, when every other item is limited and has too few left for a run. Near a mask, a seal or the end of a row, "too few" is fewer than `2 * min_run - 1`, since a run there may have to take up the slack.
+
+**Error and seals**
 - The input total equals the output total plus the leftover, exactly.
-- An area that's sealed all round balances in the same way by itself, so it neither gains error nor loses any.
-- Between masks, seals and the ends of a row, the item only changes after a whole run and with room for another, unless it's an item whose stock the pattern uses up.
-- It never loops forever.
+- Each cell's leftover is exactly what sharing by your table leaves there, and a share that would cross a seal isn't delivered, even if the seal has open ends. That holds with short stock too, but the shades that cells then aim for are only tested.
+- An area that's sealed all round balances by itself, so it neither gains error nor loses any.
+- With no limits, the shades and masks outside such an area make no difference to the items or leftovers inside it.
+
+**Building and reading**
+- A picture has just the shades, masks and seals that you gave it. For the calls that take a function, that's checked for the functions that this project passes.
+- `Kernel.new` accepts exactly the valid tables, and keeps each weight in its place.
+- `item_at` returns the item that `choices` names. `runs` lists all of a row's whole runs, in order, and nothing else. Neither can panic.
+- `make` never loops forever.
+
+The claims are on those functions, and the ones that compare two calls are in proved.stet. Their terms are defined in src/rules.stet and src/diffusion.stet.
 
 ## What's only tested
-- That each cell gets a good item and each neighbor its share. With no limits, that's compared with textbook error diffusion.
-- That scarce items are spread evenly, and that they leave no short runs while some item is unlimited.
-- That a seal with open ends stops the shares that would cross it, and that with unlimited stock, the shades outside a sealed shape make no difference inside it.
-- Building a picture and its masks and seals, finding where those break a row, checking a table, and reading a pattern with `item_at` and `runs`.
+- Which item a cell gets when stock is short, which includes how evenly a scarce item is spread, and how far shades are moved. Small jobs that use every feature at once are compared with a slow, plain version, and larger ones are measured against an even pace.
+- That the patterns look right. With no limits they're compared with textbook error diffusion, and long runs are checked to show each shade.
+- That the three well-known tables are the published ones.
+- Which fault a refused table or an uneven picture reports, and the messages.
 
-Indexes and overflow are checked at run time. Error is kept in 128 bits, and the tests include the most extreme shades.
+Apart from `item_at` and `runs`, indexes and overflow are checked at run time, and so is that a sealed cell is in the picture. Error is kept in 128 bits, and the tests include the most extreme shades and weights.

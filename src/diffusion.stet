@@ -1,5 +1,5 @@
-// Error diffusion, defined cell by cell for the claims to use. It calls none of the code that it
-// describes.
+// Error diffusion, defined cell by cell for the claims to use. It reads the picture and the table,
+// but shares no code with the sweep that it describes.
 
 import ./kernel { Kernel }
 import ./picture { Picture }
