@@ -122,3 +122,10 @@ test "a shortage of black doesn't smear into the light area below" {
   expect rows[..10].all(row => not row.contains("."))
   expect rows[10..].all(row => row == ".".repeat(20))
 }
+
+test "a shortage of black doesn't smear when lace draws on it too" {
+  var picture = Picture.new(20, 100, (_, y) => if y < 40 { 12 } else if y < 80 { 0 } else { 100 })
+  picture.mask((x, y) => y < 40 and (x + y) % 2 == 1)
+  rows = chart(make(picture, three_grays(960, none, none)))
+  for row in rows[82..] { expect row == ".".repeat(20) }
+}
