@@ -1,0 +1,67 @@
+// What a shortage must never do to a picture, whatever its table, masks and seals.
+
+import dither { Kernel, Picture, Swatch, make }
+import random
+
+// These lose different amounts of error.
+type Texture = solid | lace | sealed_rows | sealed_cells
+
+data Stripe { shade: Int, texture: Texture }
+
+const width = 32
+const stripe_height = 60
+
+fn any_stripe(edit rng: random.Rng, lightest: Int) -> Stripe {
+  Stripe { shade: rng.below(lightest + 1), texture: Texture.all[rng.below(Texture.all.size)] }
+}
+
+// With a `sign` of -1, dark and light change places.
+fn striped(stripes: [Stripe], sign: Int) -> Picture {
+  var picture = Picture.new(
+    width,
+    stripes.size * stripe_height,
+    (_, y) => stripes[y / stripe_height].shade * sign,
+  )
+  picture.mask((x, y) => stripes[y / stripe_height].texture is :lace and (x + y) % 2 == 1)
+  picture.seal_regions((x, y) => match stripes[y / stripe_height].texture {
+    :solid | :lace => (-1, -1)
+    :sealed_rows => (0, y)
+    :sealed_cells => (x, y)
+  })
+
+  picture
+}
+
+// Only the first item is limited.
+fn grays(stock: Size?, sign: Int) -> List<Swatch<Int>> {
+  [0, 50, 100].map(shade => Swatch {
+    item: shade,
+    shade: shade * sign,
+    stock: if shade == 0 { stock } else { none },
+  })
+}
+
+fn any_kernel(edit rng: random.Rng) -> Kernel {
+  kernels = [
+    Kernel.floyd_steinberg(),
+    Kernel.jarvis(),
+    Kernel.atkinson(),
+    Kernel.new([1], [[1]], 4),
+    Kernel.new([], [], 1),
+  ]
+  kernels[rng.below(kernels.size)]
+}
+
+test "a shortage never smears more than three rows into a plain area" {
+  var rng = random.new(u64(each(0..60)))
+  (kernel, sign) = (any_kernel(edit rng), each(1, -1))
+  stripes = [
+    any_stripe(edit rng, lightest: 40),
+    Stripe { shade: rng.below(20), texture: :solid },
+    Stripe { shade: 100, texture: :solid },
+  ]
+  picture = striped(stripes, sign)
+  wanted = make(picture, grays(none, sign), kernel).counts[0]
+  pattern = make(picture, grays(Size(rng.below(wanted)), sign), kernel)
+  expect pattern.choices[(2 * stripe_height + 3) * width..].count(choice => choice != 2) == 0
+}
