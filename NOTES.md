@@ -22,6 +22,7 @@
 - A mask isn't a seal: a table that reaches two cells away passes error over a masked cell.
 - Sealed areas draw on one stock, so a shortage caused by one of them can change the items in another.
 - The part of a shade that's beyond the palette's range is left over in its own cell, and isn't passed on.
+- When stock is short, a cell passes on no more error than the palette's range times the minimum run. The rest is left over in that cell.
 - Shares are rounded as a running total in the table's reading order, with halves going away from zero.
 - A table's weights can't be negative or add up to more than its divisor. If they add up to less, the rest is left over.
 - An empty or fully masked picture needs no stock, and is accepted even with an empty palette.

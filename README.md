@@ -74,7 +74,7 @@ These hold for any picture, shades, stocks, table and run length, whenever the c
 
 **Error and seals**
 - The input total equals the output total plus the leftover, exactly.
-- Each cell's leftover is exactly what sharing by your table leaves there, and a share that would cross a seal isn't delivered, even if the seal has open ends. That holds with short stock too, but the shades that cells then aim for are only tested.
+- Each cell's leftover is exactly what sharing by your table leaves there, and a share that would cross a seal isn't delivered, even if the seal has open ends. That holds with short stock too, but the shades that cells then aim for, and the most that they may pass on, are only tested.
 - An area that's sealed all round balances by itself, so it neither gains error nor loses any.
 - With no limits, the shades and masks outside such an area make no difference to the items or leftovers inside it.
 

@@ -116,13 +116,14 @@ pub fn make<Item: Owned + Copy>(
 
   // Each cell's error is shared as the table says, except that a share stays where it is if it
   // would cross a seal, even one with open ends. With short stock, cells aim for shades that it can
-  // show.
+  // show, and there's a limit to what they pass on.
   spec diffusion = Diffusion.ideal(picture, kernel, levels_of(palette))
   claim if succeeds {
     diffusion.leaves(result.choices, result.leftovers)
       or Diffusion {
         ..diffusion,
         targets: tone.targets(picture.shades, diffusion.levels, limits),
+        error_limit: tone.error_limit(diffusion.levels, min_run),
       }.leaves(result.choices, result.leftovers)
   }
 

@@ -5,12 +5,25 @@ import ./kernel { Kernel }
 import ./picture { Picture }
 import ./rules { is_joined }
 
-// What one sweep works from. `targets` has the shade that each cell aims for.
-pub spec data Diffusion { picture: Picture, kernel: Kernel, targets: List<Int?>, levels: List<Int> }
+// What one sweep works from. `targets` has the shade that each cell aims for, and no cell passes on
+// more than `error_limit`.
+pub spec data Diffusion {
+  picture: Picture,
+  kernel: Kernel,
+  targets: List<Int?>,
+  levels: List<Int>,
+  error_limit: Int?,
+}
 
 // With no limits, each cell aims for its own shade, or the nearest that's in the palette's range.
 pub spec fn Diffusion.ideal(picture: Picture, kernel: Kernel, levels: [Int]) -> Diffusion {
-  Diffusion { picture, kernel, targets: picture.shades.map(cell => clamped(cell, levels)), levels }
+  Diffusion {
+    picture,
+    kernel,
+    targets: picture.shades.map(cell => clamped(cell, levels)),
+    levels,
+    error_limit: none,
+  }
 }
 
 pub spec fn clamped(cell: Int?, levels: [Int]) -> Int? {
@@ -28,9 +41,15 @@ pub spec fn Diffusion.held(self, choices: [Size?], cell: Int) -> Int {
   before = @held(choices[..giver], cell)
   item = choices[giver] else return before
   level = @levels.get(item) else 0
-  error = shade_of(@targets, giver) + @held(choices[..giver], giver) - level
+  error = @passed_on(shade_of(@targets, giver) + @held(choices[..giver], giver) - level)
   own = if cell == giver { shade_of(@picture.shades, cell) - level } else { 0 }
   before + own + moved(@picture, @kernel, giver, error, @kernel.shares.size, cell)
+}
+
+// The part of a cell's error that's shared by the table.
+pub spec fn Diffusion.passed_on(self, error: Int) -> Int {
+  limit = @error_limit else return error
+  min(max(error, -limit), limit)
 }
 
 // Each cell's leftover is just what it holds at the end.

@@ -31,6 +31,7 @@ pub fn within_stock(
       kernel,
       targets: tone.targets(picture.shades, levels, stocks),
       levels,
+      error_limit: tone.error_limit(levels, min_run),
     }.leaves(result.choices, result.leftovers)
 
   // A stock that covers the ideal pattern mustn't change it.
@@ -49,13 +50,14 @@ pub fn within_stock(
   needed = picture.items_needed()
   var rations = stocks.map(stock => Ration { limit: max(stock, needed) })
   targets = tone.targets(picture.shades, levels, stocks)
+  error_limit = tone.error_limit(levels, min_run)
   loop {
     invariant rations.size == stocks.size
     invariant every item, ration in rations { ration.limit >= stocks[item] }
     decreases rations.sum(ration => ration.limit)
 
     proof limits_cover_stocks(rations, stocks)
-    draft = sweep(picture, targets, levels, rations, kernel, min_run)
+    draft = sweep(picture, targets, levels, rations, kernel, min_run, error_limit)
     if is_covered(draft, stocks) { return draft }
 
     // The loop ends because each pass lowers a limit.

@@ -38,7 +38,8 @@ pub fn Draft.cells_with(self, item: Size) -> List<Size> {
   cells
 }
 
-// `targets` has the shade that each cell aims for, and `levels` has the shade of each item.
+// `targets` has the shade that each cell aims for, and `levels` has the shade of each item. Any
+// error beyond `error_limit` is left over in its cell.
 pub fn sweep(
   picture: Picture,
   targets: [Int?],
@@ -46,13 +47,14 @@ pub fn sweep(
   rations: [Ration],
   kernel: Kernel,
   min_run: RunLength,
+  error_limit: i128? = none,
 ) -> Draft {
   require rations.size == levels.size
   proved require rations.sum(ration => ration.limit) >= picture.items_needed()
   claim result.accounts_for(picture, levels)
   claim every item, count in result.counts { count <= rations[item].limit }
 
-  spec diffusion = Diffusion { picture, kernel, targets, levels }
+  spec diffusion = Diffusion { picture, kernel, targets, levels, error_limit }
   claim diffusion.leaves(result.choices, result.leftovers)
 
   spec is_unlimited = every ration in rations {
@@ -143,7 +145,8 @@ pub fn sweep(
     counts[item] += 1
 
     // The cell holds its whole difference, but only passes on what it missed its target by.
-    error = wanted_at(targets, errors, cell) - levels[item]
+    miss = wanted_at(targets, errors, cell) - levels[item]
+    error = if error_limit is some(limit) { miss.clamp(-limit, limit) } else { miss }
     carry.add(edit errors, cell, i128(shade) - levels[item])
     carry.spread(edit errors, picture, kernel, cell, error)
   }

@@ -4,6 +4,7 @@
 // lighter than any mix of the stock, error would pile up and smear over whatever comes next. So
 // each cell aims for a shade that's within reach, and the difference is left over in that cell.
 
+import ./choose { RunLength }
 import ./diffusion { clamped }
 
 // The cells whose shades are above the previous band's, up to `lightest`. If they're filled with
@@ -27,6 +28,13 @@ pub fn targets(shades: [Int?], levels: [Int], stocks: [Size]) -> List<Int?> {
   inverted = shades.map(cell => cell.map(shade => ~shade))
   down = rises(inverted, levels.map(level => ~level), stocks)
   List.filled_by(shades.size, cell => shades[cell].map(shade => Int(up[cell] - down[cell] + shade)))
+}
+
+// Returns the most error that a cell may pass on. Rationing can give an area fewer of an item than
+// its targets need, so they don't rule out a pile-up. This leaves room for a whole run of the
+// darkest item in place of the lightest.
+pub fn error_limit(levels: [Int], min_run: RunLength) -> i128? {
+  (i128(try levels.max()) - try levels.min()) * min_run
 }
 
 // Returns how far each cell's shade has to rise for there to be enough dark items to show them all.

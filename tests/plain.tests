@@ -10,12 +10,14 @@ type Schedule = List<Int>?
 
 fn plain_pattern(job: Job) -> Outcome {
   var schedules = List<Schedule>.filled(job.levels.size, none)
-  ideal = plain_sweep(job, aims(job, job.stocks.map(_ => none)), schedules)
+  ideal = plain_sweep(job, aims(job, job.stocks.map(_ => none)), schedules, Int.max_value())
   if overdrawn(job, ideal).is_empty() { return ideal }
 
   fitted = aims(job, job.stocks)
+  levels = job.levels.sorted()
+  most = (levels[levels.size - 1] - levels[0]) * job.min_run
   loop {
-    trial = plain_sweep(job, fitted, schedules)
+    trial = plain_sweep(job, fitted, schedules, most)
     scarce = overdrawn(job, trial)
     if scarce.is_empty() { return trial }
     for (item, stock) in scarce {
@@ -73,7 +75,8 @@ fn rises(shades: [Int?], supply: [Int]) -> List<Int> {
   })
 }
 
-fn plain_sweep(job: Job, aimed: [Int], schedules: [Schedule]) -> Outcome {
+// No cell passes on more error than `most`.
+fn plain_sweep(job: Job, aimed: [Int], schedules: [Schedule], most: Int) -> Outcome {
   var choices = List<Size?>(), wanted = copy aimed
   var leftovers = List.filled(job.shades.size, i128(0))
   for cell, input in job.shades {
@@ -85,7 +88,7 @@ fn plain_sweep(job: Job, aimed: [Int], schedules: [Schedule]) -> Outcome {
     item = plain_choice(job, choices, wanted, schedules)
     choices.push(item)
     leftovers[cell] += shade - job.levels[item]
-    for (to, amount) in shares(job, cell, wanted[cell] - job.levels[item]) {
+    for (to, amount) in shares(job, cell, (wanted[cell] - job.levels[item]).clamp(-most, most)) {
       wanted[to] += amount
       leftovers[to] += amount
       leftovers[cell] -= amount
