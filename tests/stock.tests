@@ -116,6 +116,29 @@ test "buying at least what a pattern takes gives that pattern again" (
   }
 }
 
+fn few_whites(stock: Size?) -> List<Swatch<Char>> {
+  [Swatch { item: '#', shade: 0 }, Swatch { item: '.', shade: 100, stock }]
+}
+
+test "a motif that's one bead short loses just that bead" {
+  picture = Picture.new(30, 12, (x, y) => if 10 <= x < 20 and 3 <= y < 9 { 60 } else { 40 })
+  just_round = Kernel.new([], [], 1)
+  expect make(picture, few_whites(none), just_round).counts[1] == 60
+  expect make(picture, few_whites(59), just_round).counts[1] == 59
+}
+
+test "a faint background takes no beads from a motif, if the table gives it none" {
+  picture = Picture.new(30, 12, (x, y) => if 10 <= x < 20 and 3 <= y < 9 { 30 } else { 10 })
+  expect make(picture, few_whites(none), Kernel.atkinson()).counts[1] == 16
+  expect make(picture, few_whites(15), Kernel.atkinson()).counts[1] == 15
+}
+
+test "a single string that's one bead short loses just that bead" {
+  picture = Picture.new(60, 1, (x, _) => if 20 <= x < 40 { 45 } else { 25 })
+  expect make(picture, few_whites(none)).counts[1] == 10
+  expect make(picture, few_whites(9)).counts[1] == 9
+}
+
 test "a shortage of black doesn't smear into the light area below" {
   picture = Picture.new(20, 20, (_, y) => if y < 10 { 0 } else { 100 })
   rows = chart(make(picture, three_grays(50, none, none)))
