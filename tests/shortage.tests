@@ -65,3 +65,14 @@ test "a shortage never smears more than three rows into a plain area" {
   pattern = make(picture, grays(Size(rng.below(wanted)), sign), kernel)
   expect pattern.choices[(2 * stripe_height + 3) * width..].count(choice => choice != 2) == 0
 }
+
+test "an item that's short is nearly all used" {
+  var rng = random.new(u64(each(0..100)))
+  (kernel, sign) = (any_kernel(edit rng), each(1, -1))
+  picture = striped([any_stripe(edit rng, lightest: 24), any_stripe(edit rng, lightest: 50)], sign)
+  wanted = make(picture, grays(none, sign), kernel).counts[0]
+  stock = Size(each(wanted - 1, rng.below(wanted)))
+
+  // Some of the error that would call for it falls off the picture's edges.
+  expect make(picture, grays(stock, sign), kernel).counts[0] >= stock - width
+}
