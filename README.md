@@ -55,7 +55,7 @@ demo/main.stet charts a moon for beads and for knitting. Build and run it with `
 Error is shared in whole numbers, so a scale such as 0 to 255 gives a smoother grain than 0 to 3.
 
 ## When stock is short
-If your stock covers the pattern that you'd get with no limits, you get that pattern. Otherwise a scarce item is spread over all the places that want it, and other items are mixed to stand in for it. If no mix is dark or light enough, those shades are moved just as far as the stock requires, and the difference is in the leftover.
+If your stock covers the pattern that you'd get with no limits, you get that pattern. Otherwise a scarce item is spread over all the places that want it, and other items are mixed to stand in for it. If no mix is dark or light enough, those shades are moved about as far as the stock requires, and the difference is in the leftover.
 
 That can take one more pass for each scarce item, so it suits a palette of dozens of items better than one of hundreds. On one machine, 1920 × 1080 cells took under half a second in two unlimited items, and 4 seconds in 16 with none to spare. 200 × 200 cells in 256 items with none to spare took up to 10 seconds.
 

@@ -119,12 +119,14 @@ pub fn make<Item: Owned + Copy>(
   // show, and there's a limit to what they pass on.
   spec diffusion = Diffusion.ideal(picture, kernel, levels_of(palette))
   claim if succeeds {
+    ideal = plan.without_limits(picture, levels_of(palette), kernel, min_run)
     diffusion.leaves(result.choices, result.leftovers)
-      or Diffusion {
-        ..diffusion,
-        targets: tone.targets(picture.shades, diffusion.levels, limits),
-        error_limit: tone.error_limit(diffusion.levels, min_run),
-      }.leaves(result.choices, result.leftovers)
+      or Diffusion.aiming(
+        picture,
+        kernel,
+        levels_of(palette),
+        tone.fit(picture, ideal.choices, levels_of(palette), limits, kernel, min_run),
+      ).leaves(result.choices, result.leftovers)
   }
 
   // With no limits, each cell gets the best item for its shade and the error that's carried to it.

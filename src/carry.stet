@@ -31,6 +31,24 @@ pub fn spread(edit errors: [i128], picture: Picture, kernel: Kernel, cell: Size,
   })
 }
 
+// Whether the table, a mask or a seal keeps some of this cell's error from being passed on. A share
+// that falls off the picture is judged by its mirror image, so that a cell at an edge is treated
+// like its neighbors, unless the picture is too thin for that too.
+pub fn loses_error(picture: Picture, kernel: Kernel, cell: Size) -> Bool {
+  (x, y) = (cell % picture.width, cell / picture.width)
+  kernel.shares.sum(share => share.weight) < kernel.divisor or kernel.shares.any(share => {
+    to_x = if 0 <= x + share.right < picture.width { x + share.right } else { x - share.right }
+    to_y = if y + share.down < picture.height { y + share.down } else { y - share.down }
+    not can_deliver(picture, x, y, to_x, to_y)
+  })
+}
+
+fn can_deliver(picture: Picture, x: Int, y: Int, to_x: Int, to_y: Int) -> Bool {
+  require picture.has_cell(x, y)
+
+  picture.shade_at(to_x, to_y) is not none and picture.is_open_between(x, y, to_x, to_y)
+}
+
 fn transfer(
   edit errors: [i128],
   picture: Picture,
@@ -50,9 +68,7 @@ fn transfer(
     held == (old errors)[cell] + gain(picture, x, y, to_x, to_y, amount, cell)
   }
 
-  if picture.shade_at(to_x, to_y) is none or not picture.is_open_between(x, y, to_x, to_y) {
-    return
-  }
+  if not can_deliver(picture, x, y, to_x, to_y) { return }
 
   (source, target) = (picture.position(x, y), picture.position(to_x, to_y))
   prove every area: List<Bool> {

@@ -4,14 +4,15 @@
 import ./kernel { Kernel }
 import ./picture { Picture }
 import ./rules { is_joined }
+import ./tone { Aims }
 
-// What one sweep works from. `targets` has the shade that each cell aims for, and no cell passes on
-// more than `error_limit`.
+// What one sweep works from. `targets`, `write_offs` and `error_limit` are those of its Aims.
 pub spec data Diffusion {
   picture: Picture,
   kernel: Kernel,
   targets: List<Int?>,
   levels: List<Int>,
+  write_offs: List<Int>,
   error_limit: Int?,
 }
 
@@ -22,7 +23,24 @@ pub spec fn Diffusion.ideal(picture: Picture, kernel: Kernel, levels: [Int]) -> 
     kernel,
     targets: picture.shades.map(cell => clamped(cell, levels)),
     levels,
+    write_offs: [],
     error_limit: none,
+  }
+}
+
+pub spec fn Diffusion.aiming(
+  picture: Picture,
+  kernel: Kernel,
+  levels: [Int],
+  aims: Aims,
+) -> Diffusion {
+  Diffusion {
+    picture,
+    kernel,
+    targets: aims.targets,
+    levels,
+    write_offs: aims.write_offs,
+    error_limit: aims.error_limit,
   }
 }
 
@@ -41,13 +59,14 @@ pub spec fn Diffusion.held(self, choices: [Size?], cell: Int) -> Int {
   before = @held(choices[..giver], cell)
   item = choices[giver] else return before
   level = @levels.get(item) else 0
-  error = @passed_on(shade_of(@targets, giver) + @held(choices[..giver], giver) - level)
+  error = @passed_on(giver, shade_of(@targets, giver) + @held(choices[..giver], giver) - level)
   own = if cell == giver { shade_of(@picture.shades, cell) - level } else { 0 }
   before + own + moved(@picture, @kernel, giver, error, @kernel.shares.size, cell)
 }
 
 // The part of a cell's error that's shared by the table.
-pub spec fn Diffusion.passed_on(self, error: Int) -> Int {
+pub spec fn Diffusion.passed_on(self, cell: Int, missed_by: Int) -> Int {
+  error = missed_by + (@write_offs.get(cell) else 0)
   limit = @error_limit else return error
   min(max(error, -limit), limit)
 }

@@ -40,6 +40,8 @@ pub spec fn Twins.start_alike(self) -> Bool {
     and agree_in(@area, @a.targets, @b.targets)
     and identical(@a.kernel, @b.kernel)
     and @a.levels == @b.levels
+    and @a.write_offs.is_empty()
+    and @b.write_offs.is_empty()
     and @a.error_limit is none
     and @b.error_limit is none
     and @ours.size == @theirs.size

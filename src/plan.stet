@@ -7,7 +7,7 @@ import ./picture { Picture }
 import ./ration { Ration }
 import ./rules { keeps_runs }
 import ./sweep as sweeps { Draft, sweep }
-import ./tone
+import ./tone { Aims }
 
 // Every item starts with no limit. One that a sweep overdraws is rationed from then on. That puts
 // more demand on other items, so it may take one more sweep for each item.
@@ -26,13 +26,19 @@ pub fn within_stock(
 
   // Whichever sweep is kept, it shared its error by the user's table.
   claim Diffusion.ideal(picture, kernel, levels).leaves(result.choices, result.leftovers)
-    or Diffusion {
+    or Diffusion.aiming(
       picture,
       kernel,
-      targets: tone.targets(picture.shades, levels, stocks),
       levels,
-      error_limit: tone.error_limit(levels, min_run),
-    }.leaves(result.choices, result.leftovers)
+      tone.fit(
+        picture,
+        without_limits(picture, levels, kernel, min_run).choices,
+        levels,
+        stocks,
+        kernel,
+        min_run,
+      ),
+    ).leaves(result.choices, result.leftovers)
 
   // A stock that covers the ideal pattern mustn't change it.
   claim if is_covered(without_limits(picture, levels, kernel, min_run), stocks) {
@@ -49,15 +55,14 @@ pub fn within_stock(
 
   needed = picture.items_needed()
   var rations = stocks.map(stock => Ration { limit: max(stock, needed) })
-  targets = tone.targets(picture.shades, levels, stocks)
-  error_limit = tone.error_limit(levels, min_run)
+  aims = tone.fit(picture, ideal.choices, levels, stocks, kernel, min_run)
   loop {
     invariant rations.size == stocks.size
     invariant every item, ration in rations { ration.limit >= stocks[item] }
     decreases rations.sum(ration => ration.limit)
 
     proof limits_cover_stocks(rations, stocks)
-    draft = sweep(picture, targets, levels, rations, kernel, min_run, error_limit)
+    draft = sweep(picture, aims, levels, rations, kernel, min_run)
     if is_covered(draft, stocks) { return draft }
 
     // The loop ends because each pass lowers a limit.
@@ -82,7 +87,8 @@ pub fn without_limits(
   claim Diffusion.ideal(picture, kernel, levels).picks(result.choices, min_run)
 
   rations = List.filled(levels.size, Ration { limit: picture.items_needed() })
-  sweep(picture, tone.in_range(picture.shades, levels), levels, rations, kernel, min_run)
+  aims = Aims { targets: tone.in_range(picture.shades, levels) }
+  sweep(picture, aims, levels, rations, kernel, min_run)
 }
 
 fn is_covered(draft: Draft, stocks: [Size]) -> Bool {

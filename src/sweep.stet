@@ -10,6 +10,7 @@ import ./rules {
   are_counts_of, difference_in, ends_whole_run, error_in, fills, has_room, input_total, is_joined,
   is_sealed_off, keeps_runs, output_total, suits,
 }
+import ./tone { Aims }
 
 // A pattern whose items are positions in the palette.
 pub data Draft { choices: List<Size?>, counts: List<Size>, leftovers: List<i128> }
@@ -38,23 +39,21 @@ pub fn Draft.cells_with(self, item: Size) -> List<Size> {
   cells
 }
 
-// `targets` has the shade that each cell aims for, and `levels` has the shade of each item. Any
-// error beyond `error_limit` is left over in its cell.
+// `levels` has the shade of each item.
 pub fn sweep(
   picture: Picture,
-  targets: [Int?],
+  aims: Aims,
   levels: [Int],
   rations: [Ration],
   kernel: Kernel,
   min_run: RunLength,
-  error_limit: i128? = none,
 ) -> Draft {
   require rations.size == levels.size
   proved require rations.sum(ration => ration.limit) >= picture.items_needed()
   claim result.accounts_for(picture, levels)
   claim every item, count in result.counts { count <= rations[item].limit }
 
-  spec diffusion = Diffusion { picture, kernel, targets, levels, error_limit }
+  spec diffusion = Diffusion.aiming(picture, kernel, levels, aims)
   claim diffusion.leaves(result.choices, result.leftovers)
 
   spec is_unlimited = every ration in rations {
@@ -131,7 +130,7 @@ pub fn sweep(
           and wanted.sum() == diffusion.wanted(choices, wanted.size)
         invariant if ahead > cell { wanted[0] == diffusion.wanted(choices, 1) }
 
-        wanted.push(wanted_at(targets, errors, ahead))
+        wanted.push(wanted_at(aims.targets, errors, ahead))
       }
 
       prove if is_unlimited { shelf.is_ample(place) }
@@ -145,8 +144,7 @@ pub fn sweep(
     counts[item] += 1
 
     // The cell holds its whole difference, but only passes on what it missed its target by.
-    miss = wanted_at(targets, errors, cell) - levels[item]
-    error = if error_limit is some(limit) { miss.clamp(-limit, limit) } else { miss }
+    error = aims.passed_on(cell, wanted_at(aims.targets, errors, cell) - levels[item])
     carry.add(edit errors, cell, i128(shade) - levels[item])
     carry.spread(edit errors, picture, kernel, cell, error)
   }

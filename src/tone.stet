@@ -4,8 +4,27 @@
 // lighter than any mix of the stock, error would pile up and smear over whatever comes next. So
 // each cell aims for a shade that's within reach, and the difference is left over in that cell.
 
+import ./carry
 import ./choose { RunLength }
 import ./diffusion { clamped }
+import ./kernel { Kernel }
+import ./picture { Picture }
+
+// What a sweep's cells aim for, and how much of their error they pass on.
+pub data Aims {
+  // The shade that each cell's item is chosen to match.
+  targets: List<Int?>,
+  // What's added to each cell's error once it's been chosen. With none listed, nothing is.
+  write_offs: List<i128> = [],
+  // Any error beyond this is left over in its cell.
+  error_limit: i128? = none,
+}
+
+// Returns the error that a cell passes on, if it missed its target by this much.
+pub fn Aims.passed_on(self, cell: Size, miss: i128) -> i128 {
+  error = miss + (@write_offs.get(cell) else 0)
+  if @error_limit is some(limit) { error.clamp(-limit, limit) } else { error }
+}
 
 // The cells whose shades are above the previous band's, up to `lightest`. If they're filled with
 // the darkest items that remain, they come out too light by a total of `excess`.
@@ -19,9 +38,71 @@ pub fn in_range(shades: [Int?], levels: [Int]) -> List<Int?> {
   shades.map(cell => cell.map(shade => shade.clamp(darkest, lightest)))
 }
 
-// Returns the shade that each cell should aim for. The stocks must be enough to fill the picture.
+// Returns the aims for when the stocks don't cover `ideal`, the choices that are made with no
+// limits.
+pub fn fit(
+  picture: Picture,
+  ideal: [Size?],
+  levels: [Int],
+  stocks: [Size],
+  kernel: Kernel,
+  min_run: RunLength,
+) -> Aims {
+  var amounts = moves(picture.shades, levels, stocks)
+
+  // Error that's lost calls for no items, so the shades can overstate a shortage. It's never worse
+  // than that of the ideal pattern itself.
+  shortfalls = moves(ideal.map(choice => choice.map(item => levels[item])), levels, stocks)
+  for sign in [1, -1] {
+    scale_down(edit amounts, sign, total_toward(shortfalls, sign))
+  }
+
+  // Once a target is moved, it may take carried error to call for the scarce item. So a cell that
+  // loses error keeps its target, and its amount is written off after the choice instead.
+  var targets = in_range(picture.shades, levels)
+  for cell, edit amount in amounts {
+    if amount != 0
+        and targets[cell] is some(target)
+        and not carry.loses_error(picture, kernel, cell) {
+      targets[cell] = Int(amount + target)
+      amount = 0
+    }
+  }
+
+  Aims { targets, write_offs: amounts, error_limit: error_limit(levels, min_run) }
+}
+
+// Adds up the sizes of the amounts that have this sign.
+fn total_toward(amounts: [i128], sign: Int) -> i128 { amounts.sum(amount => max(amount * sign, 0)) }
+
+// Shrinks the amounts that have this sign in proportion, if their sizes add up to more than `most`.
+fn scale_down(edit amounts: [i128], sign: Int, most: i128) {
+  total = total_toward(amounts, sign)
+  if total <= most { return }
+
+  // The running total is rounded, and not each amount, so that small ones don't round away.
+  var asked: i128 = 0, given: i128 = 0
+  for edit amount in amounts {
+    if amount * sign <= 0 { continue }
+    asked += amount
+    due = asked.mul_div(most, total, :half_up) else panic("a part exceeds the total")
+    amount = due - given
+    given = due
+  }
+}
+
+// Returns how far each shade has to move within the palette's range for the stock to show it.
+fn moves(shades: [Int?], levels: [Int], stocks: [Size]) -> List<i128> {
+  (before, after) = (in_range(shades, levels), in_reach(shades, levels, stocks))
+  List.filled_by(shades.size, cell => {
+    (some(from), some(to)) = (before[cell], after[cell]) else return 0
+    i128(to) - from
+  })
+}
+
+// Returns the nearest shades that the stocks can show. They must be enough to fill the picture.
 // If none is short, this only brings each shade into the palette's range.
-pub fn targets(shades: [Int?], levels: [Int], stocks: [Size]) -> List<Int?> {
+fn in_reach(shades: [Int?], levels: [Int], stocks: [Size]) -> List<Int?> {
   up = rises(shades, levels, stocks)
 
   // A fall is a rise with every shade inverted. Unlike negating, that can't overflow.
@@ -33,7 +114,7 @@ pub fn targets(shades: [Int?], levels: [Int], stocks: [Size]) -> List<Int?> {
 // Returns the most error that a cell may pass on. Rationing can give an area fewer of an item than
 // its targets need, so they don't rule out a pile-up. This leaves room for a whole run of the
 // darkest item in place of the lightest.
-pub fn error_limit(levels: [Int], min_run: RunLength) -> i128? {
+fn error_limit(levels: [Int], min_run: RunLength) -> i128? {
   (i128(try levels.max()) - try levels.min()) * min_run
 }
 

@@ -10,14 +10,17 @@ type Schedule = List<Int>?
 
 fn plain_pattern(job: Job) -> Outcome {
   var schedules = List<Schedule>.filled(job.levels.size, none)
-  ideal = plain_sweep(job, aims(job, job.stocks.map(_ => none)), schedules, Int.max_value())
+  own = aims(job, job.stocks.map(_ => none))
+  ideal = plain_sweep(job, own, own, schedules, Int.max_value())
   if overdrawn(job, ideal).is_empty() { return ideal }
 
-  fitted = aims(job, job.stocks)
+  fitted = fit(job, own, ideal)
+  matched =
+    List.filled_by(own.size, cell => if is_leaky(job, cell) { own[cell] } else { fitted[cell] })
   levels = job.levels.sorted()
   most = (levels[levels.size - 1] - levels[0]) * job.min_run
   loop {
-    trial = plain_sweep(job, fitted, schedules, most)
+    trial = plain_sweep(job, matched, fitted, schedules, most)
     scarce = overdrawn(job, trial)
     if scarce.is_empty() { return trial }
     for (item, stock) in scarce {
@@ -35,7 +38,43 @@ fn overdrawn(job: Job, outcome: Outcome) -> List<(Int, Int)> {
     .filter(((item, stock)) => outcome.choices.count(choice => choice == item) > stock)
 }
 
-// Returns the shade that each cell aims for. A masked cell's means nothing.
+// Moves each cell's own shade toward what the stock can show, but in all no further than the ideal
+// pattern's items would have to move.
+fn fit(job: Job, own: [Int], ideal: Outcome) -> List<Int> {
+  shown = ideal.choices.map(choice => choice.map(item => job.levels[item]))
+  (wished, swapped) = (aims(job, job.stocks), aims(Job { ..job, shades: shown }, job.stocks))
+  var fitted = copy own
+  for sign in [1, -1] {
+    steps = List.filled_by(own.size, cell => max(sign * (wished[cell] - own[cell]), 0))
+    needed = List.filled_by(own.size, cell => max(sign * (swapped[cell] - (shown[cell] else 0)), 0))
+    (total, allowed) = (max(steps.sum(), 1), min(steps.sum(), needed.sum()))
+    for cell, edit shade in fitted {
+      shade += sign * part(steps[..cell + 1].sum(), allowed, total)
+      shade -= sign * part(steps[..cell].sum(), allowed, total)
+    }
+  }
+
+  fitted
+}
+
+// Whether a cell would keep any of its error, if shares bounced back from the picture's edges.
+fn is_leaky(job: Job, cell: Int) -> Bool {
+  (x, y) = (cell % job.width, cell / job.width)
+  var kept = job.divisor
+  for down, row in job.table {
+    for column, weight in row {
+      right = if down == 0 { column + 1 } else { column - row.size / 2 }
+      to_x = [x + right, x - right].first_where(at => 0 <= at < job.width) else continue
+      to_y = [y + down, y - down].first_where(at => 0 <= at < job.height) else continue
+      is_sealed = has_seal(job, min(x, to_x), max(x, to_x), min(y, to_y), max(y, to_y))
+      if job.shades[to_y * job.width + to_x] is not none and not is_sealed { kept -= weight }
+    }
+  }
+
+  kept > 0
+}
+
+// Returns the nearest shade to each cell's that the stocks can show. A masked cell's means nothing.
 fn aims(job: Job, stocks: [Size?]) -> List<Int> {
   var supply = List<Int>()
   for item, level in job.levels { supply.grow_by(stocks[item] else job.shades.size, level) }
@@ -75,9 +114,16 @@ fn rises(shades: [Int?], supply: [Int]) -> List<Int> {
   })
 }
 
-// No cell passes on more error than `most`.
-fn plain_sweep(job: Job, aimed: [Int], schedules: [Schedule], most: Int) -> Outcome {
-  var choices = List<Size?>(), wanted = copy aimed
+// Items are chosen for `matched`, and errors are measured from `aimed`. No cell passes on more than
+// `most`.
+fn plain_sweep(
+  job: Job,
+  matched: [Int],
+  aimed: [Int],
+  schedules: [Schedule],
+  most: Int,
+) -> Outcome {
+  var choices = List<Size?>(), wanted = copy matched
   var leftovers = List.filled(job.shades.size, i128(0))
   for cell, input in job.shades {
     shade = input else {
@@ -88,7 +134,8 @@ fn plain_sweep(job: Job, aimed: [Int], schedules: [Schedule], most: Int) -> Outc
     item = plain_choice(job, choices, wanted, schedules)
     choices.push(item)
     leftovers[cell] += shade - job.levels[item]
-    for (to, amount) in shares(job, cell, (wanted[cell] - job.levels[item]).clamp(-most, most)) {
+    error = wanted[cell] - matched[cell] + aimed[cell] - job.levels[item]
+    for (to, amount) in shares(job, cell, error.clamp(-most, most)) {
       wanted[to] += amount
       leftovers[to] += amount
       leftovers[cell] -= amount
