@@ -13,6 +13,20 @@ test "an edge stays where it is" {
   expect chart(make(picture, black_and_white(), min_run: each(1..=7))) == ["#######......."]
 }
 
+test "a border that's nearly a run wide shows at both ends of a row" {
+  picture = Picture.new(24, 4, (x, _) => if 7 <= x < 17 { 100 } else { 0 })
+  kernel = each(Kernel.atkinson(), Kernel.floyd_steinberg())
+  for row in chart(make(picture, black_and_white(), kernel, min_run: 8)) {
+    expect row == "########........########"
+  }
+}
+
+test "a row with room for only one run gets the item that most of it wants" {
+  picture = Picture.from_rows([[100, 100, 0, 0, 0], [0, 0, 0, 100, 100]])
+  pattern = make(picture, black_and_white(), Kernel.new([], [], 1), min_run: 3)
+  expect chart(pattern) == ["#####", "#####"]
+}
+
 test "a seal or a mask ends a run" {
   var picture = Picture.from_rows([[0, 100, 100, 0, 0]])
   picture.seal_right_of(0, 0)
