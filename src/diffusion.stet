@@ -154,6 +154,28 @@ pub spec fn Diffusion.is_next(self, earlier: [Size?], choice: Size?, min_run: In
   item == best_item(@levels, @wanted(earlier, 1), @wanted(earlier, ahead), ahead, current)
 }
 
+// No cell is overlooked at the end of a stretch. If a choice is free, and leaves no room for a later
+// run, then no other item is a better match for all of the cells that are left.
+pub proof fn last_choice_suits_the_rest(
+  diffusion: Diffusion,
+  earlier: [Size?],
+  item: Size,
+  min_run: Int,
+) {
+  spec cell = earlier.size
+  spec current = if is_joined(diffusion.picture, cell - 1) { earlier[cell - 1] } else { none }
+  spec room = room_from(diffusion.picture, cell)
+  spec total = diffusion.wanted(earlier, room)
+
+  require min_run >= 1 and diffusion.is_next(earlier, item, min_run)
+  require current is none or (run_length(diffusion.picture, earlier) >= min_run and room >= min_run)
+  require room - (if item == current { 1 } else { min_run }) < min_run
+
+  claim every other in 0..diffusion.levels.size {
+    miss(diffusion.levels, item, total, room) <= miss(diffusion.levels, other, total, room)
+  }
+}
+
 // The total shade that the next `count` cells want, with the error that's been carried to them.
 pub spec fn Diffusion.wanted(self, choices: [Size?], count: Int) -> Int {
   decreases count
@@ -174,6 +196,9 @@ pub spec fn best_item(levels: [Int], first: Int, total: Int, cells: Int, current
 // A tie goes to the earlier item.
 pub spec fn nearest_item(levels: [Int], total: Int, cells: Int) -> Int {
   claim 0 <= result < max(levels.size, 1)
+  claim every other in 0..levels.size {
+    miss(levels, result, total, cells) <= miss(levels, other, total, cells)
+  }
 
   if levels.size <= 1 { return 0 }
   last = levels.size - 1

@@ -1,4 +1,4 @@
-import dither { Kernel, Picture, make }
+import dither { Kernel, Picture, Swatch, make }
 import random
 import ./helpers { black_and_white, chart, flat, three_grays }
 import ./jobs { any_job }
@@ -25,6 +25,26 @@ test "a row with room for only one run gets the item that most of it wants" {
   picture = Picture.from_rows([[100, 100, 0, 0, 0], [0, 0, 0, 100, 100]])
   pattern = make(picture, black_and_white(), Kernel.new([], [], 1), min_run: 3)
   expect chart(pattern) == ["#####", "#####"]
+}
+
+test "cells that have to share an item at the end of a row get the best one for them all" (
+  shades: [u8; 12],
+  grays: List<u8>,
+) {
+  levels = grays + [0, 255]  // No shade is beyond these, so all of it counts.
+  palette = levels.map(level => Swatch { item: Int(level), shade: level })
+  for width in 1..=12 {
+    for min_run in 1..=6 {
+      picture = Picture.new(width, 1, (x, _) => shades[x])
+      runs = make(picture, palette, Kernel.new([], [], 1), min_run).runs(0)
+      last = runs[runs.size - 1]
+
+      // A run that's long enough for two could have given way for its last `min_run` cells.
+      ending = shades[if last.length < 2 * min_run { last.x } else { width - min_run }..width]
+      miss = ending.sum(shade => last.item - shade).abs()
+      for level in levels { expect miss <= ending.sum(shade => Int(level) - shade).abs() }
+    }
+  }
 }
 
 test "a seal or a mask ends a run" {
