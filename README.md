@@ -69,7 +69,7 @@ These hold for any picture, shades, stocks, table and run length, whenever the c
 
 **Cells and runs**
 - Every unmasked cell gets one item, a masked cell gets none, and the counts are those of the pattern.
-- With no limits, a run that's whole, and has room for another after it, gives way to the item that's nearest to the mean of the cells that a new run would cover, with their carried error. It stays if its own item is nearer to the first of them. With a minimum run of 1, that's just the nearest item for each cell.
+- With no limits, a run that's whole, and has room for another after it, gives way to the item that's nearest to the mean of the cells that a new run would cover, with their carried error. It stays if its own item is nearer to the first of them, unless that's the last chance to change. So an item that has to fill the rest of a row is the best match for all of it. With a minimum run of 1, that's just the nearest item for each cell.
 - Between masks, seals and the ends of a row, the item only changes after a whole run and with room for another. The one exception is a cell that takes the very last of its item, when every other item is limited and has too few left for a run. Near a mask, a seal or the end of a row, "too few" is fewer than `2 * min_run - 1`, since a run there may have to take up the slack.
 
 **Error and seals**

@@ -18,10 +18,17 @@ pub fn Place.unfinished_item(self) -> Size? {
   if run.length < @min_run or @room < @min_run { run.item } else { none }
 }
 
+// The number of cells that a run will have to fill if it starts here.
+pub fn Place.new_run_length(self) -> Int { @with_slack(@min_run) }
+
 // The number of cells that an item will have to fill if it's chosen here.
 fn Place.commitment(self, item: Size) -> Int {
-  least = if @run?.item == item { 1 } else { @min_run }
-  if @room - least < @min_run { @room } else { least }
+  @with_slack(if @run?.item == item { 1 } else { @min_run })
+}
+
+// A run that would leave no room for another has to take up the rest.
+fn Place.with_slack(self, cells: Int) -> Int {
+  if @room - cells < @min_run { @room } else { cells }
 }
 
 // Each item's shade and ration, and how many of it have been used so far.
@@ -63,10 +70,14 @@ pub fn Shelf.choose(self, wanted: [i128], place: Place) -> Size {
   }
 
   claim if @is_ample(place) and ((place.run?.item else 0) < @levels.size) {
-    result == best_item(@levels, wanted[0], wanted.sum(), wanted.size, place.run?.item)
+    may_stay = if place.room > place.min_run { place.run?.item } else { none }
+    result == best_item(@levels, wanted[0], wanted.sum(), wanted.size, may_stay)
   }
 
   best = @nearest(wanted, place)
+
+  // At the last chance to change, even the current item would have to fill all of these cells.
+  if place.room <= place.min_run { return best }
 
   // Looking ahead would start each run early, and so move the picture's edges to the left. To
   // prevent that, the current item stays for as long as it's the better match for the cell itself.

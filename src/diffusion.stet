@@ -140,22 +140,29 @@ pub spec fn Diffusion.picks(self, choices: [Size?], min_run: Int) -> Bool {
 }
 
 // A run goes on until it's whole and there's room for another. Then the next item is the best for
-// the cells that it would have to cover.
+// the cells that it would have to cover. A change can only be put off if there'll still be room.
 pub spec fn Diffusion.is_next(self, earlier: [Size?], choice: Size?, min_run: Int) -> Bool {
   cell = earlier.size
   if cell >= @picture.shades.size or @picture.shades[cell] is none { return choice is none }
   item = choice else return false
   current = if is_joined(@picture, cell - 1) { earlier[cell - 1] } else { none }
-  ahead = min(room_from(@picture, cell), min_run)
-  if current is not none and (run_length(@picture, earlier) < min_run or ahead < min_run) {
+  room = room_from(@picture, cell)
+  if current is not none and (run_length(@picture, earlier) < min_run or room < min_run) {
     return item == current
   }
 
-  item == best_item(@levels, @wanted(earlier, 1), @wanted(earlier, ahead), ahead, current)
+  ahead = new_run_length(room, min_run)
+  may_stay = if room > min_run { current } else { none }
+  item == best_item(@levels, @wanted(earlier, 1), @wanted(earlier, ahead), ahead, may_stay)
 }
 
-// No cell is overlooked at the end of a stretch. If a choice is free, and leaves no room for a later
-// run, then no other item is a better match for all of the cells that are left.
+// Where there's no room for two runs, one has to fill it all.
+pub spec fn new_run_length(room: Int, min_run: Int) -> Int {
+  if room < 2 * min_run { room } else { min_run }
+}
+
+// No cell is overlooked at the end of a stretch. If a choice is free, and leaves no room for a
+// later run, then no other item is a better match for all of the cells that are left.
 pub proof fn last_choice_suits_the_rest(
   diffusion: Diffusion,
   earlier: [Size?],

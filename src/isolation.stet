@@ -1,7 +1,7 @@
 // Why nothing outside a sealed area makes a difference inside it, when there are no limits.
 
 import ./carry { open_cells_are_on_one_side }
-import ./diffusion { Diffusion, can_reach, moved, room_from, run_length }
+import ./diffusion { Diffusion, can_reach, moved, new_run_length, room_from, run_length }
 import ./picture { Picture }
 import ./rules { has_no_leak_at, is_in, is_joined, is_sealed_off, output_shade }
 
@@ -105,7 +105,7 @@ proof fn choices_agree(twins: Twins, ours: Size?, theirs: Size?, min_run: Int) {
   wants_agree(twins, 1)
 
   // It also looks ahead, but only within its stretch, which is in the area.
-  wants_agree(twins, min(room_from(one, cell), min_run))
+  wants_agree(twins, new_run_length(room_from(one, cell), min_run))
 }
 
 proof fn joins_agree(one: Picture, other: Picture, area: [Bool], cell: Int) {

@@ -125,7 +125,7 @@ pub fn sweep(
       unfinished
     } else {
       wanted.clear()
-      for ahead in cell..cell + min(place.room, min_run) {
+      for ahead in cell..cell + place.new_run_length() {
         invariant wanted.size == ahead - cell
           and wanted.sum() == diffusion.wanted(choices, wanted.size)
         invariant if ahead > cell { wanted[0] == diffusion.wanted(choices, 1) }

@@ -161,7 +161,7 @@ fn plain_choice(job: Job, choices: [Size?], wanted: [Int], schedules: [Schedule]
   while joins_next(job, cell - length - 1) and choices[cell - length - 1] == current { length += 1 }
 
   // Each item that's left is listed with what counts against it, worst first.
-  ahead = wanted[cell..cell + min(room, job.min_run)]
+  ahead = wanted[cell..cell + if room >= 2 * job.min_run { job.min_run } else { room }]
   var options = List<((Bool, Bool, Int), Size)>()
   for item, level in job.levels {
     used = choices.count(choice => choice == item)
@@ -181,6 +181,7 @@ fn plain_choice(job: Job, choices: [Size?], wanted: [Int], schedules: [Schedule]
   }
 
   (_, best) = options.min() else panic("no item is left")
+  if room <= job.min_run { return best }
   for ((is_short, is_early, _), item) in options {
     is_nearer = (ahead[0] - job.levels[item]).abs() < (ahead[0] - job.levels[best]).abs()
     if item == current and is_nearer and not is_short and not is_early { return item }

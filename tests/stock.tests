@@ -74,7 +74,7 @@ test "with a minimum run, a stand-in that's scarce too lasts to the bottom" {
   pattern = make(flat(40, 20, 0), three_grays(200, 200, none), min_run: min_run)
 
   // These are paced by the grain of a trial pattern, so they may be a row's share further off.
-  for lead in leads(pattern, each(0, 1), 10) { expect lead.abs() <= 10 + min_run }
+  for lead in leads(pattern, each(0, 1), 10) { expect -10 - 2 * min_run <= lead <= 10 + min_run }
 }
 
 test "with short stock, an empty table still passes nothing on" {
