@@ -139,6 +139,10 @@ test "a single string that's one bead short loses just that bead" {
   expect make(picture, few_whites(9)).counts[1] == 9
 }
 
+test "a thin bracelet gets most of the few white beads that there are" {
+  expect make(flat(100, 2, 17), few_whites(25)).counts[1] >= 18
+}
+
 test "a shortage of black doesn't smear into the light area below" {
   picture = Picture.new(20, 20, (_, y) => if y < 10 { 0 } else { 100 })
   rows = chart(make(picture, three_grays(50, none, none)))
