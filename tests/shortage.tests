@@ -76,3 +76,15 @@ test "an item that's short is nearly all used" {
   // Some of the error that would call for it falls off the picture's edges.
   expect make(picture, grays(stock, sign), kernel).counts[0] >= stock - width
 }
+
+test "an item that's short is mostly used, however thin the picture is" {
+  var rng = random.new(u64(each(0..300)))
+  (kernel, sign) = (any_kernel(edit rng), each(1, -1))
+  (shade, thickness, min_run) = (rng.below(50), Size(1 + rng.below(10)), each(1, 3))
+  (across, down) = each((Size(100), thickness), (thickness, Size(100)))
+  picture = Picture.new(across, down, (_, _) => shade * sign)
+  wanted = make(picture, grays(none, sign), kernel, min_run).counts[0]
+  stock = Size(rng.below(wanted + 1))
+  used = make(picture, grays(stock, sign), kernel, min_run).counts[0]
+  expect used >= stock * 3 / 4 - 2 * min_run
+}
