@@ -120,13 +120,11 @@ pub fn make<Item: Owned + Copy>(
   spec diffusion = Diffusion.ideal(picture, kernel, levels_of(palette))
   claim if succeeds {
     ideal = plan.without_limits(picture, levels_of(palette), kernel, min_run)
-    diffusion.leaves(result.choices, result.leftovers)
-      or Diffusion.aiming(
-        picture,
-        kernel,
-        levels_of(palette),
-        tone.fit(picture, ideal.choices, levels_of(palette), limits, kernel, min_run),
-      ).leaves(result.choices, result.leftovers)
+    diffusion.leaves(result.choices, result.leftovers) or any assumed: List<Size> {
+      aims = tone.fit(picture, ideal.choices, levels_of(palette), assumed, kernel, min_run)
+      Diffusion.aiming(picture, kernel, levels_of(palette), aims)
+        .leaves(result.choices, result.leftovers)
+    }
   }
 
   // With no limits, each cell gets the best item for its shade and the error that's carried to it.

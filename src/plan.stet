@@ -9,8 +9,7 @@ import ./rules { keeps_runs }
 import ./sweep as sweeps { Draft, sweep }
 import ./tone { Aims }
 
-// Every item starts with no limit. One that a sweep overdraws is rationed from then on. That puts
-// more demand on other items, so it may take one more sweep for each item.
+// Returns the ideal pattern if the stocks cover it, and otherwise a rationed one.
 pub fn within_stock(
   picture: Picture,
   levels: [Int],
@@ -26,19 +25,11 @@ pub fn within_stock(
 
   // Whichever sweep is kept, it shared its error by the user's table.
   claim Diffusion.ideal(picture, kernel, levels).leaves(result.choices, result.leftovers)
-    or Diffusion.aiming(
-      picture,
-      kernel,
-      levels,
-      tone.fit(
-        picture,
-        without_limits(picture, levels, kernel, min_run).choices,
-        levels,
-        stocks,
-        kernel,
-        min_run,
-      ),
-    ).leaves(result.choices, result.leftovers)
+    or any assumed: List<Size> {
+      unlimited = without_limits(picture, levels, kernel, min_run)
+      aims = tone.fit(picture, unlimited.choices, levels, assumed, kernel, min_run)
+      Diffusion.aiming(picture, kernel, levels, aims).leaves(result.choices, result.leftovers)
+    }
 
   // A stock that covers the ideal pattern mustn't change it.
   claim if is_covered(without_limits(picture, levels, kernel, min_run), stocks) {
@@ -53,9 +44,59 @@ pub fn within_stock(
   ideal = without_limits(picture, levels, kernel, min_run)
   if is_covered(ideal, stocks) { return ideal }
 
+  // Error that falls off the edges can't call for a scarce item, which may then be left unused. If
+  // so, the shades are fitted again as if there were more of it, so that they move less.
+  var assumed = copy stocks
+  loop {
+    invariant assumed.size == stocks.size
+    invariant every item, stock in stocks { stock <= assumed[item] <= stock + ideal.counts[item] }
+    decreases stocks.sum() + ideal.counts.sum() - assumed.sum()
+
+    aims = tone.fit(picture, ideal.choices, levels, assumed, kernel, min_run)
+    draft = rationed(picture, aims, levels, stocks, kernel, min_run)
+    raised = List.filled_by(stocks.size, item => {
+      next_assumed(assumed[item], stocks[item], draft.counts[item], ideal.counts[item], min_run)
+    })
+
+    if raised == assumed { return draft }
+
+    // The loop ends because each pass raises a number, and none goes beyond what's wanted.
+    proof assumptions_rise(assumed, raised, stocks, ideal.counts)
+    assumed = raised
+  }
+}
+
+// Returns the stock to assume for an item in the next fit. While a quarter of it is left, beyond
+// the odd ends that runs leave, the extra doubles, up to the number that the ideal pattern
+// `wanted`.
+fn next_assumed(assumed: Size, stock: Size, used: Size, wanted: Size, min_run: RunLength) -> Size {
+  require used <= stock <= assumed
+  claim assumed <= result <= max(assumed, wanted)
+
+  unused = stock - used
+  if assumed >= wanted or (unused - stock / 4) / 2 < min_run { return assumed }
+  Size(min(2 * assumed - stock + unused, wanted))
+}
+
+// Every item starts with no limit. One that a sweep overdraws is rationed from then on. That puts
+// more demand on other items, so it may take one more sweep for each item.
+fn rationed(
+  picture: Picture,
+  aims: Aims,
+  levels: [Int],
+  stocks: [Size],
+  kernel: Kernel,
+  min_run: RunLength,
+) -> Draft {
+  require stocks.size == levels.size
+  proved require stocks.sum() >= picture.items_needed()
+  claim result.accounts_for(picture, levels)
+  claim every item, count in result.counts { count <= stocks[item] }
+  claim keeps_runs(picture, result.choices, stocks, min_run)
+  claim Diffusion.aiming(picture, kernel, levels, aims).leaves(result.choices, result.leftovers)
+
   needed = picture.items_needed()
   var rations = stocks.map(stock => Ration { limit: max(stock, needed) })
-  aims = tone.fit(picture, ideal.choices, levels, stocks, kernel, min_run)
   loop {
     invariant rations.size == stocks.size
     invariant every item, ration in rations { ration.limit >= stocks[item] }
@@ -105,6 +146,13 @@ fn ration_overdrawn(edit rations: [Ration], stocks: [Size], draft: Draft) {
   for item, stock in stocks {
     if draft.counts[item] > stock { rations[item] = Ration.paced(stock, draft.cells_with(item)) }
   }
+}
+
+proof fn assumptions_rise(before: [Size], after: [Size], stocks: [Size], wanted: [Size]) {
+  require before.size == stocks.size and after.size == stocks.size and wanted.size == stocks.size
+  require every item, stock in stocks { before[item] <= after[item] <= stock + wanted[item] }
+  require after != before
+  claim before.sum() < after.sum() <= stocks.sum() + wanted.sum()
 }
 
 proof fn limits_cover_stocks(rations: [Ration], stocks: [Size]) {

@@ -9,12 +9,28 @@ data Outcome { choices: List<Size?>, leftovers: List<i128> }
 type Schedule = List<Int>?
 
 fn plain_pattern(job: Job) -> Outcome {
-  var schedules = List<Schedule>.filled(job.levels.size, none)
   own = aims(job, job.stocks.map(_ => none))
-  ideal = plain_sweep(job, own, own, schedules, Int.max_value())
+  ideal = plain_sweep(job, own, own, job.stocks.map(_ => none), Int.max_value())
   if overdrawn(job, ideal).is_empty() { return ideal }
 
-  fitted = fit(job, own, ideal)
+  var pretended = job
+  loop {
+    outcome = plain_rationing(job, own, fit(pretended, own, ideal))
+    before = copy pretended.stocks
+    for (item, stock) in overdrawn(job, ideal) {
+      unused = stock - outcome.choices.count(choice => choice == item)
+      if unused < stock / 4 + 2 * job.min_run { continue }
+      extra = (before[item] else panic("an overdrawn item has no limit")) - stock
+      wanted = ideal.choices.count(choice => choice == item)
+      pretended.stocks[item] = Size(min(stock + 2 * extra + unused, wanted))
+    }
+
+    if pretended.stocks == before { return outcome }
+  }
+}
+
+fn plain_rationing(job: Job, own: [Int], fitted: [Int]) -> Outcome {
+  var schedules = List<Schedule>.filled(job.levels.size, none)
   matched =
     List.filled_by(own.size, cell => if is_leaky(job, cell) { own[cell] } else { fitted[cell] })
   levels = job.levels.sorted()

@@ -83,7 +83,10 @@ test "an item that's short is mostly used, however thin the picture is" {
   (shade, thickness, min_run) = (rng.below(50), Size(1 + rng.below(10)), each(1, 3))
   (across, down) = each((Size(100), thickness), (thickness, Size(100)))
   picture = Picture.new(across, down, (_, _) => shade * sign)
-  wanted = make(picture, grays(none, sign), kernel, min_run).counts[0]
+
+  // An item that's only called for by how a share happens to round isn't really wanted.
+  fainter = Picture.new(across, down, (_, _) => (shade + 1) * sign)
+  wanted = make(fainter, grays(none, sign), kernel, min_run).counts[0]
   stock = Size(rng.below(wanted + 1))
   used = make(picture, grays(stock, sign), kernel, min_run).counts[0]
   expect used >= stock * 3 / 4 - 2 * min_run
