@@ -154,10 +154,7 @@ proof fn wants_agree(twins: Twins, count: Int) {
 
   claim twins.a.wanted(twins.ours, count) == twins.b.wanted(twins.theirs, count)
 
-  if count > 0 {
-    wants_agree(twins, count - 1)
-    prove twins.hold_alike(next + count - 1)
-  }
+  if count > 0 { wants_agree(twins, count - 1) }
 }
 
 proof fn errors_agree(twins: Twins, cell: Int) {

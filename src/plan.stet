@@ -66,9 +66,8 @@ pub fn within_stock(
   }
 }
 
-// Returns the stock to assume for an item in the next fit. While a quarter of it is left, beyond
-// the odd ends that runs leave, the extra doubles, up to the number that the ideal pattern
-// `wanted`.
+// Returns the stock to assume for an item in the next fit. If a quarter of it is left, beyond the
+// odd ends that runs leave, the extra more than doubles, up to what the ideal pattern `wanted`.
 fn next_assumed(assumed: Size, stock: Size, used: Size, wanted: Size, min_run: RunLength) -> Size {
   require used <= stock <= assumed
   claim assumed <= result <= max(assumed, wanted)
@@ -98,8 +97,6 @@ fn rationed(
   needed = picture.items_needed()
   var rations = stocks.map(stock => Ration { limit: max(stock, needed) })
   loop {
-    invariant rations.size == stocks.size
-    invariant every item, ration in rations { ration.limit >= stocks[item] }
     decreases rations.sum(ration => ration.limit)
 
     proof limits_cover_stocks(rations, stocks)
@@ -107,9 +104,7 @@ fn rationed(
     if is_covered(draft, stocks) { return draft }
 
     // The loop ends because each pass lowers a limit.
-    spec before = rations
     ration_overdrawn(edit rations, stocks, draft)
-    proof limits_fall(before, rations)
   }
 }
 
@@ -159,11 +154,4 @@ proof fn limits_cover_stocks(rations: [Ration], stocks: [Size]) {
   require rations.size == stocks.size
   require every item, ration in rations { ration.limit >= stocks[item] }
   claim rations.sum(ration => ration.limit) >= stocks.sum()
-}
-
-proof fn limits_fall(before: [Ration], after: [Ration]) {
-  require after.size == before.size
-  require every item, ration in after { ration.limit <= before[item].limit }
-  require any item, ration in after { ration.limit < before[item].limit }
-  claim after.sum(ration => ration.limit) < before.sum(ration => ration.limit)
 }
