@@ -1,8 +1,11 @@
 # Notes
 
 ## Open questions
-- **How firm is the minimum run?** SPEC.md speaks both of "a minimum run length" and of "discouraging" short runs. We keep the minimum unless room or an item runs out, and never refuse a picture over it. When every item is limited, we don't search for an arrangement that avoids all short runs.
-- **What becomes of a share that can't be delivered,** because of an edge, a mask or a seal? We report it as leftover, and don't divide it among the other neighbors.
+- **How firm is the minimum run?** SPEC.md speaks both of "a minimum run length" and of "discouraging" short runs. We keep the minimum unless room or an item runs out, and never refuse a picture over it. When every item is limited, we don't search for an arrangement that avoids all short runs. So with runs of 3, and 6 black and 7 white, a row of 4 black and 8 white cells ends in a single black, though 5 and 7 would do.
+- **Should runs be planned so that a tight stock comes out even?** We don't plan them. With runs of 3, two swatches of 60 black leave 3 white cells in a solid black area of 120, though they could fill it exactly. A few spare of each avoids that.
+- **What becomes of a share that can't be delivered,** because of an edge, a mask or a seal? We report it as leftover, and don't divide it among the other neighbors. So faint shades can vanish: in black and white with the default table, a single row that's 25% white comes out all black, and so does 30% with every other cell masked.
+- **Should a sealed area be kept from another's shortage?** We let them draw on one stock. So if a dark area is short of black, a pale one beyond a seal can lose all of its black.
+- **Do palettes of hundreds of items matter?** SPEC.md says "a few", so we take a pass for each scarce item, even one with no stock. 200 × 200 cells in 256 items can take 5 seconds, and the time grows with the number of cells.
 - **What does a mask mean?** We take it as a hole: a masked cell gets no item, uses no stock and counts in no total.
 
 ## Rules that must always hold
@@ -20,7 +23,7 @@
 - Runs lie along rows only. A mask or a seal ends one as far as the minimum goes, but `runs` lists equal items on both sides of a seal as one run.
 - A share is stopped by any sealed edge inside the rectangle that has the giving and receiving cells at its corners.
 - A mask isn't a seal: a table that reaches two cells away passes error over a masked cell.
-- Sealed areas draw on one stock, so a shortage caused by one of them can change the items in another.
+- About a quarter of a scarce item may be left unused, mostly in small or thin pictures.
 - The part of a shade that's beyond the palette's range is left over in its own cell, and isn't passed on.
 - When stock is short, a cell passes on no more error than the palette's range times the minimum run. The rest is left over in that cell.
 - Shares are rounded as a running total in the table's reading order, with halves going away from zero.

@@ -57,7 +57,7 @@ Error is shared in whole numbers, so a scale such as 0 to 255 gives a smoother g
 ## When stock is short
 If your stock covers the pattern that you'd get with no limits, you get that pattern. Otherwise a scarce item is spread over all the places that want it, and other items are mixed to stand in for it. If no mix is dark or light enough, those shades are moved about as far as the stock requires, and the difference is in the leftover.
 
-That can take one more pass for each scarce item, so it suits a palette of dozens of items better than one of hundreds. On one machine, 1920 × 1080 cells took under half a second in two unlimited items, and 4 seconds in 16 with none to spare. 200 × 200 cells in 256 items with none to spare took up to 10 seconds.
+That can take one more pass for each scarce item, and starts again if a quarter of one is left unused, so it suits a palette of dozens of items better than one of hundreds. On one machine, 1920 × 1080 cells took under half a second in two unlimited items, and 4 seconds in 16 with none to spare. 200 × 200 cells in 256 items with none to spare took up to 10 seconds.
 
 ## What's proved
 These hold for any picture, shades, stocks, table and run length, whenever the call returns. They're checked for the types of item that this project uses, and the code that chooses never sees an item.
@@ -69,14 +69,14 @@ These hold for any picture, shades, stocks, table and run length, whenever the c
 
 **Cells and runs**
 - Every unmasked cell gets one item, a masked cell gets none, and the counts are those of the pattern.
-- With no limits, a run that's whole, and has room for another after it, gives way to the item that's nearest to the mean of the cells that a new run would cover, with their carried error. It stays if its own item is nearer to the first of them, unless that's the last chance to change. So an item that has to fill the rest of a row is the best match for all of it. With a minimum run of 1, that's just the nearest item for each cell.
+- With no limits, a run that's whole, and has room for another after it, gives way to the item that's nearest to the mean of the cells that a new run would cover, with their carried error. It stays if its own item is nearer to the first of them, unless that's the last chance to change. An item that has to fill every cell up to a mask, a seal or the end of a row is the nearest to their mean. With a minimum run of 1, that's just the nearest item for each cell.
 - Between masks, seals and the ends of a row, the item only changes after a whole run and with room for another. The one exception is a cell that takes the very last of its item, when every other item is limited and has too few left for a run. Near a mask, a seal or the end of a row, "too few" is fewer than `2 * min_run - 1`, since a run there may have to take up the slack.
 
 **Error and seals**
 - The input total equals the output total plus the leftover, exactly.
-- Each cell's leftover is exactly what sharing by your table leaves there, and a share that would cross a seal isn't delivered, even if the seal has open ends. That holds with short stock too, but the shades that cells then aim for, and the most that they may pass on, are only tested.
+- Each cell's leftover is exactly what sharing by your table leaves there, and a share that would cross a seal isn't delivered, even if the seal has open ends. That holds with short stock too, but how much of its error a cell then passes on is only tested.
 - An area that's sealed all round balances by itself, so it neither gains error nor loses any.
-- With no limits, the shades and masks outside such an area make no difference to the items or leftovers inside it.
+- With no limits, the shades and masks outside such an area make no difference to the items or leftovers inside it. With short stock they can, since all areas draw on one stock.
 
 **Building and reading**
 - A picture has just the shades, masks and seals that you gave it. For the calls that take a function, that's checked for the functions that this project passes.
@@ -87,7 +87,7 @@ These hold for any picture, shades, stocks, table and run length, whenever the c
 The claims are on those functions, and the ones that compare two calls are in proved.stet. Their terms are defined in src/rules.stet and src/diffusion.stet.
 
 ## What's only tested
-- Which item a cell gets when stock is short, which includes how evenly a scarce item is spread, and how far shades are moved. Small jobs that use every feature at once are compared with a slow, plain version, and larger ones are measured against an even pace.
+- Which item a cell gets when stock is short, which includes how evenly a scarce item is spread, and how far shades are moved. Small jobs that use every feature at once are compared with a slow, plain version. Larger ones are checked for an even pace, for smears, and for scarce items left unused.
 - That the patterns look right. With no limits they're compared with textbook error diffusion, and long runs are checked to show each shade.
 - That the three well-known tables are the published ones.
 - Which fault a refused table or an uneven picture reports, and the messages.
