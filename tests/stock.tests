@@ -73,8 +73,15 @@ test "with a minimum run, a stand-in that's scarce too lasts to the bottom" {
   min_run = each(1..=7)
   pattern = make(flat(40, 20, 0), three_grays(200, 200, none), min_run: min_run)
 
-  // These are paced by the grain of a trial pattern, so they may be a row's share further off.
-  for lead in leads(pattern, each(0, 1), 10) { expect -10 - 2 * min_run <= lead <= 10 + min_run }
+  // These are paced by the grain of a trial pattern, so no rule gives their bounds. Each one is the
+  // most that was measured with that run length, and has nothing to spare.
+  (item, behind, ahead) = each(
+    (0, [4, 7, 10, 10, 10, 10, 18], [0, 1, 0, 3, 5, 7, 3]),
+    (1, [0, 1, 2, 1, 5, 1, 2], [4, 5, 6, 7, 8, 10, 12]),
+  )
+  for lead in leads(pattern, Size(item), 10) {
+    expect -behind[min_run - 1] <= lead <= ahead[min_run - 1]
+  }
 }
 
 test "with short stock, an empty table still passes nothing on" {
