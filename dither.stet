@@ -9,7 +9,7 @@ import ./src/kernel as kernels
 import ./src/picture as pictures
 import ./src/plan
 import ./src/rules {
-  are_counts_of, difference_in, error_in, fills, input_total, is_sealed_off, keeps_runs,
+  are_counts_of, difference_in, error_in, fills, input_total, is_sealed_off, keeps_runs, may_assume,
   output_total,
 }
 import ./src/tone
@@ -116,14 +116,21 @@ pub fn make<Item: Owned + Copy>(
 
   // Each cell's error is shared as the table says, except that a share stays where it is if it
   // would cross a seal, even one with open ends. With short stock, cells aim for shades that it can
-  // show, and there's a limit to what they pass on.
+  // show, and there's a limit to what they pass on. The stocks that those shades are fitted to are
+  // the real ones, or at most what the ideal pattern wants.
   spec diffusion = Diffusion.ideal(picture, kernel, levels_of(palette))
   claim if succeeds {
     ideal = plan.without_limits(picture, levels_of(palette), kernel, min_run)
-    diffusion.leaves(result.choices, result.leftovers) or any assumed: List<Size> {
-      aims = tone.fit(picture, ideal.choices, levels_of(palette), assumed, kernel, min_run)
-      Diffusion.aiming(picture, kernel, levels_of(palette), aims)
-        .leaves(result.choices, result.leftovers)
+    if covers(palette, ideal.counts) {
+      diffusion.leaves(result.choices, result.leftovers)
+    } else {
+      any assumed: List<Size> {
+        may_assume(assumed, limits, ideal.counts) and {
+          aims = tone.fit(picture, ideal.choices, levels_of(palette), assumed, kernel, min_run)
+          Diffusion.aiming(picture, kernel, levels_of(palette), aims)
+            .leaves(result.choices, result.leftovers)
+        }
+      }
     }
   }
 

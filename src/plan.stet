@@ -5,7 +5,7 @@ import ./diffusion { Diffusion }
 import ./kernel { Kernel }
 import ./picture { Picture }
 import ./ration { Ration }
-import ./rules { keeps_runs }
+import ./rules { keeps_runs, may_assume }
 import ./sweep as sweeps { Draft, sweep }
 import ./tone { Aims }
 
@@ -24,12 +24,17 @@ pub fn within_stock(
   claim keeps_runs(picture, result.choices, stocks, min_run)
 
   // Whichever sweep is kept, it shared its error by the user's table.
-  claim Diffusion.ideal(picture, kernel, levels).leaves(result.choices, result.leftovers)
-    or any assumed: List<Size> {
-      unlimited = without_limits(picture, levels, kernel, min_run)
-      aims = tone.fit(picture, unlimited.choices, levels, assumed, kernel, min_run)
-      Diffusion.aiming(picture, kernel, levels, aims).leaves(result.choices, result.leftovers)
+  claim if is_covered(without_limits(picture, levels, kernel, min_run), stocks) {
+    Diffusion.ideal(picture, kernel, levels).leaves(result.choices, result.leftovers)
+  } else {
+    unlimited = without_limits(picture, levels, kernel, min_run)
+    any assumed: List<Size> {
+      may_assume(assumed, stocks, unlimited.counts) and {
+        aims = tone.fit(picture, unlimited.choices, levels, assumed, kernel, min_run)
+        Diffusion.aiming(picture, kernel, levels, aims).leaves(result.choices, result.leftovers)
+      }
     }
+  }
 
   // A stock that covers the ideal pattern mustn't change it.
   claim if is_covered(without_limits(picture, levels, kernel, min_run), stocks) {
@@ -48,8 +53,7 @@ pub fn within_stock(
   // so, the shades are fitted again as if there were more of it, so that they move less.
   var assumed = copy stocks
   loop {
-    invariant assumed.size == stocks.size
-    invariant every item, stock in stocks { stock <= assumed[item] <= stock + ideal.counts[item] }
+    invariant may_assume(assumed, stocks, ideal.counts)
     decreases stocks.sum() + ideal.counts.sum() - assumed.sum()
 
     aims = tone.fit(picture, ideal.choices, levels, assumed, kernel, min_run)

@@ -17,6 +17,13 @@ pub spec fn are_counts_of(counts: [Size], choices: [Size?]) -> Bool {
   every item, count in counts { count == choices.count(choice => choice == item) }
 }
 
+// Each item is assumed to have its real stock, or if that's short, at most as many as are `wanted`.
+pub spec fn may_assume(assumed: [Size], stocks: [Size], wanted: [Size]) -> Bool {
+  assumed.size == stocks.size
+    and wanted.size == stocks.size
+    and every item, stock in stocks { stock <= assumed[item] <= max(stock, wanted[item]) }
+}
+
 pub spec fn input_total(shades: [Int?]) -> Int { shades.sum(shade => shade else 0) }
 
 pub spec fn output_total(choices: [Size?], levels: [Int]) -> Int {
