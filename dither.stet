@@ -17,6 +17,8 @@ import ./src/tone
 pub type Share = kernels.Share
 
 pub type Picture = pictures.Picture
+pub type Pin = pictures.Pin
+pub type PinKind = pictures.PinKind
 pub type UnevenRow = pictures.UnevenRow
 pub type Kernel = kernels.Kernel
 pub type InvalidKernel = kernels.InvalidKernel

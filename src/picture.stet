@@ -1,4 +1,4 @@
-// The grid of shades that a pattern is made from, with its masks and seals.
+// The grid of shades that a pattern is made from, with its masks, pins and seals.
 
 // The cell in column x and row y is at position `y * width + x`, and (0, 0) is the top left.
 pub type Picture {
@@ -6,10 +6,18 @@ pub type Picture {
   pub readonly height: Size,
   pub readonly shades: List<Int?>,  // A masked cell has none.
   seals: List<Seals>,
-} where shades.size == width * height and seals.size == shades.size
+  pins: List<Pin?> = [],  // It only reaches as far as the last pin, so that none cost nothing.
+} where shades.size == width * height and seals.size == shades.size and pins.size <= shades.size
 
 // Which of a cell's edges are sealed. Its other two edges belong to its neighbors.
 data Seals { right: Bool = false, below: Bool = false }
+
+pub type PinKind =
+  | painted  // For lettering and outlines. The cell's own error stays in it, and makes no halo.
+  | kept  // For work already made. The cell passes on its error as if its swatch had been chosen.
+
+// The swatch that a cell must get, as a position in the palette.
+pub data Pin { swatch: Int, kind: PinKind }
 
 // The row at this position isn't as long as the first.
 pub data UnevenRow { row: Size }
@@ -20,7 +28,8 @@ pub UnevenRow is Shown {
 
 // Makes a picture by calling `shade_at(x, y)` for each cell.
 pub fn Picture.new(width: Size, height: Size, shade_at: fn(Int, Int) -> Int) -> Picture {
-  claim result.width == width and result.height == height and result.has_no_seals()
+  claim result.width == width and result.height == height
+  claim result.has_no_seals() and result.has_no_pins()
   claim every y in 0..height {
     every x in 0..width { result.shade_at(x, y) == shade_at(x, y) }
   }
@@ -32,6 +41,7 @@ pub fn Picture.new(width: Size, height: Size, shade_at: fn(Int, Int) -> Int) -> 
 // Makes a picture from its rows, top first.
 pub fn Picture.from_rows(rows: [List<Int>]) -> Picture fails UnevenRow {
   claim fails == rows.any(row => row.size != rows[0].size)
+  claim if succeeds { result.has_no_pins() }
   claim if succeeds {
     result.height == rows.size and result.has_no_seals() and every y, row in rows {
       result.width == row.size and every x, shade in row { result.shade_at(x, y) == shade }
@@ -75,6 +85,52 @@ pub fn Picture.mask(edit self, is_left_out: fn(Int, Int) -> Bool) {
 
 // The number of items that a pattern of this picture takes.
 pub fn Picture.items_needed(self) -> Size { @shades.count(shade => shade is not none) }
+
+// Pins a cell to the swatch at this position in the palette, in place of any earlier pin.
+pub fn Picture.pin(edit self, x: Int, y: Int, swatch: Int, kind: PinKind = :painted) {
+  require @has_cell(x, y)
+  claim identical(self, Picture { ..old self, pins: @pins })
+  claim every cell in 0..@shades.size {
+    @pin_of(cell)
+      == if cell == y * @width + x and @shades[cell] is not none {
+        some(Pin { swatch, kind })
+      } else {
+        (old self).pin_of(cell)
+      }
+  }
+
+  cell = @position(x, y)
+  @pins.grow_to(cell + 1, none)
+  @pins[cell] = Pin { swatch, kind }
+}
+
+// Pins each cell for which `swatch_at(x, y)` gives a position in the palette. The others keep any
+// pins that they had.
+pub fn Picture.pin_each(edit self, swatch_at: fn(Int, Int) -> Int?, kind: PinKind = :painted) {
+  claim identical(self, Picture { ..old self, pins: @pins })
+  claim every cell in 0..@shades.size {
+    @pin_of(cell)
+      == if swatch_at(cell % @width, cell / @width) is some(swatch) and @shades[cell] is not none {
+        some(Pin { swatch, kind })
+      } else {
+        (old self).pin_of(cell)
+      }
+  }
+
+  for cell in 0..@shades.size {
+    (x, y) = (cell % @width, cell / @width)
+    if swatch_at(x, y) is some(swatch) { @pin(x, y, swatch, kind) }
+  }
+}
+
+// Returns the pin on the cell at this position. A masked cell has none, whichever came first.
+pub fn Picture.pin_of(self, cell: Int) -> Pin? {
+  if 0 <= cell < @pins.size and @shades[cell] is not none { @pins[cell] } else { none }
+}
+
+pub spec fn Picture.has_no_pins(self) -> Bool {
+  every cell in 0..@shades.size { @pin_of(cell) is none }
+}
 
 // Seals the edge between a cell and the one to its right.
 pub fn Picture.seal_right_of(edit self, x: Int, y: Int) {

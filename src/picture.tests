@@ -24,3 +24,26 @@ test "masks add up, and masked cells need no items" {
   expect picture.shades == [none, 2, 3, none, 5, none]
   expect picture.items_needed() == 3
 }
+
+fn Picture.all_pins(self) -> List<(Int, PinKind)?> {
+  List.filled_by(@shades.size, cell => @pin_of(cell).map(pin => (pin.swatch, pin.kind)))
+}
+
+test "a later pin replaces an earlier one, and a rule leaves the other cells alone" {
+  var picture = Picture.from_rows([[1, 2], [3, 4]])
+  picture.pin(0, 1, 5)
+  picture.pin(1, 0, 6)
+  expect picture.all_pins() == [none, (6, :painted), (5, :painted), none]
+  picture.pin_each((x, y) => if x == 1 { some(y) } else { none }, :kept)
+  expect picture.all_pins() == [none, (0, :kept), (5, :painted), (1, :kept)]
+  picture.pin(1, 1, 7)
+  expect picture.all_pins() == [none, (0, :kept), (5, :painted), (7, :painted)]
+}
+
+test "a mask wins over a pin, whichever came first" {
+  var picture = Picture.from_rows([[1, 2, 3]])
+  picture.mask((x, _) => x == 0)
+  picture.pin_each((_, _) => 5)
+  picture.mask((x, _) => x == 2)
+  expect picture.all_pins() == [none, (5, :painted), none]
+}
