@@ -8,6 +8,7 @@ import ./src/diffusion { Diffusion }
 import ./src/kernel as kernels
 import ./src/picture as pictures
 import ./src/plan
+import ./src/reserve
 import ./src/rules {
   are_counts_of, difference_in, error_in, fills, input_total, is_sealed_off, keeps_runs, may_assume,
   output_total,
@@ -22,6 +23,8 @@ pub type PinKind = pictures.PinKind
 pub type UnevenRow = pictures.UnevenRow
 pub type Kernel = kernels.Kernel
 pub type InvalidKernel = kernels.InvalidKernel
+pub type PinOutsidePalette = reserve.PinOutsidePalette
+pub type TooManyPins = reserve.TooManyPins
 pub type RunLength = choose.RunLength
 
 // One line of a palette: an item of your own, the shade that it shows, and how many cells you
@@ -61,7 +64,7 @@ pub fn make<Item: Owned + Copy>(
   palette: [Swatch<Item>],
   kernel: Kernel = Kernel.floyd_steinberg(),
   min_run: RunLength = 1,
-) -> Pattern<Item> fails TooLittleStock {
+) -> Pattern<Item> fails PinOutsidePalette | TooManyPins | TooLittleStock {
   claim terminates
 
   // It's refused exactly when the whole stock can't fill the picture.
@@ -150,6 +153,8 @@ pub fn make<Item: Owned + Copy>(
         and result.leftovers == ideal.leftovers
     }
   }
+
+  _ = reserve.set_aside(picture, palette.map(swatch => swatch.stock))
 
   // Having no limit is the same as having enough for every cell.
   needed = picture.items_needed()
