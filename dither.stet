@@ -57,8 +57,9 @@ pub TooLittleStock is Shown {
   }
 }
 
-// Chooses an item for each cell that isn't masked. Along a row, each item is kept for at least
-// `min_run` cells, wherever there's room and stock for that.
+// Gives each pinned cell its swatch, and chooses an item for each other cell that isn't masked.
+// Along a row, a chosen item is kept for at least `min_run` cells, wherever there's room and stock
+// for that.
 pub fn make<Item: Owned + Copy>(
   picture: Picture,
   palette: [Swatch<Item>],
@@ -154,7 +155,7 @@ pub fn make<Item: Owned + Copy>(
     }
   }
 
-  _ = reserve.set_aside(picture, palette.map(swatch => swatch.stock))
+  pinned = reserve.set_aside(picture, palette.map(swatch => swatch.stock))
 
   // Having no limit is the same as having enough for every cell.
   needed = picture.items_needed()
@@ -162,13 +163,18 @@ pub fn make<Item: Owned + Copy>(
   available = stocks.sum(stock => i128(stock))
   if available < needed { fail TooLittleStock { needed, available: Size(available) } }
 
-  draft = plan.within_stock(picture, palette.map(swatch => swatch.shade), stocks, kernel, min_run)
+  // The unpinned cells share what isn't set aside.
+  spare = List.filled_by(palette.size, item => {
+    if palette[item].stock is some(stock) { Size(stock - pinned[item]) } else { needed }
+  })
+
+  draft = plan.within_stock(picture, palette.map(swatch => swatch.shade), spare, kernel, min_run)
   Pattern {
     width: picture.width,
     height: picture.height,
     palette,
     choices: draft.choices,
-    counts: draft.counts,
+    counts: List.filled_by(palette.size, item => Size(pinned[item] + draft.counts[item])),
     leftover: draft.leftovers.sum(),
     leftovers: draft.leftovers,
   }

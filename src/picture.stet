@@ -215,7 +215,7 @@ pub fn Picture.is_open_between(self, x: Int, y: Int, to_x: Int, to_y: Int) -> Bo
 }
 
 // Whether a run can go on from the cell at this position to the next: they're in the same row,
-// neither is masked, and there's no seal between them.
+// neither is masked or pinned, and there's no seal between them.
 pub fn Picture.is_joined_to_next(self, cell: Int) -> Bool {
   claim every y in 0..@height {
     every x in 0..@width {
@@ -223,6 +223,8 @@ pub fn Picture.is_joined_to_next(self, cell: Int) -> Bool {
         result
           == (@shade_at(x, y) is not none
             and @shade_at(x + 1, y) is not none
+            and @pin_of(cell) is none
+            and @pin_of(cell + 1) is none
             and not @is_sealed_right_of(x, y))
       }
     }
@@ -232,5 +234,7 @@ pub fn Picture.is_joined_to_next(self, cell: Int) -> Bool {
     and (cell + 1) % @width != 0
     and @shades[cell] is not none
     and @shades[cell + 1] is not none
+    and @pin_of(cell) is none
+    and @pin_of(cell + 1) is none
     and not @seals[cell].right
 }

@@ -9,7 +9,8 @@ import ./rules { keeps_runs, may_assume }
 import ./sweep as sweeps { Draft, sweep }
 import ./tone { Aims }
 
-// Returns the ideal pattern if the stocks cover it, and otherwise a rationed one.
+// Returns the ideal pattern if the stocks cover it, and otherwise a rationed one. Here and
+// below, stocks and counts are those of the unpinned cells.
 pub fn within_stock(
   picture: Picture,
   levels: [Int],
@@ -108,7 +109,7 @@ fn rationed(
     if is_covered(draft, stocks) { return draft }
 
     // The loop ends because each pass lowers a limit.
-    ration_overdrawn(edit rations, stocks, draft)
+    ration_overdrawn(edit rations, picture, stocks, draft)
   }
 }
 
@@ -127,7 +128,7 @@ pub fn without_limits(
   claim Diffusion.ideal(picture, kernel, levels).picks(result.choices, min_run)
 
   rations = List.filled(levels.size, Ration { limit: picture.items_needed() })
-  aims = Aims { targets: tone.in_range(picture.shades, levels) }
+  aims = Aims { targets: tone.own_targets(picture, levels) }
   sweep(picture, aims, levels, rations, kernel, min_run)
 }
 
@@ -135,7 +136,7 @@ fn is_covered(draft: Draft, stocks: [Size]) -> Bool {
   every item, count in draft.counts { count <= stocks[item] }
 }
 
-fn ration_overdrawn(edit rations: [Ration], stocks: [Size], draft: Draft) {
+fn ration_overdrawn(edit rations: [Ration], picture: Picture, stocks: [Size], draft: Draft) {
   require stocks.size == rations.size and draft.counts.size == rations.size
   claim every item, ration in rations {
     ration.limit
@@ -143,7 +144,9 @@ fn ration_overdrawn(edit rations: [Ration], stocks: [Size], draft: Draft) {
   }
 
   for item, stock in stocks {
-    if draft.counts[item] > stock { rations[item] = Ration.paced(stock, draft.cells_with(item)) }
+    if draft.counts[item] > stock {
+      rations[item] = Ration.paced(stock, draft.cells_with(picture, item))
+    }
   }
 }
 

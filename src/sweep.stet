@@ -12,7 +12,8 @@ import ./rules {
 }
 import ./tone { Aims }
 
-// A pattern whose items are positions in the palette.
+// A pattern whose items are positions in the palette. Its counts leave out the pinned cells, whose
+// stock has been set aside.
 pub data Draft { choices: List<Size?>, counts: List<Size>, leftovers: List<i128> }
 
 // The draft fills the picture, its counts are right, and it balances, overall and in sealed areas.
@@ -30,16 +31,17 @@ pub spec fn Draft.accounts_for(self, picture: Picture, levels: [Int]) -> Bool {
     }
 }
 
-pub fn Draft.cells_with(self, item: Size) -> List<Size> {
+// Returns the unpinned cells that have this item.
+pub fn Draft.cells_with(self, picture: Picture, item: Size) -> List<Size> {
   var cells = List<Size>()
   for cell, choice in @choices {
-    if choice == item { cells.push(cell) }
+    if choice == item and picture.pin_of(cell) is none { cells.push(cell) }
   }
 
   cells
 }
 
-// `levels` has the shade of each item.
+// `levels` has the shade of each item. Only the unpinned cells draw on the rations.
 pub fn sweep(
   picture: Picture,
   aims: Aims,
@@ -121,7 +123,10 @@ pub fn sweep(
     proof room_is_stretch(picture, cell, place.room)
     proof stretch_needs_items(picture, cell, place.room)
     prove every count in counts { count + place.room <= picture.items_needed() }
-    item = if place.unfinished_item() is some(unfinished) and shelf.has(unfinished) {
+    pin = picture.pin_of(cell)
+    item = if pin?.swatch is some(swatch) {
+      Size(swatch)
+    } else if place.unfinished_item() is some(unfinished) and shelf.has(unfinished) {
       unfinished
     } else {
       wanted.clear()
@@ -141,7 +146,7 @@ pub fn sweep(
     length = if run is some(current) and current.item == item { current.length + 1 } else { 1 }
     run = Run { item, length }
     choices.push(item)
-    counts[item] += 1
+    if pin is none { counts[item] += 1 }
 
     // The cell holds its whole difference, but only passes on what it missed its target by.
     error = aims.passed_on(cell, wanted_at(aims.targets, errors, cell) - levels[item])
@@ -181,8 +186,8 @@ fn wanted_at(targets: [Int?], errors: [i128], cell: Size) -> i128 {
   errors[cell] + (targets[cell] else panic("only a masked cell has no target"))
 }
 
-// A stretch is the part of a row between two masks, seals or ends. This returns the position just
-// past the one that `first` is in.
+// A stretch is the part of a row between two masks, pins, seals or ends, and a pinned cell is one
+// by itself. This returns the position just past the one that `first` is in.
 fn end_of_stretch(picture: Picture, first: Size) -> Size {
   require first < picture.shades.size
   claim first < result <= picture.shades.size

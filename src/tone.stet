@@ -30,8 +30,18 @@ pub fn Aims.passed_on(self, cell: Size, miss: i128) -> i128 {
 // the darkest items that remain, they come out too light by a total of `excess`.
 data Band { lightest: Int, cells: Int, excess: i128 }
 
-// Returns the shade that each cell should aim for when there are no limits.
-pub fn in_range(shades: [Int?], levels: [Int]) -> List<Int?> {
+// Returns the shade that each cell should aim for when there are no limits. A painted cell aims for
+// its swatch, so it only misses by the error that's carried to it.
+pub fn own_targets(picture: Picture, levels: [Int]) -> List<Int?> {
+  var targets = in_range(picture.shades, levels)
+  for cell, edit target in targets {
+    if picture.pin_of(cell) is some(pin) and pin.kind is :painted { target = levels[pin.swatch] }
+  }
+
+  targets
+}
+
+fn in_range(shades: [Int?], levels: [Int]) -> List<Int?> {
   claim result == shades.map(cell => clamped(cell, levels))
 
   (some(darkest), some(lightest)) = (levels.min(), levels.max()) else return copy shades
@@ -39,7 +49,7 @@ pub fn in_range(shades: [Int?], levels: [Int]) -> List<Int?> {
 }
 
 // Returns the aims for when the stocks don't cover `ideal`, the choices that are made with no
-// limits.
+// limits. The stocks are those of the unpinned cells, and are fitted to their shades alone.
 pub fn fit(
   picture: Picture,
   ideal: [Size?],
@@ -48,18 +58,19 @@ pub fn fit(
   kernel: Kernel,
   min_run: RunLength,
 ) -> Aims {
-  var amounts = moves(picture.shades, levels, stocks)
+  var amounts = moves(unpinned(picture, picture.shades), levels, stocks)
 
   // Error that's lost calls for no items, so the shades can overstate a shortage. It's never worse
   // than that of the ideal pattern itself.
-  shortfalls = moves(ideal.map(choice => choice.map(item => levels[item])), levels, stocks)
+  shown = ideal.map(choice => choice.map(item => levels[item]))
+  shortfalls = moves(unpinned(picture, shown), levels, stocks)
   for sign in [1, -1] {
     scale_down(edit amounts, sign, total_toward(shortfalls, sign))
   }
 
   // Once a target is moved, it may take carried error to call for the scarce item. So a cell that
   // loses error keeps its target, and its amount is written off after the choice instead.
-  var targets = in_range(picture.shades, levels)
+  var targets = own_targets(picture, levels)
   for cell, edit amount in amounts {
     if amount != 0
         and targets[cell] is some(target)
@@ -70,6 +81,15 @@ pub fn fit(
   }
 
   Aims { targets, write_offs: amounts, error_limit: error_limit(levels, min_run) }
+}
+
+// Returns these shades, with none for each pinned cell.
+fn unpinned(picture: Picture, shades: [Int?]) -> List<Int?> {
+  List.filled_by(shades.size, cell => if picture.pin_of(cell) is none {
+    shades[cell]
+  } else {
+    none
+  })
 }
 
 // Adds up the sizes of the amounts that have this sign.

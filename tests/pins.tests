@@ -1,8 +1,111 @@
-import dither { Picture, PinOutsidePalette, Swatch, TooLittleStock, TooManyPins, make }
-import ./helpers { black_and_white, flat, three_grays }
+import dither {
+  Kernel, Pattern, Picture, PinKind, RunLength, PinOutsidePalette, Swatch, TooLittleStock,
+  TooManyPins, make,
+}
+import ./helpers { black_and_white, chart, flat, three_grays }
 
 fn limited(black: Size?, white: Size?) -> List<Swatch<Char>> {
   [Swatch { item: '#', shade: 0, stock: black }, Swatch { item: '.', shade: 100, stock: white }]
+}
+
+fn along_row(picture: Picture, min_run: RunLength = 1) -> Pattern<Char> {
+  make(picture, black_and_white(), Kernel.new([1], [], 1), min_run)
+}
+
+fn keep_rows(edit picture: Picture, made: Pattern<Char>, rows: Int) {
+  picture.pin_each((x, y) => if y < rows { made.choices[y * made.width + x] } else { none }, :kept)
+}
+
+test "a painted cell's own error stays in it" {
+  var picture = flat(5, 1, 40)
+  expect chart(along_row(picture)) == ["#.#.#"]
+  picture.pin(0, 0, 1)
+  pattern = along_row(picture)
+  expect chart(pattern) == [".#.#."] and pattern.leftovers == [-60, 0, 0, 0, -40]
+}
+
+test "a kept cell passes on its error, even if it was painted before" {
+  var picture = flat(5, 1, 40)
+  if each(false, true) { picture.pin(0, 0, 0) }
+  picture.pin(0, 0, 1, :kept)
+  pattern = along_row(picture)
+  expect chart(pattern) == [".##.#"] and pattern.leftovers == [0, 0, 0, 0, 0]
+}
+
+test "carried error goes through a painted cell, as far as a seal" {
+  var picture = Picture.from_rows([[40, 100, 40]])
+  picture.pin(1, 0, 0)
+  expect chart(along_row(picture)) == ["##."] and along_row(picture).leftovers == [0, 100, -20]
+  picture.seal_right_of(1, 0)
+  expect chart(along_row(picture)) == ["###"] and along_row(picture).leftovers == [0, 140, 40]
+}
+
+test "the part of a pinned shade that's beyond the palette is left over where it is" {
+  var picture = Picture.from_rows([[900, 0]])
+  (kind, leftovers) = each((PinKind.painted, [900, 0]), (PinKind.kept, [800, 0]))
+  picture.pin(0, 0, 0, kind)
+  expect along_row(picture).leftovers == leftovers.map(leftover => i128(leftover))
+}
+
+test "a pinned cell is exempt from the minimum run" {
+  var picture = flat(9, 1, 100)
+  picture.pin(4, 0, 0)
+  pattern = along_row(picture, min_run: 3)
+  expect chart(pattern) == ["....#...."] and pattern.leftover == 100
+}
+
+test "a pin ends a run, but is read as part of its neighbors'" {
+  var picture = Picture.from_rows([[0, 0, 100, 100, 100, 100, 100]])
+  expect chart(along_row(picture, min_run: 3)) == ["###...."]
+  picture.pin(2, 0, 1)
+  pattern = along_row(picture, min_run: 3)
+  expect chart(pattern) == ["##....."]
+  expect pattern.runs(0).map(run => (run.length, run.item)) == [(2, '#'), (5, '.')]
+}
+
+test "a painted square makes no halo" {
+  var picture = flat(40, 40, 100)
+  picture.pin_each((x, y) => if 10 <= x < 20 and 10 <= y < 20 { some(0) } else { none })
+  pattern = make(picture, three_grays(none, none, none))
+  expect pattern.counts == [100, 0, 1500] and pattern.leftover == 10_000
+}
+
+test "rows that are kept stay as they were, even after a recount" {
+  var picture = Picture.new(60, 40, (x, y) => x + y)
+  first = make(picture, three_grays(none, none, none), min_run: 3)
+  keep_rows(edit picture, first, 20)
+  again = make(picture, three_grays(none, none, none), min_run: 3)
+  expect again.choices == first.choices and again.leftovers == first.leftovers
+
+  used = first.choices[..1200].count(choice => choice == 2)
+  recounted = make(picture, three_grays(none, none, used), min_run: 3)
+  expect recounted.choices[..1200] == first.choices[..1200]
+  expect recounted.leftovers[..1200] == first.leftovers[..1200]
+  expect first.choices[1200..].has(2) and not recounted.choices[1200..].has(2)
+}
+
+test "the last bead is set aside for a pin at the end" {
+  var picture = flat(4, 1, 0)
+  picture.pin(3, 0, 0)
+  pattern = make(picture, limited(1, none), Kernel.new([1], [], 1))
+  expect chart(pattern) == ["...#"] and pattern.counts == [1, 3] and pattern.leftover == -300
+}
+
+test "what isn't set aside is spread evenly" {
+  var picture = flat(40, 40, 50)
+  picture.pin_each((_, y) => if y >= 35 { some(0) } else { none })
+  bands = make(picture, limited(550, none)).choices
+    .chunks(200)
+    .map(band => { band.count(choice => choice == 0) })
+
+  expect bands[7] == 200 and bands[..7].sum() <= 350
+  for black in bands[..7] { expect 30 <= black <= 70 }
+}
+
+test "stock that's set aside isn't left for a run" {
+  var picture = flat(9, 1, 0)
+  picture.pin_each((x, _) => if x >= 7 { some(0) } else { none })
+  expect chart(make(picture, limited(4, none), min_run: 3)) == [".......##"]
 }
 
 test "the first refusal that applies is given, and a masked pin is ignored" {
@@ -18,7 +121,7 @@ test "the first refusal that applies is given, and a masked pin is ignored" {
 
   expect make(picture, limited(1, 1)) fails TooManyPins { swatch: 0, pins: 2, stock: 1 }
   expect make(picture, limited(2, 0)) fails TooLittleStock { needed: 3, available: 2 }
-  expect make(picture, limited(2, 1)) succeeds
+  expect chart(make(picture, limited(2, 1))) == ["##. "]
 }
 
 test "of the pins outside the palette, the first in reading order is given" {
