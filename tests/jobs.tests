@@ -1,6 +1,6 @@
 // Makes small jobs that use every feature at once.
 
-import dither { Kernel, Pattern, Picture, RunLength, Swatch, make }
+import dither { Kernel, Pattern, Picture, Pin, PinKind, RunLength, Swatch, make }
 import random
 
 // All that a user gives the package, as plain values. The lists of cells are row by row.
@@ -8,6 +8,7 @@ pub data Job {
   width: Size,
   height: Size,
   shades: List<Int?>,
+  pins: List<Pin?>,
   sealed_right: List<Bool>,
   sealed_below: List<Bool>,
   levels: List<Int>,
@@ -50,6 +51,7 @@ pub fn any_job(edit rng: random.Rng) -> Job {
     width,
     height,
     shades,
+    pins: List.filled(cells, none),
     sealed_right: List.filled_by(cells, _ => rng.below(12) < seal_rate),
     sealed_below: List.filled_by(cells, _ => rng.below(12) < seal_rate),
     levels,
@@ -60,10 +62,47 @@ pub fn any_job(edit rng: random.Rng) -> Job {
   }
 }
 
+// The stock covers the pins, and often only just. A masked cell's pin may name any position.
+pub fn any_pinned_job(edit rng: random.Rng) -> Job {
+  var job = any_job(edit rng)
+  (pin_rate, kept_rate) = ([1, 2, 5, 10][rng.below(4)], rng.below(3))
+  for cell, shade in copy job.shades {
+    if rng.below(10) >= pin_rate { continue }
+    swatch = if shade is none { rng.below(9) - 2 } else { rng.below(job.levels.size) }
+    kind = if rng.below(2) < kept_rate { PinKind.kept } else { PinKind.painted }
+    if shade is none or job.spare()[swatch] != 0 { job.pins[cell] = Pin { swatch, kind } }
+  }
+
+  job
+}
+
+pub fn Job.pin(self, cell: Int) -> Pin? {
+  if @shades[cell] is none { none } else { @pins[cell] }
+}
+
+// The stocks that the pins leave.
+pub fn Job.spare(self) -> List<Size?> {
+  var stocks = copy @stocks
+  for cell in 0..@shades.size {
+    if @pin(cell) is some(pin) and edit stocks[pin.swatch] is some(stock) { stock -= 1 }
+  }
+
+  stocks
+}
+
+// The number of unpinned cells that these choices give an item.
+pub fn Job.uses(self, choices: [Size?], item: Int) -> Int {
+  List.filled_by(choices.size, cell => choices[cell] == item and @pin(cell) is none).count(it => it)
+}
+
 pub fn Job.picture(self) -> Picture {
   var picture = Picture.new(@width, @height, (x, y) => @shades[y * @width + x] else 0)
   picture.mask((x, y) => @shades[y * @width + x] is none)
   for cell in 0..@shades.size {
+    if @pins[cell] is some(pin) {
+      picture.pin(cell % @width, cell / @width, pin.swatch, pin.kind)
+    }
+
     if @sealed_right[cell] { picture.seal_right_of(cell % @width, cell / @width) }
     if @sealed_below[cell] { picture.seal_below(cell % @width, cell / @width) }
   }

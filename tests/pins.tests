@@ -1,8 +1,10 @@
 import dither {
-  Kernel, Pattern, Picture, PinKind, RunLength, PinOutsidePalette, Swatch, TooLittleStock,
+  Kernel, Pattern, Picture, Pin, PinKind, RunLength, PinOutsidePalette, Swatch, TooLittleStock,
   TooManyPins, make,
 }
+import random
 import ./helpers { black_and_white, chart, flat, three_grays }
+import ./jobs { any_pinned_job }
 
 fn limited(black: Size?, white: Size?) -> List<Swatch<Char>> {
   [Swatch { item: '#', shade: 0, stock: black }, Swatch { item: '.', shade: 100, stock: white }]
@@ -106,6 +108,46 @@ test "stock that's set aside isn't left for a run" {
   var picture = flat(9, 1, 0)
   picture.pin_each((x, _) => if x >= 7 { some(0) } else { none })
   expect chart(make(picture, limited(4, none), min_run: 3)) == [".......##"]
+}
+
+test "any pins get their swatches, within the stock, and the totals balance" (seed: u64) {
+  var rng = random.new(seed)
+  job = any_pinned_job(edit rng)
+  pattern = job.pattern()
+  for cell, choice in pattern.choices {
+    if job.pin(cell) is some(pin) { expect choice == pin.swatch }
+  }
+
+  var output = 0
+  for item, count in pattern.counts {
+    expect count == pattern.choices.count(choice => choice == item)
+    expect count <= (job.stocks[item] else count)
+    output += count * job.levels[item]
+  }
+
+  expect job.shades.sum(shade => shade else 0) == pattern.leftover + output
+}
+
+test "with no limits, keeping whole rows changes nothing, nor any cells with runs of 1" (
+  seed: u64,
+) {
+  var rng = random.new(seed)
+  var job = any_pinned_job(edit rng)
+  job.stocks = job.stocks.map(_ => none)
+  is_by_row = each(true, false)
+  if not is_by_row { job.min_run = 1 }
+
+  first = job.pattern()
+  keeps = List.filled_by(job.shades.size, _ => rng.below(2) == 0)
+  for cell, choice in first.choices {
+    is_kept = keeps[if is_by_row { cell / job.width } else { cell }]
+    if is_kept and job.pins[cell] is none and choice is some(swatch) {
+      job.pins[cell] = Pin { swatch, kind: :kept }
+    }
+  }
+
+  again = job.pattern()
+  expect again.choices == first.choices and again.leftovers == first.leftovers
 }
 
 test "the first refusal that applies is given, and a masked pin is ignored" {

@@ -1,27 +1,28 @@
 // Compares the package with a slow, plain version of all of it, which shares none of its code.
 
 import random
-import ./jobs { Job, any_job }
+import ./jobs { Job, any_job, any_pinned_job }
 
 data Outcome { choices: List<Size?>, leftovers: List<i128> }
 
 // An item that has no limit, or else the cell at which each unit of its stock is due.
 type Schedule = List<Int>?
 
-fn plain_pattern(job: Job) -> Outcome {
+fn plain_pattern(given: Job) -> Outcome {
+  job = Job { ..given, stocks: given.spare() }
   own = aims(job, job.stocks.map(_ => none))
   ideal = plain_sweep(job, own, own, job.stocks.map(_ => none), Int.max_value())
   if overdrawn(job, ideal).is_empty() { return ideal }
 
-  var pretended = job
+  var pretended = copy job
   loop {
     outcome = plain_rationing(job, own, fit(pretended, own, ideal))
     before = copy pretended.stocks
     for (item, stock) in overdrawn(job, ideal) {
-      unused = stock - outcome.choices.count(choice => choice == item)
+      unused = stock - job.uses(outcome.choices, item)
       if unused < stock / 4 + 2 * job.min_run { continue }
       extra = (before[item] else panic("an overdrawn item has no limit")) - stock
-      wanted = ideal.choices.count(choice => choice == item)
+      wanted = job.uses(ideal.choices, item)
       pretended.stocks[item] = Size(min(stock + 2 * extra + unused, wanted))
     }
 
@@ -41,7 +42,7 @@ fn plain_rationing(job: Job, own: [Int], fitted: [Int]) -> Outcome {
     if scarce.is_empty() { return trial }
     for (item, stock) in scarce {
       cells = List.filled_by(job.shades.size, cell => Int(cell))
-      wanted_at = cells.filter(cell => trial.choices[cell] == item)
+      wanted_at = cells.filter(cell => trial.choices[cell] == item and job.pin(cell) is none)
       schedules[item] = List.filled_by(stock, nth => wanted_at[nth * wanted_at.size / stock])
     }
   }
@@ -51,17 +52,26 @@ fn plain_rationing(job: Job, own: [Int], fitted: [Int]) -> Outcome {
 fn overdrawn(job: Job, outcome: Outcome) -> List<(Int, Int)> {
   List
     .filled_by(job.stocks.size, item => (item, job.stocks[item] else job.shades.size))
-    .filter(((item, stock)) => outcome.choices.count(choice => choice == item) > stock)
+    .filter(((item, stock)) => job.uses(outcome.choices, item) > stock)
 }
 
-// Moves each cell's own shade toward what the stock can show, but in all no further than the ideal
-// pattern's items would have to move.
+// Moves each unpinned cell's own shade toward what the stock can show, but in all no further than
+// the ideal pattern's items would have to move.
 fn fit(job: Job, own: [Int], ideal: Outcome) -> List<Int> {
-  shown = ideal.choices.map(choice => choice.map(item => job.levels[item]))
-  (wished, swapped) = (aims(job, job.stocks), aims(Job { ..job, shades: shown }, job.stocks))
+  var shades = copy job.shades
+  var shown = ideal.choices.map(choice => choice.map(item => job.levels[item]))
+  for cell, pin in job.pins {
+    if pin is not none { (shades[cell], shown[cell]) = (none, none) }
+  }
+
+  wished = aims(Job { ..job, shades }, job.stocks)
+  swapped = aims(Job { ..job, shades: shown }, job.stocks)
   var fitted = copy own
   for sign in [1, -1] {
-    steps = List.filled_by(own.size, cell => max(sign * (wished[cell] - own[cell]), 0))
+    steps = List.filled_by(own.size, cell => {
+      if shades[cell] is none { 0 } else { max(sign * (wished[cell] - own[cell]), 0) }
+    })
+
     needed = List.filled_by(own.size, cell => max(sign * (swapped[cell] - (shown[cell] else 0)), 0))
     (total, allowed) = (max(steps.sum(), 1), min(steps.sum(), needed.sum()))
     for cell, edit shade in fitted {
@@ -147,10 +157,12 @@ fn plain_sweep(
       continue
     }
 
-    item = plain_choice(job, choices, wanted, schedules)
+    item =
+      job.pin(cell).map(pin => Size(pin.swatch)) else plain_choice(job, choices, wanted, schedules)
     choices.push(item)
     leftovers[cell] += shade - job.levels[item]
-    error = wanted[cell] - matched[cell] + aimed[cell] - job.levels[item]
+    var error = wanted[cell] - matched[cell]
+    if job.pin(cell)?.kind != :painted { error += aimed[cell] - job.levels[item] }
     for (to, amount) in shares(job, cell, error.clamp(-most, most)) {
       wanted[to] += amount
       leftovers[to] += amount
@@ -166,6 +178,7 @@ fn joins_next(job: Job, cell: Int) -> Bool {
     and cell % job.width + 1 < job.width
     and not job.sealed_right[cell]
     and job.shades[cell..cell + 2].all(shade => shade is not none)
+    and job.pins[cell..cell + 2].all(pin => pin is none)
 }
 
 // Chooses for the cell after `choices`.
@@ -180,7 +193,7 @@ fn plain_choice(job: Job, choices: [Size?], wanted: [Int], schedules: [Schedule]
   ahead = wanted[cell..cell + if room >= 2 * job.min_run { job.min_run } else { room }]
   var options = List<((Bool, Bool, Int), Size)>()
   for item, level in job.levels {
-    used = choices.count(choice => choice == item)
+    used = job.uses(choices, item)
     due_at = if schedules[item] is some(schedule) {
       copy schedule[used..]
     } else {
@@ -240,16 +253,17 @@ fn has_seal(job: Job, left: Int, right: Int, top: Int, bottom: Int) -> Bool {
   false
 }
 
-fn compare(seed: u64, jobs: Int) {
+fn compare(seed: u64, pairs: Int) {
   var rng = random.new(seed)
-  for _ in 0..jobs {
-    job = any_job(edit rng)
-    (pattern, plain) = (job.pattern(), plain_pattern(job))
-    expect pattern.choices == plain.choices
-    expect pattern.leftovers == plain.leftovers
+  for _ in 0..pairs {
+    for job in [any_job(edit rng), any_pinned_job(edit rng)] {
+      (pattern, plain) = (job.pattern(), plain_pattern(job))
+      expect pattern.choices == plain.choices
+      expect pattern.leftovers == plain.leftovers
+    }
   }
 }
 
-test "a thousand jobs come out as they do in the plain version" { compare(u64(each(0..20)), 50) }
+test "two thousand jobs come out as they do in the plain version" { compare(u64(each(0..20)), 50) }
 
 test "any job comes out as it does in the plain version" (seed: u64) { compare(seed, 2) }

@@ -1,7 +1,7 @@
 import dither { Kernel, Picture, Swatch, make }
 import random
 import ./helpers { black_and_white, chart, flat, three_grays }
-import ./jobs { any_job }
+import ./jobs { any_job, any_pinned_job }
 
 test "a middle gray is made of whole runs, and the last takes up the slack" {
   pattern = make(flat(14, 1, 50), black_and_white(), Kernel.new([1], [], 1), min_run: 3)
@@ -102,7 +102,7 @@ test "an item that's used up later has whole runs until then" {
 
 test "a run is only short where an item has just run out, and the rest nearly have" (seed: u64) {
   var rng = random.new(seed)
-  job = any_job(edit rng)
+  job = each(any_job(edit rng), any_pinned_job(edit rng))
   choices = job.pattern().choices
   var start = 0, may_be_short = true
   for cell, choice in choices {
@@ -110,10 +110,11 @@ test "a run is only short where an item has just run out, and the rest nearly ha
       and (cell + 1) % job.width != 0
       and choices[cell + 1] is not none
       and not job.sealed_right[cell]
+      and job.pins[cell..cell + 2].all(pin => pin is none)
     if is_joined and choices[cell + 1] == choice { continue }
 
     left = List.filled_by(job.stocks.size, item => {
-      (job.stocks[item] else 1000) - choices[..cell + 1].count(other => other == item)
+      (job.spare()[item] else 1000) - job.uses(choices[..cell + 1], item)
     })
 
     // A short run either ends with its item, or fills what's left of a stretch.

@@ -1,7 +1,7 @@
 import dither { Kernel, Picture, make }
 import random
 import ./helpers { black_and_white, chart, flat }
-import ./jobs { any_job }
+import ./jobs { any_job, any_pinned_job }
 
 test "a seal stops error along a row" {
   var picture = flat(2, 1, 40)
@@ -59,9 +59,9 @@ test "the shades outside a sealed shape make no difference inside it" (
   }
 }
 
-test "the shades and masks outside make no difference, with any table or minimum run" (seed: u64) {
+test "shades, masks and pins outside make no difference, with any table or run length" (seed: u64) {
   var rng = random.new(seed)
-  var job = any_job(edit rng)
+  var job = each(any_job(edit rng), any_pinned_job(edit rng))
   job.stocks = job.stocks.map(_ => none)
 
   // Each row has one span of the shape, which leaves room for runs.
@@ -82,6 +82,10 @@ test "the shades and masks outside make no difference, with any table or minimum
 
   before = job.pattern()
   job.shades = other
+  for cell, is_inside in shape {
+    if not is_inside { job.pins[cell] = none }
+  }
+
   after = job.pattern()
   for cell, is_inside in shape {
     if is_inside {
