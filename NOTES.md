@@ -38,5 +38,6 @@ None.
 - A painted cell's shade minus its swatch's shade is left over in that cell. Error that's carried into it is passed on by the table.
 - A kept cell passes on its error as if the package had chosen its swatch. So with no limits, keeping whole rows as they came out changes nothing, and with a minimum run of 1 that goes for any cells.
 - Seals, and the limit on error when stock is short, apply to both kinds.
+- When stock is short, a kept cell's shade is moved as an unpinned cell's would be, so that rows made with short stock draw no stripe below them. Cells that are kept just as they'd come out with no limits aren't moved.
 - What the pins need is set aside first, and the rest is spread over the unpinned cells that want it. A stock that covers the pattern with the same pins and no limits gets that pattern.
 - Of several pins outside the palette, the refusal gives the first in reading order. Of several swatches with too many pins, it gives the first in the palette.

@@ -130,9 +130,11 @@ pub fn make<Item: Owned + Copy>(
     if covers(palette, ideal.counts) {
       diffusion.leaves(result.choices, result.leftovers)
     } else {
+      unkept = plan.unkept_choices(picture, levels_of(palette), kernel, min_run)
       any assumed: List<Size> {
         may_assume(assumed, limits, ideal.counts) and {
-          aims = tone.fit(picture, ideal.choices, levels_of(palette), assumed, kernel, min_run)
+          aims =
+            tone.fit(picture, ideal.choices, unkept, levels_of(palette), assumed, kernel, min_run)
           Diffusion.aiming(picture, kernel, levels_of(palette), aims)
             .leaves(result.choices, result.leftovers)
         }

@@ -128,6 +128,12 @@ pub fn Picture.pin_of(self, cell: Int) -> Pin? {
   if 0 <= cell < @pins.size and @shades[cell] is not none { @pins[cell] } else { none }
 }
 
+internal fn Picture.has_kept_pins(self) -> Bool { @pins.any(pin => pin?.kind == :kept) }
+
+internal fn Picture.without_kept_pins(self) -> Picture {
+  Picture { ..self, pins: @pins.map(pin => if pin?.kind == :kept { none } else { pin }) }
+}
+
 pub spec fn Picture.has_no_pins(self) -> Bool {
   every cell in 0..@shades.size { @pin_of(cell) is none }
 }

@@ -29,9 +29,10 @@ pub fn within_stock(
     Diffusion.ideal(picture, kernel, levels).leaves(result.choices, result.leftovers)
   } else {
     unlimited = without_limits(picture, levels, kernel, min_run)
+    unkept = unkept_choices(picture, levels, kernel, min_run)
     any assumed: List<Size> {
       may_assume(assumed, stocks, unlimited.counts) and {
-        aims = tone.fit(picture, unlimited.choices, levels, assumed, kernel, min_run)
+        aims = tone.fit(picture, unlimited.choices, unkept, levels, assumed, kernel, min_run)
         Diffusion.aiming(picture, kernel, levels, aims).leaves(result.choices, result.leftovers)
       }
     }
@@ -49,6 +50,7 @@ pub fn within_stock(
 
   ideal = without_limits(picture, levels, kernel, min_run)
   if is_covered(ideal, stocks) { return ideal }
+  unkept = unkept_choices(picture, levels, kernel, min_run)
 
   // Error that falls off the edges can't call for a scarce item, which may then be left unused. If
   // so, the shades are fitted again as if there were more of it, so that they move less.
@@ -57,7 +59,7 @@ pub fn within_stock(
     invariant may_assume(assumed, stocks, ideal.counts)
     decreases stocks.sum() + ideal.counts.sum() - assumed.sum()
 
-    aims = tone.fit(picture, ideal.choices, levels, assumed, kernel, min_run)
+    aims = tone.fit(picture, ideal.choices, unkept, levels, assumed, kernel, min_run)
     draft = rationed(picture, aims, levels, stocks, kernel, min_run)
     raised = List.filled_by(stocks.size, item => {
       next_assumed(assumed[item], stocks[item], draft.counts[item], ideal.counts[item], min_run)
@@ -130,6 +132,17 @@ pub fn without_limits(
   rations = List.filled(levels.size, Ration { limit: picture.items_needed() })
   aims = Aims { targets: tone.own_targets(picture, levels) }
   sweep(picture, aims, levels, rations, kernel, min_run)
+}
+
+// Returns the ideal choices as they'd be if no cell were kept. If none is, they aren't needed.
+pub fn unkept_choices(
+  picture: Picture,
+  levels: [Int],
+  kernel: Kernel,
+  min_run: RunLength,
+) -> List<Size?> {
+  if not picture.has_kept_pins() { return [] }
+  without_limits(picture.without_kept_pins(), levels, kernel, min_run).choices
 }
 
 fn is_covered(draft: Draft, stocks: [Size]) -> Bool {

@@ -8,7 +8,7 @@ import ./carry
 import ./choose { RunLength }
 import ./diffusion { clamped }
 import ./kernel { Kernel }
-import ./picture { Picture }
+import ./picture { Picture, PinKind }
 
 // What a sweep's cells aim for, and how much of their error they pass on.
 pub data Aims {
@@ -49,24 +49,27 @@ fn in_range(shades: [Int?], levels: [Int]) -> List<Int?> {
 }
 
 // Returns the aims for when the stocks don't cover `ideal`, the choices that are made with no
-// limits. The stocks are those of the unpinned cells, and are fitted to their shades alone.
+// limits. `unkept` has those that are made with no kept pins either, and the stocks are those that
+// the pins leave.
 pub fn fit(
   picture: Picture,
   ideal: [Size?],
+  unkept: [Size?],
   levels: [Int],
   stocks: [Size],
   kernel: Kernel,
   min_run: RunLength,
 ) -> Aims {
-  var amounts = moves(unpinned(picture, picture.shades), levels, stocks)
+  var amounts = moves(pinned_as(picture, picture.shades, [none]), levels, stocks)
 
   // Error that's lost calls for no items, so the shades can overstate a shortage. It's never worse
   // than that of the ideal pattern itself.
-  shown = ideal.map(choice => choice.map(item => levels[item]))
-  shortfalls = moves(unpinned(picture, shown), levels, stocks)
+  shortfalls = moves(pinned_as(picture, shown(ideal, levels), [none]), levels, stocks)
   for sign in [1, -1] {
     scale_down(edit amounts, sign, total_toward(shortfalls, sign))
   }
+
+  if picture.has_kept_pins() { move_kept(edit amounts, picture, unkept, levels, stocks) }
 
   // Once a target is moved, it may take carried error to call for the scarce item. So a cell that
   // loses error keeps its target, and its amount is written off after the choice instead.
@@ -83,12 +86,43 @@ pub fn fit(
   Aims { targets, write_offs: amounts, error_limit: error_limit(levels, min_run) }
 }
 
-// Returns these shades, with none for each pinned cell.
-fn unpinned(picture: Picture, shades: [Int?]) -> List<Int?> {
-  List.filled_by(shades.size, cell => if picture.pin_of(cell) is none {
-    shades[cell]
-  } else {
-    none
+// Sets the amounts of the kept cells. Work that was made with short stock is far from its shades,
+// and its error would pile up and draw a stripe of the scarce item below it. So these cells move as
+// if their items were still to be chosen.
+fn move_kept(
+  edit amounts: [i128],
+  picture: Picture,
+  unkept: [Size?],
+  levels: [Int],
+  spare: [Size],
+) {
+  var held = List.filled(levels.size, Size(0))
+  for cell in 0..amounts.size {
+    if picture.pin_of(cell) is some(pin) and pin.kind is :kept { held[pin.swatch] += 1 }
+  }
+
+  stocks = List.filled_by(levels.size, item => Size(spare[item] + held[item]))
+  var own = moves(pinned_as(picture, picture.shades, [none, :kept]), levels, stocks)
+  for cell, edit amount in own {
+    if picture.pin_of(cell) is none { amount = 0 }
+  }
+
+  // They move no further than their items are from those that they'd get with no limits, since work
+  // that was made before the shortage has nothing to pile up.
+  shortfalls = moves(pinned_as(picture, shown(unkept, levels), [:kept]), levels, held)
+  for sign in [1, -1] { scale_down(edit own, sign, total_toward(shortfalls, sign)) }
+
+  for cell, amount in own { amounts[cell] += amount }
+}
+
+fn shown(choices: [Size?], levels: [Int]) -> List<Int?> {
+  choices.map(choice => choice.map(item => levels[item]))
+}
+
+// Returns the shades of just the cells that have these kinds of pin, where none is for no pin.
+fn pinned_as(picture: Picture, shades: [Int?], kinds: [PinKind?]) -> List<Int?> {
+  List.filled_by(shades.size, cell => {
+    if kinds.has(picture.pin_of(cell)?.kind) { shades[cell] } else { none }
   })
 }
 

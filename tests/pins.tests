@@ -86,6 +86,31 @@ test "rows that are kept stay as they were, even after a recount" {
   expect first.choices[1200..].has(2) and not recounted.choices[1200..].has(2)
 }
 
+test "rows that were made with short stock draw no stripe of it below them" {
+  (shade, gray) = each((50, some(Size(0))), (0, none))
+  (min_run, recount) = (each(1, 3), each(400, 300))
+  var picture = flat(40, 40, shade)
+  keep_rows(edit picture, make(picture, three_grays(400, gray, none), min_run: min_run), 20)
+  pattern = make(picture, three_grays(recount, gray, none), min_run: min_run)
+
+  // Each band of four rows gets its fifth of what's left, give or take a half.
+  left = recount - pattern.choices[..800].count(choice => choice == 0)
+  for band in pattern.choices[800..].chunks(160) {
+    expect left <= 10 * band.count(choice => choice == 0) <= 3 * left
+  }
+}
+
+test "with short stock, a kept cell passes on no more than the limit" {
+  // Only gray is short, and mixing makes up for it, so no shade is moved.
+  var picture = Picture.from_rows([[0, 0, 0, 0, 50, 50, 50]])
+  picture.pin_each((x, _) => if x < 3 { some(2) } else { none }, :kept)
+  picture.pin(3, 0, 2)
+  picture.seal_right_of(3, 0)
+  row = Kernel.new([1], [], 1)
+  expect make(picture, three_grays(none, none, none), row).leftovers[..4] == [0, 0, 0, -400]
+  expect make(picture, three_grays(none, 0, none), row).leftovers[..4] == [0, -100, -100, -200]
+}
+
 test "the last bead is set aside for a pin at the end" {
   var picture = flat(4, 1, 0)
   picture.pin(3, 0, 0)

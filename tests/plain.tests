@@ -1,5 +1,6 @@
 // Compares the package with a slow, plain version of all of it, which shares none of its code.
 
+import dither { PinKind }
 import random
 import ./jobs { Job, any_job, any_pinned_job }
 
@@ -56,31 +57,67 @@ fn overdrawn(job: Job, outcome: Outcome) -> List<(Int, Int)> {
 }
 
 // Moves each unpinned cell's own shade toward what the stock can show, but in all no further than
-// the ideal pattern's items would have to move.
+// the ideal pattern's items would have to move. A kept cell moves as if it weren't pinned, but in
+// all no further than the items that those cells would then get are from the ones that they have.
 fn fit(job: Job, own: [Int], ideal: Outcome) -> List<Int> {
-  var shades = copy job.shades
-  var shown = ideal.choices.map(choice => choice.map(item => job.levels[item]))
-  for cell, pin in job.pins {
-    if pin is not none { (shades[cell], shown[cell]) = (none, none) }
-  }
-
-  wished = aims(Job { ..job, shades }, job.stocks)
-  swapped = aims(Job { ..job, shades: shown }, job.stocks)
-  var fitted = copy own
-  for sign in [1, -1] {
-    steps = List.filled_by(own.size, cell => {
-      if shades[cell] is none { 0 } else { max(sign * (wished[cell] - own[cell]), 0) }
-    })
-
-    needed = List.filled_by(own.size, cell => max(sign * (swapped[cell] - (shown[cell] else 0)), 0))
-    (total, allowed) = (max(steps.sum(), 1), min(steps.sum(), needed.sum()))
-    for cell, edit shade in fitted {
-      shade += sign * part(steps[..cell + 1].sum(), allowed, total)
-      shade -= sign * part(steps[..cell].sum(), allowed, total)
+  var unkept = copy job, held = List.filled(job.levels.size, some(Size(0)))
+  for cell in 0..own.size {
+    if job.pin(cell) is some(pin) and pin.kind is :kept {
+      unkept.pins[cell] = none
+      if edit unkept.stocks[pin.swatch] is some(stock) { stock += 1 }
+      if edit held[pin.swatch] is some(count) { count += 1 }
     }
   }
 
-  fitted
+  unlimited = plain_sweep(unkept, own, own, job.stocks.map(_ => none), Int.max_value())
+  free = steps(job, own, wishes(job), ideal, job.stocks, none)
+  kept = steps(job, own, wishes(unkept), unlimited, held, :kept)
+  List.filled_by(own.size, cell => own[cell] + free[cell] + kept[cell])
+}
+
+// Returns the aims of the unpinned cells, if they share the stock among them.
+fn wishes(job: Job) -> List<Int> {
+  shades = List.filled_by(job.shades.size, cell => {
+    if job.pins[cell] is none { job.shades[cell] } else { none }
+  })
+
+  aims(Job { ..job, shades }, job.stocks)
+}
+
+// Returns how far the cells with this kind of pin move toward `wished`. In all it's no further than
+// their items in `outcome` would have to move to suit `stocks`.
+fn steps(
+  job: Job,
+  own: [Int],
+  wished: [Int],
+  outcome: Outcome,
+  stocks: [Size?],
+  kind: PinKind?,
+) -> List<Int> {
+  shown = List.filled_by(own.size, cell => {
+    if job.pin(cell)?.kind == kind {
+      outcome.choices[cell].map(item => job.levels[item])
+    } else {
+      none
+    }
+  })
+
+  swapped = aims(Job { ..job, shades: shown }, stocks)
+  var moved = List.filled(own.size, 0)
+  for sign in [1, -1] {
+    asked = List.filled_by(own.size, cell => {
+      if shown[cell] is none { 0 } else { max(sign * (wished[cell] - own[cell]), 0) }
+    })
+
+    needed = List.filled_by(own.size, cell => max(sign * (swapped[cell] - (shown[cell] else 0)), 0))
+    (total, allowed) = (max(asked.sum(), 1), min(asked.sum(), needed.sum()))
+    for cell, edit step in moved {
+      step += sign * part(asked[..cell + 1].sum(), allowed, total)
+      step -= sign * part(asked[..cell].sum(), allowed, total)
+    }
+  }
+
+  moved
 }
 
 // Whether a cell would keep any of its error, if shares bounced back from the picture's edges.
