@@ -1,4 +1,4 @@
-// Makes patterns the size of a full HD screen, and checks their totals and stocks.
+// Makes patterns the size of a full HD screen, and checks their totals, stocks and pins.
 
 import dither { Kernel, Picture, Swatch }
 
@@ -30,6 +30,10 @@ fn check(
     panic("the totals differ")
   }
 
+  for cell, choice in pattern.choices {
+    if picture.pin_of(cell) is some(pin) and choice != pin.swatch { panic("a pin is ignored") }
+  }
+
   var listed = 0
   for y in 0..pattern.height { listed += pattern.runs(y).sum(run => run.length) }
   if listed != picture.items_needed() { panic("the runs don't cover the picture") }
@@ -46,4 +50,16 @@ fn main() {
 
   just_enough = Size(picture.items_needed().ceil_div(16))
   check("16 scarce items", picture, grays(16, just_enough), Kernel.floyd_steinberg(), 1)
+
+  // The top half was made with the same stock, and lines are painted across the rest.
+  made = dither.make(picture, grays(4, Size(4 * just_enough)))
+  picture.pin_each((x, y) => if y < 540 { made.choices[y * 1920 + x] } else { none }, :kept)
+  picture.pin_each((x, y) => if y >= 540 and x % 100 == 0 { some(3) } else { none })
+  check(
+    "4 scarce items, pinned",
+    picture,
+    grays(4, Size(4 * just_enough)),
+    Kernel.floyd_steinberg(),
+    3,
+  )
 }

@@ -1,6 +1,6 @@
 // Compares the package with a textbook version, and tries all of its features at once.
 
-import dither { Kernel, Picture, Swatch, TooLittleStock, make }
+import dither { Kernel, Picture, PinKind, Swatch, TooLittleStock, TooManyPins, make }
 
 type Side = Int where 1 <= it <= 6
 type Weight = Int where 0 <= it <= 9
@@ -94,5 +94,52 @@ test "masks, seals, stocks and runs together keep the rules, for any shades" (
     if cell.region is :masked {
       expect pattern.choices[at] is none and pattern.leftovers[at] == 0
     }
+  }
+}
+
+type Position = Int where 0 <= it <= 2
+
+test "pins of either kind keep the rules, for any shades" (
+  grid: [(Cell, (Position, PinKind)?); 12],
+  entries: [(Int, Stock?); 3],
+  min_run: Side,
+) {
+  var picture = Picture.new(4, 3, (x, y) => grid[y * 4 + x].0.shade)
+  picture.mask((x, y) => grid[y * 4 + x].0.region is :masked)
+  picture.seal_regions((x, y) => grid[y * 4 + x].0.region is :sky)
+  var pins = [0; 3]
+  for at, (cell, pin) in grid {
+    (swatch, kind) = pin else continue
+    picture.pin(at % 4, at / 4, swatch, kind)
+    if cell.region is not :masked { pins[swatch] += 1 }
+  }
+
+  stocks = entries.map(((_, stock)) => stock.map(n => Size(n)))
+  palette = List.filled_by(3, item => Swatch { item, shade: entries[item].0, stock: stocks[item] })
+  if List.filled_by(3, item => pins[item] > (stocks[item] else 12)).has(true) {
+    expect make(picture, palette) fails TooManyPins { .. }
+    return
+  }
+
+  if stocks.sum(stock => stock else 12) < picture.items_needed() {
+    expect make(picture, palette) fails TooLittleStock { .. }
+    return
+  }
+
+  pattern = make(picture, palette, Kernel.jarvis(), min_run)
+  for item, stock in stocks {
+    expect pattern.choices.count(choice => choice == item) <= (stock else 12)
+  }
+
+  for region in [Region.sky, Region.land] {
+    var balance: i128 = 0
+    for at, (cell, pin) in grid {
+      if cell.region != region { continue }
+      item = try pattern.choices[at]
+      if pin is some((swatch, _)) { expect item == swatch }
+      balance += pattern.leftovers[at] + palette[item].shade - cell.shade
+    }
+
+    expect balance == 0
   }
 }

@@ -91,3 +91,20 @@ test "an item that's short is mostly used, however thin the picture is" {
   used = make(picture, grays(stock, sign), kernel, min_run).counts[0]
   expect used >= stock * 3 / 4 - 2 * min_run
 }
+
+test "what the pins leave of a short item is mostly used, however they cut up the picture" {
+  var rng = random.new(u64(each(0..150)))
+  (kernel, sign, min_run) = (any_kernel(edit rng), each(1, -1), each(1, 3))
+  (shade, period, is_by_row) = (rng.below(25), 4 + rng.below(12), rng.below(2) == 0)
+  (painted, swatch) = (1 + rng.below(period - 3), rng.below(3))
+  var picture = Picture.new(width, width, (_, _) => shade * sign)
+  picture.pin_each((x, y) => {
+    if (if is_by_row { y } else { x }) % period < painted { some(swatch) } else { none }
+  })
+
+  pinned = List.filled_by(width * width, cell => picture.pin_of(cell)?.swatch).count(at => at == 0)
+  wanted = make(picture, grays(none, sign), kernel, min_run).counts[0] - pinned
+  spare = rng.below(wanted)
+  used = make(picture, grays(Size(pinned + spare), sign), kernel, min_run).counts[0] - pinned
+  expect used >= spare * 3 / 4 - 2 * min_run
+}
