@@ -8,10 +8,10 @@ import ./src/diffusion { Diffusion }
 import ./src/kernel as kernels
 import ./src/picture as pictures
 import ./src/plan
-import ./src/reserve
+import ./src/reserve { pins_are_in_palette, pins_fit }
 import ./src/rules {
-  are_counts_of, difference_in, error_in, fills, input_total, is_sealed_off, keeps_runs, may_assume,
-  output_total,
+  are_counts_of, difference_in, error_in, fills, follows_pins, input_total, is_sealed_off,
+  is_within, keeps_runs, may_assume, pin_count, output_total,
 }
 import ./src/tone
 
@@ -68,14 +68,25 @@ pub fn make<Item: Owned + Copy>(
 ) -> Pattern<Item> fails PinOutsidePalette | TooManyPins | TooLittleStock {
   claim terminates
 
-  // It's refused exactly when the whole stock can't fill the picture.
-  claim fails
-    == (palette.all(swatch => swatch.stock is not none)
-      and palette.sum(swatch => swatch.stock else 0)
-        < picture.shades.count(shade => shade is not none))
+  // It's refused exactly when a pin is outside the palette, a swatch has more pins than stock, or
+  // the whole stock can't fill the picture, and for the first of those that applies.
+  spec is_pinned_inside = pins_are_in_palette(picture, palette.size)
+  spec covers_pins = pins_fit(picture, stocks_of(palette))
+  spec is_too_little = palette.all(swatch => swatch.stock is not none)
+    and palette.sum(swatch => swatch.stock else 0)
+      < picture.shades.count(shade => shade is not none)
+
+  claim succeeds == (is_pinned_inside and covers_pins and not is_too_little)
+  claim if fails PinOutsidePalette(pin) { pin.is_first(picture, palette.size) }
+  claim if fails TooManyPins(excess) {
+    is_pinned_inside and excess.is_first(picture, stocks_of(palette))
+  }
 
   claim if fails TooLittleStock(shortage) {
-    shortage.needed == picture.items_needed()
+    is_pinned_inside
+      and covers_pins
+      and is_too_little
+      and shortage.needed == picture.items_needed()
       and shortage.available == palette.sum(swatch => swatch.stock else 0)
   }
 
@@ -90,6 +101,9 @@ pub fn make<Item: Owned + Copy>(
       and are_counts_of(result.counts, result.choices)
       and result.counts.sum() == picture.items_needed()
   }
+
+  // Every pinned cell that isn't masked gets its swatch.
+  claim if succeeds { follows_pins(picture, result.choices) }
 
   // No item is used beyond its stock.
   claim if succeeds {
@@ -115,9 +129,9 @@ pub fn make<Item: Owned + Copy>(
     }
   }
 
-  // A run is only cut short by a row's end, a mask or a seal, or where it uses the last of its item
-  // and every other item is nearly gone too.
-  spec limits = palette.map(swatch => swatch.stock else picture.items_needed())
+  // A run is only cut short by a row's end, a mask, a pin or a seal, or where it uses the last of
+  // its item and every other item is nearly gone too. What's set aside for pins counts as gone.
+  spec limits = spare_stocks(picture, palette)
   claim if succeeds { keeps_runs(picture, result.choices, limits, min_run) }
 
   // Each cell's error is shared as the table says, except that a share stays where it is if it
@@ -127,7 +141,7 @@ pub fn make<Item: Owned + Copy>(
   spec diffusion = Diffusion.ideal(picture, kernel, levels_of(palette))
   claim if succeeds {
     ideal = plan.without_limits(picture, levels_of(palette), kernel, min_run)
-    if covers(palette, ideal.counts) {
+    if is_within(ideal.counts, limits) {
       diffusion.leaves(result.choices, result.leftovers)
     } else {
       unkept = plan.unkept_choices(picture, levels_of(palette), kernel, min_run)
@@ -142,7 +156,8 @@ pub fn make<Item: Owned + Copy>(
     }
   }
 
-  // With no limits, each cell gets the best item for its shade and the error that's carried to it.
+  // With no limits, each unpinned cell gets the best item for its shade and the error that's
+  // carried to it.
   claim if succeeds and has_no_limits(palette) {
     diffusion.picks(result.choices, min_run) and diffusion.leaves(result.choices, result.leftovers)
   }
@@ -150,9 +165,11 @@ pub fn make<Item: Owned + Copy>(
   // A stock that covers the ideal pattern gets that pattern.
   claim if succeeds {
     ideal = plan.without_limits(picture, levels_of(palette), kernel, min_run)
-    if has_no_limits(palette) or covers(palette, ideal.counts) {
+    if has_no_limits(palette) or is_within(ideal.counts, limits) {
       result.choices == ideal.choices
-        and result.counts == ideal.counts
+        and (every item, count in result.counts {
+          count == pin_count(picture, item) + ideal.counts[item]
+        })
         and result.leftovers == ideal.leftovers
     }
   }
@@ -170,6 +187,7 @@ pub fn make<Item: Owned + Copy>(
     if palette[item].stock is some(stock) { Size(stock - pinned[item]) } else { needed }
   })
 
+  prove spare == limits
   draft = plan.within_stock(picture, palette.map(swatch => swatch.shade), spare, kernel, min_run)
   Pattern {
     width: picture.width,
@@ -184,6 +202,21 @@ pub fn make<Item: Owned + Copy>(
 
 pub spec fn levels_of<Item: Owned>(palette: [Swatch<Item>]) -> [Int] {
   palette.map(swatch => swatch.shade)
+}
+
+pub spec fn stocks_of<Item: Owned>(palette: [Swatch<Item>]) -> [Size?] {
+  palette.map(swatch => swatch.stock)
+}
+
+// What the pins leave of each stock. Having no limit is the same as having enough for every cell.
+pub spec fn spare_stocks<Item: Owned>(picture: Picture, palette: [Swatch<Item>]) -> [Int] {
+  range_list(0, palette.size).map(item => {
+    if palette[item].stock is some(stock) {
+      stock - pin_count(picture, item)
+    } else {
+      picture.items_needed()
+    }
+  })
 }
 
 pub spec fn has_no_limits<Item: Owned>(palette: [Swatch<Item>]) -> Bool {

@@ -1,12 +1,17 @@
 // Rules that compare two calls.
 
 import ./dither {
-  Kernel, Pattern, Picture, RunLength, Swatch, covers, has_no_limits, levels_of, make,
+  Kernel, Pattern, Picture, RunLength, Swatch, covers, has_no_limits, levels_of, make, spare_stocks,
+  stocks_of,
 }
 import ./src/diffusion { Diffusion }
 import ./src/isolation { Twins, agree_in, differ_only_outside, sweeps_agree }
+import ./src/plan
+import ./src/reserve { pins_fit }
+import ./src/rules { is_within, pin_count }
 
-// If your stock covers the pattern that you'd get with no limits, you get that pattern.
+// If your stock covers the pattern that you'd get with the same pins and no limits, you get that
+// pattern.
 pub fn a_covering_stock_changes_nothing(
   picture: Picture,
   unlimited: [Swatch<Int>],
@@ -18,10 +23,16 @@ pub fn a_covering_stock_changes_nothing(
   claim result
 
   ideal = make(picture, unlimited, kernel, min_run) catch _ { return proof_only(true) }
+  prove every item, count in ideal.counts { pin_count(picture, item) <= count }
+  prove if covers(bought, ideal.counts) { pins_fit(picture, stocks_of(bought)) }
+  proof a_covering_stock_is_enough(bought, ideal.counts)
   pattern = make(picture, bought, kernel, min_run) catch _ {
     return proof_only(not covers(bought, ideal.counts))
   }
 
+  spec sweep = plan.without_limits(picture, levels_of(unlimited), kernel, min_run)
+  prove every item, count in ideal.counts { count == pin_count(picture, item) + sweep.counts[item] }
+  prove if covers(bought, ideal.counts) { is_within(sweep.counts, spare_stocks(picture, bought)) }
   proof_only(
     if covers(bought, ideal.counts) {
       pattern.choices == ideal.choices and pattern.leftovers == ideal.leftovers
@@ -29,7 +40,13 @@ pub fn a_covering_stock_changes_nothing(
   )
 }
 
-// With no limits, the shades and masks outside a sealed area make no difference inside it.
+proof fn a_covering_stock_is_enough(palette: [Swatch<Int>], counts: [Size]) {
+  claim if covers(palette, counts) and palette.all(swatch => swatch.stock is not none) {
+    counts.sum() <= palette.sum(swatch => swatch.stock else 0)
+  }
+}
+
+// With no limits, the shades, masks and pins outside a sealed area make no difference inside it.
 pub fn a_sealed_area_ignores_the_rest(
   one: Picture,
   other: Picture,

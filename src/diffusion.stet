@@ -3,7 +3,7 @@
 
 import ./kernel { Kernel }
 import ./picture { Picture }
-import ./rules { is_joined }
+import ./rules { is_joined, pinned_to }
 import ./tone { Aims }
 
 // What one sweep works from. `targets`, `write_offs` and `error_limit` are those of its Aims.
@@ -16,12 +16,11 @@ pub spec data Diffusion {
   error_limit: Int?,
 }
 
-// With no limits, each cell aims for its own shade, or the nearest that's in the palette's range.
 pub spec fn Diffusion.ideal(picture: Picture, kernel: Kernel, levels: [Int]) -> Diffusion {
   Diffusion {
     picture,
     kernel,
-    targets: picture.shades.map(cell => clamped(cell, levels)),
+    targets: ideal_targets(picture, levels),
     levels,
     write_offs: [],
     error_limit: none,
@@ -42,6 +41,18 @@ pub spec fn Diffusion.aiming(
     write_offs: aims.write_offs,
     error_limit: aims.error_limit,
   }
+}
+
+// With no limits, a cell aims for its own shade, or the nearest that's in the palette's range. A
+// painted one aims for its swatch, so that all it passes on is the error that was carried to it.
+pub spec fn ideal_target(picture: Picture, levels: [Int], cell: Int) -> Int? {
+  if not (0 <= cell < picture.shades.size) { return none }
+  if picture.pin_of(cell) is some(pin) and pin.kind is :painted { return levels.get(pin.swatch) }
+  clamped(picture.shades[cell], levels)
+}
+
+pub spec fn ideal_targets(picture: Picture, levels: [Int]) -> [Int?] {
+  range_list(0, picture.shades.size).map(cell => ideal_target(picture, levels, cell))
 }
 
 pub spec fn clamped(cell: Int?, levels: [Int]) -> Int? {
@@ -145,6 +156,7 @@ pub spec fn Diffusion.is_next(self, earlier: [Size?], choice: Size?, min_run: In
   cell = earlier.size
   if cell >= @picture.shades.size or @picture.shades[cell] is none { return choice is none }
   item = choice else return false
+  if pinned_to(@picture, cell) is some(swatch) { return item == swatch }
   current = if is_joined(@picture, cell - 1) { earlier[cell - 1] } else { none }
   room = room_from(@picture, cell)
   if current is not none and (run_length(@picture, earlier) < min_run or room < min_run) {
@@ -175,6 +187,7 @@ pub proof fn last_choice_suits_the_rest(
   spec total = diffusion.wanted(earlier, room)
 
   require min_run >= 1 and diffusion.is_next(earlier, item, min_run)
+  require pinned_to(diffusion.picture, cell) is none
   require current is none or (run_length(diffusion.picture, earlier) >= min_run and room >= min_run)
   require room - (if item == current { 1 } else { min_run }) < min_run
 
@@ -224,7 +237,7 @@ pub spec fn run_length(picture: Picture, choices: [Size?]) -> Int {
   if goes_on { 1 + run_length(picture, choices[..last]) } else { 1 }
 }
 
-// The number of cells from this one to the next mask, seal or end of the row.
+// The number of cells from this one to the next mask, pin, seal or end of the row.
 pub spec fn room_from(picture: Picture, cell: Int) -> Int {
   decreases picture.shades.size - cell
   claim result >= 1

@@ -5,12 +5,16 @@ import ./diffusion { Diffusion, can_reach, moved, new_run_length, room_from, run
 import ./picture { Picture }
 import ./rules { has_no_leak_at, is_in, is_joined, is_sealed_off, output_shade }
 
-// The pictures have the same seals, which close off the area, and the same shades and masks in it.
+// The pictures have the same seals, which close off the area, and the same shades, masks and pins
+// in it.
 pub spec fn differ_only_outside(one: Picture, other: Picture, area: [Bool]) -> Bool {
   one.width == other.width
     and one.height == other.height
     and is_sealed_off(one, area)
     and agree_in(area, one.shades, other.shades)
+    and (every cell in 0..one.shades.size {
+      if is_in(area, cell) { one.pin_of(cell) == other.pin_of(cell) }
+    })
     and every y in 0..one.height {
       every x in 0..one.width {
         one.is_sealed_right_of(x, y) == other.is_sealed_right_of(x, y)

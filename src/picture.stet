@@ -78,6 +78,11 @@ pub fn Picture.mask(edit self, is_left_out: fn(Int, Int) -> Bool) {
     }
   }
 
+  // A masked cell loses its pin, and the others keep theirs.
+  claim every cell, shade in @shades {
+    @pin_of(cell) == if shade is none { none } else { (old self).pin_of(cell) }
+  }
+
   for cell in 0..@shades.size {
     if is_left_out(cell % @width, cell / @width) { @shades[cell] = none }
   }
@@ -118,6 +123,18 @@ pub fn Picture.pin_each(edit self, swatch_at: fn(Int, Int) -> Int?, kind: PinKin
   }
 
   for cell in 0..@shades.size {
+    invariant identical(self, Picture { ..old self, pins: @pins })
+    invariant every at in 0..@shades.size {
+      @pin_of(at)
+        == if at < cell
+            and swatch_at(at % @width, at / @width) is some(swatch)
+            and @shades[at] is not none {
+              some(Pin { swatch, kind })
+            } else {
+              (old self).pin_of(at)
+            }
+    }
+
     (x, y) = (cell % @width, cell / @width)
     if swatch_at(x, y) is some(swatch) { @pin(x, y, swatch, kind) }
   }

@@ -5,7 +5,7 @@ import ./diffusion { Diffusion }
 import ./kernel { Kernel }
 import ./picture { Picture }
 import ./ration { Ration }
-import ./rules { keeps_runs, may_assume }
+import ./rules { free_count, is_within, keeps_runs, may_assume }
 import ./sweep as sweeps { Draft, sweep }
 import ./tone { Aims }
 
@@ -19,13 +19,13 @@ pub fn within_stock(
   min_run: RunLength,
 ) -> Draft {
   require stocks.size == levels.size
-  proved require stocks.sum() >= picture.items_needed()
+  proved require stocks.sum() >= free_count(picture)
   claim result.accounts_for(picture, levels)
   claim every item, count in result.counts { count <= stocks[item] }
   claim keeps_runs(picture, result.choices, stocks, min_run)
 
   // Whichever sweep is kept, it shared its error by the user's table.
-  claim if is_covered(without_limits(picture, levels, kernel, min_run), stocks) {
+  claim if is_within(without_limits(picture, levels, kernel, min_run).counts, stocks) {
     Diffusion.ideal(picture, kernel, levels).leaves(result.choices, result.leftovers)
   } else {
     unlimited = without_limits(picture, levels, kernel, min_run)
@@ -39,12 +39,13 @@ pub fn within_stock(
   }
 
   // A stock that covers the ideal pattern mustn't change it.
-  claim if is_covered(without_limits(picture, levels, kernel, min_run), stocks) {
+  claim if is_within(without_limits(picture, levels, kernel, min_run).counts, stocks) {
     result == without_limits(picture, levels, kernel, min_run)
   }
 
   claim if every stock in stocks { stock >= picture.items_needed() } {
-    Diffusion.ideal(picture, kernel, levels).picks(result.choices, min_run)
+    result == without_limits(picture, levels, kernel, min_run)
+      and Diffusion.ideal(picture, kernel, levels).picks(result.choices, min_run)
       and Diffusion.ideal(picture, kernel, levels).leaves(result.choices, result.leftovers)
   }
 
@@ -95,7 +96,7 @@ fn rationed(
   min_run: RunLength,
 ) -> Draft {
   require stocks.size == levels.size
-  proved require stocks.sum() >= picture.items_needed()
+  proved require stocks.sum() >= free_count(picture)
   claim result.accounts_for(picture, levels)
   claim every item, count in result.counts { count <= stocks[item] }
   claim keeps_runs(picture, result.choices, stocks, min_run)

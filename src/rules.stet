@@ -17,8 +17,55 @@ pub spec fn are_counts_of(counts: [Size], choices: [Size?]) -> Bool {
   every item, count in counts { count == choices.count(choice => choice == item) }
 }
 
+// The position that a cell is pinned to, unless it's masked.
+pub spec fn pinned_to(picture: Picture, cell: Int) -> Int? {
+  if 0 <= cell < picture.shades.size { picture.pin_of(cell)?.swatch } else { none }
+}
+
+// Each of these choices that's for a pinned cell is its swatch.
+pub spec fn follows_pins(picture: Picture, choices: [Size?]) -> Bool {
+  every cell, choice in choices {
+    if pinned_to(picture, cell) is some(swatch) { choice is some(item) and item == swatch }
+  }
+}
+
+pub spec fn is_pinned_outside(picture: Picture, cell: Int, palette_size: Int) -> Bool {
+  pinned_to(picture, cell) is some(swatch) and not (0 <= swatch < palette_size)
+}
+
+// How many of the cells before `end` are pinned to this item.
+pub spec fn pins_before(picture: Picture, end: Int, item: Int) -> Int {
+  range_list(0, end).count(cell => pinned_to(picture, cell) == item)
+}
+
+pub spec fn pin_count(picture: Picture, item: Int) -> Int {
+  pins_before(picture, picture.shades.size, item)
+}
+
+// A free cell is one that's neither masked nor pinned.
+pub spec fn is_free(picture: Picture, cell: Int) -> Bool {
+  0 <= cell < picture.shades.size
+    and picture.shades[cell] is not none
+    and pinned_to(picture, cell) is none
+}
+
+pub spec fn free_before(picture: Picture, end: Int) -> Int {
+  range_list(0, end).count(cell => is_free(picture, cell))
+}
+
+pub spec fn free_count(picture: Picture) -> Int { free_before(picture, picture.shades.size) }
+
+// These are the counts of the choices that aren't pinned.
+pub spec fn are_free_counts_of(counts: [Size], picture: Picture, choices: [Size?]) -> Bool {
+  every item, count in counts { count == times_chosen(picture, choices, item) }
+}
+
+pub spec fn is_within(counts: [Size], stocks: [Int]) -> Bool {
+  counts.size == stocks.size and every item, count in counts { count <= stocks[item] }
+}
+
 // Each item is assumed to have its real stock, or if that's short, at most as many as are `wanted`.
-pub spec fn may_assume(assumed: [Size], stocks: [Size], wanted: [Size]) -> Bool {
+pub spec fn may_assume(assumed: [Size], stocks: [Int], wanted: [Size]) -> Bool {
   assumed.size == stocks.size
     and wanted.size == stocks.size
     and every item, stock in stocks { stock <= assumed[item] <= max(stock, wanted[item]) }
@@ -66,8 +113,9 @@ pub spec fn difference_in(area: [Bool], shades: [Int?], choices: [Size?], levels
 }
 
 // Wherever the item changes between two joined cells, the first item has had a whole run and
-// there's room for another, unless the stock has run out right there.
-pub spec fn keeps_runs(picture: Picture, choices: [Size?], stocks: [Size], min_run: Int) -> Bool {
+// there's room for another, unless the stock has run out right there. `stocks` leaves out what's
+// set aside for pins.
+pub spec fn keeps_runs(picture: Picture, choices: [Size?], stocks: [Int], min_run: Int) -> Bool {
   every last in 0..choices.size - 1 {
     if is_joined(picture, last) and choices[last] != choices[last + 1] {
       (ends_whole_run(picture, choices, last, min_run) and has_room(picture, last + 1, min_run))
@@ -79,19 +127,20 @@ pub spec fn keeps_runs(picture: Picture, choices: [Size?], stocks: [Size], min_r
 // The last of these choices uses up its item, and no other item could have done better, because
 // each one is limited and has too few left for a run. Near the end of a stretch, a run may have to
 // be almost twice as long, to take up the slack.
-pub spec fn runs_out(picture: Picture, choices: [Size?], stocks: [Size], min_run: Int) -> Bool {
+pub spec fn runs_out(picture: Picture, choices: [Size?], stocks: [Int], min_run: Int) -> Bool {
   longest = 2 * min_run - 1
   enough = if has_room(picture, choices.size, longest) { min_run } else { longest }
   choices.size > 0 and every item, stock in stocks {
-    left = stock - times_used(choices, item)
+    left = stock - times_chosen(picture, choices, item)
     stock < picture.items_needed()
       and left < enough
       and (choices[choices.size - 1] != item or left <= 0)
   }
 }
 
-pub spec fn times_used(choices: [Size?], item: Int) -> Int {
-  choices.count(choice => choice == item)
+// How many of these choices are this item, apart from its pins.
+pub spec fn times_chosen(picture: Picture, choices: [Size?], item: Int) -> Int {
+  choices.count(choice => choice == item) - pins_before(picture, choices.size, item)
 }
 
 pub spec fn is_joined(picture: Picture, cell: Int) -> Bool {

@@ -7,8 +7,8 @@ import ./kernel { Kernel }
 import ./picture { Picture }
 import ./ration { Ration }
 import ./rules {
-  are_counts_of, difference_in, ends_whole_run, error_in, fills, has_room, input_total, is_joined,
-  is_sealed_off, keeps_runs, output_total, suits,
+  are_free_counts_of, follows_pins, free_before, free_count, difference_in, ends_whole_run,
+  error_in, fills, has_room, input_total, is_joined, is_sealed_off, keeps_runs, output_total, suits,
 }
 import ./tone { Aims }
 
@@ -20,8 +20,9 @@ pub data Draft { choices: List<Size?>, counts: List<Size>, leftovers: List<i128>
 pub spec fn Draft.accounts_for(self, picture: Picture, levels: [Int]) -> Bool {
   fills(picture, @choices, levels.size)
     and @counts.size == levels.size
-    and are_counts_of(@counts, @choices)
-    and @counts.sum() == picture.items_needed()
+    and follows_pins(picture, @choices)
+    and are_free_counts_of(@counts, picture, @choices)
+    and @counts.sum() == free_count(picture)
     and @leftovers.size == picture.shades.size
     and input_total(picture.shades) == output_total(@choices, levels) + @leftovers.sum()
     and every area: List<Bool> {
@@ -51,7 +52,7 @@ pub fn sweep(
   min_run: RunLength,
 ) -> Draft {
   require rations.size == levels.size
-  proved require rations.sum(ration => ration.limit) >= picture.items_needed()
+  proved require rations.sum(ration => ration.limit) >= free_count(picture)
   claim result.accounts_for(picture, levels)
   claim every item, count in result.counts { count <= rations[item].limit }
 
@@ -73,9 +74,11 @@ pub fn sweep(
   // A cell holds the error that's carried to it, and after its turn, whatever it didn't pass on.
   var errors = List.filled(picture.shades.size, i128(0))
   for cell, input in picture.shades {
-    invariant choices.size == cell and are_counts_of(counts, choices)
+    invariant choices.size == cell and are_free_counts_of(counts, picture, choices)
+    invariant follows_pins(picture, choices)
     invariant every item, count in counts { count <= rations[item].limit }
-    invariant counts.sum() == picture.shades[..cell].count(shade => shade is not none)
+    invariant counts.sum() == free_before(picture, cell)
+    invariant counts.sum() <= picture.shades[..cell].count(shade => shade is not none)
     invariant every done, choice in choices { suits(picture.shades[done], choice, levels.size) }
     invariant input_total(picture.shades[..cell]) == output_total(choices, levels) + errors.sum()
     invariant every area: List<Bool> {

@@ -6,7 +6,7 @@
 
 import ./carry
 import ./choose { RunLength }
-import ./diffusion { clamped }
+import ./diffusion { clamped, ideal_targets }
 import ./kernel { Kernel }
 import ./picture { Picture, PinKind }
 
@@ -33,6 +33,8 @@ data Band { lightest: Int, cells: Int, excess: i128 }
 // Returns the shade that each cell should aim for when there are no limits. A painted cell aims for
 // its swatch, so it only misses by the error that's carried to it.
 pub fn own_targets(picture: Picture, levels: [Int]) -> List<Int?> {
+  claim result == ideal_targets(picture, levels)
+
   var targets = in_range(picture.shades, levels)
   for cell, edit target in targets {
     if picture.pin_of(cell) is some(pin) and pin.kind is :painted { target = levels[pin.swatch] }
