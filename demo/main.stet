@@ -1,4 +1,5 @@
-// Charts a moon in a round frame twice: for a box of beads, and for knitting in two yarns.
+// Charts a captioned moon in a round frame twice: for a box of beads, and for knitting in two
+// yarns.
 
 import dither { Pattern, Picture, Swatch }
 
@@ -16,6 +17,24 @@ fn is_moon(x: Int, y: Int) -> Bool { distance(x, y, 19.5, 15.5) < 10.0 }
 fn shade_at(x: Int, y: Int) -> Int {
   if not is_moon(x, y) { return y.pow(3) / 400 }
   (310.0 - 11.0 * distance(x, y, 16.0, 12.0)).to_int_clamped(0, 255)
+}
+
+const caption: List<Text> = [
+  "                  ",
+  " #   # # #  # ### ",
+  " #   # # ## # # # ",
+  " #   # # # ## ### ",
+  " #   # # #  # # # ",
+  " ### ### #  # # # ",
+  "                  ",
+]
+
+// Paints the caption in the swatch at position `light`, on a ground of the palette's first.
+fn paint_caption(edit picture: Picture, light: Int) {
+  picture.pin_each((x, y) => {
+    mark = try caption.get(y - 29)?.get(x - 11)
+    if mark == '#' { light } else { 0 }
+  })
 }
 
 fn swatch(name: Str, symbol: Str, shade: Int, stock: Size? = none) -> Swatch<Color> {
@@ -48,10 +67,12 @@ fn main() {
     swatch("silver", "▓▓", shade: 170, stock: 100),
     swatch("pearl", "██", shade: 255, stock: 300),
   ]
+  paint_caption(edit picture, light: 3)
   Console.print("In beads:")
   print_chart(dither.make(picture, beads))
 
   yarns = [swatch("navy", "..", shade: 0), swatch("cream", "██", shade: 255)]
+  paint_caption(edit picture, light: 1)  // Its thin strokes are exempt from the minimum run.
   panel = dither.make(picture, yarns, min_run: 3)
   Console.print("\nIn yarn, with at least 3 stitches to a run:")
   print_chart(panel)
