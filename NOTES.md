@@ -1,7 +1,7 @@
 # Notes
 
 ## Open questions
-None.
+- **Should kept rows be made up for after I buy more stock?** Rows made with short stock are far from their shades. The ticket says that kept cells pass on their error, and that it's only limited when stock is short. So once the stock is enough, the new rows make up for all of it, in a band of the item that was scarce. With more stock that's still short, the band is a few rows. We follow the ticket, and README.md says to paint such rows.
 
 ## Rules that must always hold
 1. I'm never told to use more of an item than I have, with any pins.
@@ -38,6 +38,6 @@ None.
 - A painted cell's shade minus its swatch's shade is left over in that cell. Error that's carried into it is passed on by the table.
 - A kept cell passes on its error as if the package had chosen its swatch. So with no limits, keeping whole rows as they came out changes nothing, and with a minimum run of 1 that goes for any cells.
 - Seals, and the limit on error when stock is short, apply to both kinds.
-- When stock is short, a kept cell's shade is moved as an unpinned cell's would be, so that rows made with short stock draw no stripe below them. Cells that are kept just as they'd come out with no limits aren't moved.
+- When stock is short, a kept cell's shade is moved as an unpinned cell's would be, so that rows made with the same short stock draw no stripe below them. If all the kept cells are as they'd come out with no limits, they aren't moved.
 - What the pins need is set aside first, and the rest is spread over the unpinned cells that want it. A stock that covers the pattern with the same pins and no limits gets that pattern.
 - Of several pins outside the palette, the refusal gives the first in reading order. Of several swatches with too many pins, it gives the first in the palette.

@@ -1,5 +1,5 @@
 # dither
-A Stet package that turns a grid of whole-number shades into a pattern of a few items, such as beads, yarns or pixels. Each cell's rounding error is passed to its neighbors, so that a few items suggest many shades. You can mask cells out, seal boundaries, limit each item's stock and ask for a minimum run length.
+A Stet package that turns a grid of whole-number shades into a pattern of a few items, such as beads, yarns or pixels. Each cell's rounding error is passed to its neighbors, so that a few items suggest many shades. You can mask cells out, pin them to an item, seal boundaries, limit each item's stock and ask for a minimum run length.
 
 Add it with `stet add DIR local/dither`, where DIR is this folder.
 
@@ -34,7 +34,7 @@ fn main() {
 #####++#########++####++++++++++++..+++..++..++.............
 counts [68, 99, 69], leftover 32
 ```
-demo/main.stet charts a moon for beads and for knitting. Build and run it with `stet run demo/main.stet`.
+demo/main.stet charts a moon with lettering, for beads and for knitting. Build and run it with `stet run demo/main.stet`.
 
 ## The calls
 (0, 0) is the top left. A shade is any Int, and an item is a value of your own type.
@@ -43,53 +43,95 @@ demo/main.stet charts a moon for beads and for knitting. Build and run it with `
 |-|-|
 | `Picture.new(width, height, shade_at)`, `Picture.from_rows(rows)` | Makes a picture. Rows of different lengths fail with `UnevenRow`. |
 | `picture.mask(is_left_out)` | Leaves cells out of the pattern and its totals. |
+| `picture.pin(x, y, swatch, kind)` | Pins a cell, which must be in the picture, to a position in the palette. `kind` is `:painted`, the default, or `:kept`. |
+| `picture.pin_each(swatch_at, kind)` | Pins each cell for which `swatch_at(x, y)` gives a position, and not `none`. |
 | `picture.seal_regions(region_of)` | Seals every border between two regions. |
 | `picture.seal_right_of(x, y)`, `picture.seal_below(x, y)` | Seals one edge of a cell, which must be in the picture. |
 | `Kernel.new(ahead: [7], below: [[3, 5, 1]], divisor: 16)` | Makes the table of each neighbor's share, or fails with `InvalidKernel`. Each row of `below` is centered under the cell. |
 | `Kernel.floyd_steinberg()`, `Kernel.jarvis()`, `Kernel.atkinson()` | The well-known tables. The first is the default. |
-| `make(picture, palette, kernel, min_run)` | Makes a pattern, or fails with `TooLittleStock`. The last two are optional. |
+| `make(picture, palette, kernel, min_run)` | Makes a pattern, or fails with one of the refusals below. The last two arguments are optional. |
 | `pattern.item_at(x, y)`, `pattern.runs(y)` | Reads a cell, or a row as in "3 navy, 5 cream". |
 | `pattern.counts`, `pattern.leftover` | How many of each swatch were used, and the error left over. |
 | `pattern.choices`, `pattern.leftovers` | Each cell's position in the palette and its leftover, row by row. |
 
 Error is shared in whole numbers, so a scale such as 0 to 255 gives a smoother grain than 0 to 3.
 
+Error that would land on a mask, beyond an edge or across a seal is left over, so **faint shades can vanish in thin pieces and lace.** In black and white with the default table, a single row that's 25% white comes out all black, and so does 30% with every other cell masked. For a single row, use `Kernel.new(ahead: [1], below: [], divisor: 1)`, which gives all of the error to the next cell.
+
+`make` gives the first of these refusals that applies. Each has a readable message, and you can catch one alone, as in `catch dither.TooManyPins(excess) { … }`.
+
+| Refusal | When |
+|-|-|
+| `PinOutsidePalette { x, y, swatch }` | A pin names a position that the palette doesn't have. This is the first such cell in reading order. |
+| `TooManyPins { swatch, pins, stock }` | A swatch has more pins than stock. This is the first such swatch in the palette. |
+| `TooLittleStock { needed, available }` | The whole stock can't fill the picture, counting its pinned cells. |
+
+## Pins
+A pinned cell gets the swatch that you name, uses its stock, and is exempt from the minimum run. A later pin replaces an earlier one, and a mask wins over any pin. There are two kinds:
+- **Painted** is for lettering and outlines. The difference between the cell's shade and its swatch's is left over in that cell, so it makes no halo. Error that's carried to it goes on by your table.
+- **Kept** is for work that you've already made. The cell passes on its error as if the package had chosen that swatch, so the new rows carry on from the old.
+
+To go on from the example above:
+```stet
+// The top two rows are already made, and a recount finds only 80 of '+'.
+picture.pin_each((x, y) => if y < 2 { pattern.choices[y * 60 + x] } else { none }, :kept)
+var recounted = copy palette
+recounted[1].stock = 80
+
+// Paint a thin line in '#', which is at position 0 of the palette, and a dot in '.'.
+picture.pin_each((x, y) => if x == 57 and y >= 2 { some(0) } else { none })
+picture.pin(2, 3, 2)
+
+revised = dither.make(picture, recounted, min_run: 2)
+```
+```text
+  ##########++##++++##+++++++++++..++++++..++..++...........
+  #####++#####++###++##++##+++++##+++..++++..++...++........
+#########++####++###..++##++..++....##..++..++........+++#..
+##.#########..###..###+++..###+++++..++....++............#..
+counts [75, 80, 81], leftover -218
+```
+Later cells make up for kept ones that are far from their shades, which can show as a stripe. So paint any lettering again after you keep the rows that it's in. And if you made some rows with short stock and have since bought more, paint those rows.
+
 ## When stock is short
-If your stock covers the pattern that you'd get with no limits, you get that pattern. Otherwise a scarce item is spread over all the places that want it, and other items are mixed to stand in for it. If no mix is dark or light enough, those shades are moved about as far as the stock requires, and the difference is in the leftover.
+If your stock covers the pattern that you'd get with the same pins and no limits, you get that pattern. Otherwise what the pins need is set aside, the rest of a scarce item is spread over the unpinned cells that want it, and other items are mixed to stand in for it. If no mix is dark or light enough, those shades are moved about as far as the stock requires, and the difference is in the leftover.
 
 That can take one more pass for each scarce item, and starts again if a quarter of one is left unused, so it suits a palette of dozens of items better than one of hundreds. On one machine, 1920 × 1080 cells took under half a second in two unlimited items, and 4 seconds in 16 with none to spare. 200 × 200 cells in 256 items with none to spare took up to 10 seconds.
 
 ## What's proved
-These hold for any picture, shades, stocks, table and run length, whenever the call returns. They're checked for the types of item that this project uses, and the code that chooses never sees an item.
+These hold for any picture, shades, pins, stocks, table and run length, whenever the call returns. They're checked for the types of item that this project uses, and the code that chooses never sees an item.
 
 **Stock**
 - No swatch is used beyond its stock.
-- A picture is refused exactly when the whole stock is less than its number of unmasked cells, and the refusal gives those two numbers.
-- If your stock covers the pattern that you'd get with no limits, you get that pattern and its leftovers.
+- A picture is refused exactly when one of the three refusals applies. You get the first that does, with the cell or swatch and the numbers that the table above describes.
+- If your stock covers the pattern that you'd get with the same pins and no limits, you get that pattern and its leftovers.
 
 **Cells and runs**
 - Every unmasked cell gets one item, a masked cell gets none, and the counts are those of the pattern.
-- With no limits, a run that's whole, and has room for another after it, gives way to the item that's nearest to the mean of the cells that a new run would cover, with their carried error. It stays if its own item is nearer to the first of them, unless that's the last chance to change. An item that has to fill every cell up to a mask, a seal or the end of a row is the nearest to their mean. With a minimum run of 1, that's just the nearest item for each cell.
-- Between masks, seals and the ends of a row, the item only changes after a whole run and with room for another. The one exception is a cell that takes the very last of its item, when every other item is limited and has too few left for a run. Near a mask, a seal or the end of a row, "too few" is fewer than `2 * min_run - 1`, since a run there may have to take up the slack.
+- Every pinned cell that isn't masked gets its swatch. The next two rules are about the other cells.
+- With no limits, a run that's whole, and has room for another after it, gives way to the item that's nearest to the mean of the cells that a new run would cover, with their carried error. It stays if its own item is nearer to the first of them, unless that's the last chance to change. An item that has to fill every cell up to a mask, a pin, a seal or the end of a row is the nearest to their mean. With a minimum run of 1, that's just the nearest item for each cell.
+- Between masks, pins, seals and the ends of a row, the item only changes after a whole run and with room for another. The one exception is a cell that takes the very last of its item, when every other item is limited and has too few left for a run, apart from what's set aside for pins. Near a mask, a pin, a seal or the end of a row, "too few" is fewer than `2 * min_run - 1`, since a run there may have to take up the slack.
 
 **Error and seals**
 - The input total equals the output total plus the leftover, exactly.
-- Each cell's leftover is exactly what sharing by your table leaves there, and a share that would cross a seal isn't delivered, even if the seal has open ends. That holds with short stock too, but how much of its error a cell then passes on is only tested.
+- Each cell's leftover is exactly what sharing by your table leaves there, and a share that would cross a seal isn't delivered, even if the seal has open ends. With no limits, a painted cell passes on just the error that's carried to it, and a kept cell passes on what a chosen one would.
+- The rule on sharing holds with short stock too. The shades are then fitted to a stock of each item that's no less than what the pins leave, and no more than that or what the pattern with no limits wants, whichever is greater. The fitting itself is only tested, and so is how much of its error a cell then passes on.
 - An area that's sealed all round balances by itself, so it neither gains error nor loses any.
-- With no limits, the shades and masks outside such an area make no difference to the items or leftovers inside it. With short stock they can, since all areas draw on one stock.
+- With no limits, the shades, masks and pins outside such an area make no difference to the items or leftovers inside it. With short stock they can, since all areas draw on one stock.
 
 **Building and reading**
-- A picture has just the shades, masks and seals that you gave it. For the calls that take a function, that's checked for the functions that this project passes.
+- A picture has just the shades, masks, pins and seals that you gave it. For the calls that take a function, that's checked for the functions that this project passes.
 - `Kernel.new` accepts exactly the valid tables, and keeps each weight in its place.
 - `item_at` returns the item that `choices` names. `runs` lists all of a row's whole runs, in order, and nothing else. Neither can panic.
 - `make` never loops forever.
 
-The claims are on those functions, and the ones that compare two calls are in proved.stet. Their terms are defined in src/rules.stet and src/diffusion.stet.
+The claims are on those functions, and the ones that compare two calls are in proved.stet. Their terms are defined in src/rules.stet, src/reserve.stet and src/diffusion.stet.
 
 ## What's only tested
 - Which item a cell gets when stock is short, which includes how evenly a scarce item is spread, and how far shades are moved. Small jobs that use every feature at once are compared with a slow, plain version. Larger ones are checked for an even pace, for smears, and for scarce items left unused.
+- That with no limits, keeping whole rows as they came out changes nothing, and nor does keeping any cells with a minimum run of 1.
 - That the patterns look right. With no limits they're compared with textbook error diffusion, and long runs are checked to show each shade.
 - That the three well-known tables are the published ones.
 - Which fault a refused table or an uneven picture reports, and the messages.
 
-Apart from `item_at` and `runs`, indexes and overflow are checked at run time, and so is that a sealed cell is in the picture. Error is kept in 128 bits, and the tests include the most extreme shades and weights.
+Apart from `item_at` and `runs`, indexes and overflow are checked at run time, and so is that a sealed or pinned cell is in the picture. Error is kept in 128 bits, and the tests include the most extreme shades and weights.

@@ -19,6 +19,13 @@ test "a kernel of the user's own carries error along a row" {
   expect chart(pattern) == ["##.###.##"] and pattern.leftover == 25
 }
 
+test "faint shades vanish in a single row or in lace, with the default table" {
+  expect make(flat(20, 1, 25), black_and_white()).counts == [20, 0]
+  var lace = flat(20, 6, 30)
+  lace.mask((x, y) => (x + y) % 2 == 1)
+  expect make(lace, black_and_white()).counts == [60, 0]
+}
+
 test "an empty kernel just rounds, and a tie goes to the earlier item" {
   pattern = make(Picture.from_rows([[49, 50, 51]]), black_and_white(), Kernel.new([], [], 1))
   expect chart(pattern) == ["##."] and pattern.leftovers == [49, 50, -49]

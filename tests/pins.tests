@@ -206,6 +206,16 @@ test "of the swatches with too many pins, the first in the palette is given" {
   expect make(picture, three_grays(2, 1, 0)) fails TooManyPins { swatch: 1, pins: 2, stock: 1 }
 }
 
+test "a caller can catch one refusal alone" {
+  var picture = flat(2, 1, 0)
+  picture.pin_each((_, _) => 0)
+  missing = make(picture, limited(1, 1)).counts[0] catch TooManyPins(excess) {
+    excess.pins - excess.stock
+  }
+
+  expect missing == 1
+}
+
 test "a pin that was replaced is no reason to refuse" {
   var picture = flat(2, 1, 0)
   picture.pin(0, 0, each(0, 9))
