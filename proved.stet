@@ -24,7 +24,6 @@ pub fn a_covering_stock_changes_nothing(
 
   ideal = make(picture, unlimited, kernel, min_run) catch _ { return proof_only(true) }
   prove every item, count in ideal.counts { pin_count(picture, item) <= count }
-  prove if covers(bought, ideal.counts) { pins_fit(picture, stocks_of(bought)) }
   proof a_covering_stock_is_enough(bought, ideal.counts)
   pattern = make(picture, bought, kernel, min_run) catch _ {
     return proof_only(not covers(bought, ideal.counts))

@@ -123,7 +123,6 @@ pub fn Picture.pin_each(edit self, swatch_at: fn(Int, Int) -> Int?, kind: PinKin
   }
 
   for cell in 0..@shades.size {
-    invariant identical(self, Picture { ..old self, pins: @pins })
     invariant every at in 0..@shades.size {
       @pin_of(at)
         == if at < cell

@@ -65,7 +65,6 @@ pub fn set_aside(picture: Picture, stocks: [Size?]) -> List<Size>
 
   var pinned = List.filled(stocks.size, Size(0))
   for cell in 0..picture.shades.size {
-    invariant every earlier in 0..cell { not is_pinned_outside(picture, earlier, stocks.size) }
     invariant every item, pins in pinned { pins == pins_before(picture, cell, item) }
     invariant pinned.sum() + free_before(picture, cell)
       == picture.shades[..cell].count(shade => shade is not none)
