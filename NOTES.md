@@ -1,14 +1,14 @@
 # Notes
 
 ## Open questions
-- **Should kept rows be made up for after I buy more stock?** Rows made with short stock are far from their shades. The ticket says that kept cells pass on their error, and that it's only limited when stock is short. So once the stock is enough, the new rows make up for all of it, in a band of the item that was scarce. With more stock that's still short, the band is a few rows. We follow the ticket, and README.md says to paint such rows.
+- **Should a line of `seal_below` close the join?** The ticket doesn't mention seals. In the round, a line under a whole row has a gap one cell high, where the row's last cell meets the next row's first. No error may cross a sealed boundary, so we close that gap for you, as "In the round" below says. The cost is that you can't leave it open.
 
 ## Rules that must always hold
 1. I'm never told to use more of an item than I have, with any pins.
 2. I'm refused at the start if a pin names a position outside the palette, a swatch has more pins than stock, or I have too few items to fill the picture. The first of those that applies is given. Otherwise I get a pattern.
 3. Every cell gets one item, a masked cell gets none, and the counts are those of the pattern.
-4. My shades add up to the pattern's shades plus the reported leftover, exactly, with any pins.
-5. No error crosses a boundary that I've sealed, with any pins.
+4. My shades add up to the pattern's shades plus the reported leftover, exactly, with any pins, flat or in the round.
+5. No error crosses a boundary that I've sealed, with any pins, flat or in the round.
 6. A run of unpinned cells is only too short where there's no room for a longer one, or where an item has just run out and the others nearly have. Stock that's set aside for pins doesn't count as left.
 7. Every pinned cell that isn't masked gets its swatch.
 
@@ -39,5 +39,14 @@
 - A kept cell passes on its error as if the package had chosen its swatch. So with no limits, keeping whole rows as they came out changes nothing, and with a minimum run of 1 that goes for any cells.
 - Seals, and the limit on error when stock is short, apply to both kinds.
 - When stock is short, a kept cell's shade is moved as an unpinned cell's would be, so that rows made with the same short stock draw no stripe below them. If all the kept cells are as they'd come out with no limits, they aren't moved.
+- If rows were made with short stock and I then buy enough, the new rows make up for the kept ones, in a band of the item that was scarce. It can fill the whole rest of the piece. With more stock that's still short, the band is a few rows.
 - What the pins need is set aside first, and the rest is spread over the unpinned cells that want it. A stock that covers the pattern with the same pins and no limits gets that pattern.
 - Of several pins outside the palette, the refusal gives the first in reading order. Of several swatches with too many pins, it gives the first in the palette.
+
+## In the round
+- A picture is flat unless it's marked. Marking it twice is the same as once, and it makes no difference whether masks, pins and seals come before or after.
+- A share for the cell `a` to the right and `b` down goes `a + b × width` cells further on in reading order. It's left over if that's a mask, beyond the last cell, or not after the giving cell.
+- Runs still end with the row.
+- The join is the edge between a row's last cell and the next row's first. `seal_right_of` that last cell seals it, and so does `seal_regions` if the two are in different regions.
+- It's also sealed if both ends of the row are sealed below, at least one of them by `seal_below`. No other seal closes it, so error can go round the back of a line that runs down the chart.
+- The rectangle in which a seal stops a share is the one that the table gives, carried on across the join. In a piece with just one row, any seal between the two cells in that row stops it too.
