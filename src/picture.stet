@@ -6,11 +6,23 @@ pub type Picture {
   pub readonly height: Size,
   pub readonly shades: List<Int?>,  // A masked cell has none.
   seals: List<Seals>,
+  joins: List<Join>,      // One for each row that has cells.
   pins: List<Pin?> = [],  // It only reaches as far as the last pin, so that none cost nothing.
-} where shades.size == width * height and seals.size == shades.size and pins.size <= shades.size
+}
+  where shades.size == width * height
+    and seals.size == shades.size
+    and pins.size <= shades.size
+    and joins.size == min(height, shades.size)
 
 // Which of a cell's edges are sealed. Its other two edges belong to its neighbors.
 data Seals { right: Bool = false, below: Bool = false }
+
+// In the round, a row's last cell meets the next row's first. This is what the seals say of that
+// edge. It's recorded for every picture, since one may be sealed before it's marked.
+data Join {
+  is_border: Bool = false,     // The two cells are in different regions.
+  is_near_line: Bool = false,  // `seal_below` has sealed one of the row's ends.
+}
 
 pub type PinKind =
   | painted  // For lettering and outlines. The cell's own error stays in it, and makes no halo.
@@ -35,7 +47,8 @@ pub fn Picture.new(width: Size, height: Size, shade_at: fn(Int, Int) -> Int) -> 
   }
 
   shades = List.filled_by(width * height, cell => some(shade_at(cell % width, cell / width)))
-  Picture { width, height, shades, seals: List.filled(width * height, Seals {}) }
+  joins = List.filled(min(height, shades.size), Join {})
+  Picture { width, height, shades, seals: List.filled(width * height, Seals {}), joins }
 }
 
 // Makes a picture from its rows, top first.
@@ -154,7 +167,7 @@ pub spec fn Picture.has_no_pins(self) -> Bool {
   every cell in 0..@shades.size { @pin_of(cell) is none }
 }
 
-// Seals the edge between a cell and the one to its right.
+// Seals the edge between a cell and the one to its right. At the end of a row, that's the join.
 pub fn Picture.seal_right_of(edit self, x: Int, y: Int) {
   require @has_cell(x, y)
   claim identical(self, Picture { ..old self, seals: @seals })
@@ -169,10 +182,17 @@ pub fn Picture.seal_right_of(edit self, x: Int, y: Int) {
   @seals[@position(x, y)].right = true
 }
 
-// Seals the edge between a cell and the one below it.
+// Seals the edge between a cell and the one below it. A line under both ends of a row goes on
+// across the join.
 pub fn Picture.seal_below(edit self, x: Int, y: Int) {
   require @has_cell(x, y)
-  claim identical(self, Picture { ..old self, seals: @seals })
+  claim identical(self, Picture { ..old self, seals: @seals, joins: @joins })
+  claim every row, join in @joins {
+    before = (old @joins)[row]
+    join.is_border == before.is_border
+      and join.is_near_line == (before.is_near_line or (row == y and (x == 0 or x == @width - 1)))
+  }
+
   claim every row in 0..@height {
     every column in 0..@width {
       @is_sealed_right_of(column, row) == ((old self).is_sealed_right_of(column, row))
@@ -182,12 +202,21 @@ pub fn Picture.seal_below(edit self, x: Int, y: Int) {
   }
 
   @seals[@position(x, y)].below = true
+  if x == 0 or x == @width - 1 { @joins[y].is_near_line = true }
 }
 
-// Seals each edge between two cells for which `region_of(x, y)` differs. To seal the outline of one
-// shape, return whether the cell is inside it. Earlier seals stay.
+// Seals each edge between two cells for which `region_of(x, y)` differs, including the joins. To
+// seal the outline of one shape, return whether the cell is inside it. Earlier seals stay.
 pub fn Picture.seal_regions<Region: Equal>(edit self, region_of: fn(Int, Int) -> Region) {
-  claim identical(self, Picture { ..old self, seals: @seals })
+  claim identical(self, Picture { ..old self, seals: @seals, joins: @joins })
+  claim every y, join in @joins {
+    before = (old @joins)[y]
+    join.is_near_line == before.is_near_line
+      and join.is_border
+        == (before.is_border
+          or (y + 1 < @height and region_of(@width - 1, y) != region_of(0, y + 1)))
+  }
+
   claim every y in 0..@height {
     every x in 0..@width {
       @is_sealed_right_of(x, y)
@@ -206,6 +235,10 @@ pub fn Picture.seal_regions<Region: Equal>(edit self, region_of: fn(Int, Int) ->
     if x + 1 < @width and region_of(x + 1, y) != region { seals.right = true }
     if y + 1 < @height and region_of(x, y + 1) != region { seals.below = true }
   }
+
+  for y, edit join in @joins {
+    if y + 1 < @height and region_of(@width - 1, y) != region_of(0, y + 1) { join.is_border = true }
+  }
 }
 
 pub fn Picture.is_sealed_right_of(self, x: Int, y: Int) -> Bool {
@@ -216,8 +249,18 @@ pub fn Picture.is_sealed_below(self, x: Int, y: Int) -> Bool {
   @has_cell(x, y) and @seals[@position(x, y)].below
 }
 
+// Whether, in the round, the edge between this row's last cell and the next row's first is sealed.
+pub fn Picture.is_sealed_at_join(self, y: Int) -> Bool {
+  join = @joins.get(y) else return false
+
+  // The spiral steps down a row here, which would leave a gap in a line that's level on the chart.
+  // Regions say for themselves which cells belong together, so they need no such help.
+  is_in_line = join.is_near_line and @is_sealed_below(0, y) and @is_sealed_below(@width - 1, y)
+  join.is_border or is_in_line or @is_sealed_right_of(@width - 1, y)
+}
+
 pub spec fn Picture.has_no_seals(self) -> Bool {
-  every y in 0..@height {
+  @joins.all(join => join == Join {}) and every y in 0..@height {
     every x in 0..@width { not @is_sealed_right_of(x, y) and not @is_sealed_below(x, y) }
   }
 }

@@ -47,3 +47,43 @@ test "a mask wins over a pin, whichever came first" {
   picture.mask((x, _) => x == 2)
   expect picture.all_pins() == [none, (5, :painted), none]
 }
+
+fn Picture.sealed_joins(self) -> List<Int> {
+  List.filled_by(@height, y => Int(y)).filter(y => @is_sealed_at_join(y))
+}
+
+test "regions seal just the joins that are borders" (regions: [Bool; 12]) {
+  var picture = Picture.new(3, 4, (_, _) => 0)
+  picture.seal_regions((x, y) => regions[y * 3 + x])
+  expect picture.sealed_joins() == [0, 1, 2].filter(y => regions[y * 3 + 2] != regions[y * 3 + 3])
+}
+
+test "the join is to the right of a row's last cell, and later regions leave it sealed" {
+  var picture = Picture.new(3, 4, (_, _) => 0)
+  picture.seal_right_of(1, 0)
+  picture.seal_right_of(2, 1)
+  picture.seal_regions((_, y) => y == 3)
+  picture.seal_regions((_, _) => 0)
+  expect picture.sealed_joins() == [1, 2]
+}
+
+test "a line goes on across the join once it's under both ends of a row" {
+  (one, other) = each((0, 2), (2, 0))
+  var picture = Picture.new(3, 4, (_, _) => 0)
+  picture.seal_below(one, 1)
+  picture.seal_below(1, 1)
+  expect picture.sealed_joins() == []
+  picture.seal_below(other, 1)
+  expect picture.sealed_joins() == [1]
+}
+
+test "a region's border can be one end of that line, whichever came first" {
+  is_line_first = each(true, false)
+  var picture = Picture.new(3, 4, (_, _) => 0)
+  if is_line_first { picture.seal_below(2, 0) }
+  picture.seal_regions((x, y) => x < 2 and y == 0)
+  if not is_line_first { picture.seal_below(2, 0) }
+  expect picture.sealed_joins() == [0]
+}
+
+expect not Picture.new(0, 1 << 56, (_, _) => 0).is_sealed_at_join(0)
