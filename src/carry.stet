@@ -46,7 +46,20 @@ pub fn loses_error(picture: Picture, kernel: Kernel, cell: Size) -> Bool {
 fn can_deliver(picture: Picture, x: Int, y: Int, to_x: Int, to_y: Int) -> Bool {
   require picture.has_cell(x, y)
 
+  if picture.is_round {
+    // In a very narrow piece, a share can come round to a cell that's already been chosen.
+    is_ahead = to_y * picture.width + to_x > picture.position(x, y)
+    return is_ahead and is_reachable_around(picture, x, y, to_x, to_y)
+  }
+
   picture.shade_at(to_x, to_y) is not none and picture.is_open_between(x, y, to_x, to_y)
+}
+
+fn is_reachable_around(picture: Picture, x: Int, y: Int, to_x: Int, to_y: Int) -> Bool {
+  target = to_y * picture.width + to_x
+  0 <= target < picture.shades.size
+    and picture.shades[target] is not none
+    and picture.is_open_around(x, y, to_x, to_y)
 }
 
 fn transfer(
@@ -70,7 +83,8 @@ fn transfer(
 
   if not can_deliver(picture, x, y, to_x, to_y) { return }
 
-  (source, target) = (picture.position(x, y), picture.position(to_x, to_y))
+  // In the round, `to_x` may be beyond either side.
+  (source, target) = (picture.position(x, y), Size(to_y * picture.width + to_x))
   prove every area: List<Bool> {
     if is_sealed_off(picture, area) { is_in(area, source) == is_in(area, target) }
   } by {

@@ -5,6 +5,7 @@ pub type Picture {
   pub readonly width: Size,
   pub readonly height: Size,
   pub readonly shades: List<Int?>,  // A masked cell has none.
+  pub readonly is_round: Bool = false,
   seals: List<Seals>,
   joins: List<Join>,      // One for each row that has cells.
   pins: List<Pin?> = [],  // It only reaches as far as the last pin, so that none cost nothing.
@@ -41,7 +42,7 @@ pub UnevenRow is Shown {
 // Makes a picture by calling `shade_at(x, y)` for each cell.
 pub fn Picture.new(width: Size, height: Size, shade_at: fn(Int, Int) -> Int) -> Picture {
   claim result.width == width and result.height == height
-  claim result.has_no_seals() and result.has_no_pins()
+  claim result.has_no_seals() and result.has_no_pins() and not result.is_round
   claim every y in 0..height {
     every x in 0..width { result.shade_at(x, y) == shade_at(x, y) }
   }
@@ -54,7 +55,7 @@ pub fn Picture.new(width: Size, height: Size, shade_at: fn(Int, Int) -> Int) -> 
 // Makes a picture from its rows, top first.
 pub fn Picture.from_rows(rows: [List<Int>]) -> Picture fails UnevenRow {
   claim fails == rows.any(row => row.size != rows[0].size)
-  claim if succeeds { result.has_no_pins() }
+  claim if succeeds { result.has_no_pins() and not result.is_round }
   claim if succeeds {
     result.height == rows.size and result.has_no_seals() and every y, row in rows {
       result.width == row.size and every x, shade in row { result.shade_at(x, y) == shade }
@@ -99,6 +100,14 @@ pub fn Picture.mask(edit self, is_left_out: fn(Int, Int) -> Bool) {
   for cell in 0..@shades.size {
     if is_left_out(cell % @width, cell / @width) { @shades[cell] = none }
   }
+}
+
+// Marks the picture as one spiral, in which each row's first cell follows the last cell of the row
+// before. Error then goes on across that join, instead of falling off the sides.
+pub fn Picture.work_in_round(edit self) {
+  claim identical(self, Picture { ..old self, is_round: true })
+
+  @is_round = true
 }
 
 // The number of items that a pattern of this picture takes.
@@ -278,6 +287,31 @@ pub fn Picture.is_open_between(self, x: Int, y: Int, to_x: Int, to_y: Int) -> Bo
     }
   }
 }
+
+// The same for a piece in the round, where the rectangle goes on across the join. A column beyond
+// either side stands for the cell that's so far on in reading order.
+internal fn Picture.is_open_around(self, x: Int, y: Int, to_x: Int, to_y: Int) -> Bool {
+  (left, right, top, bottom) = (min(x, to_x), max(x, to_x), min(y, to_y), max(y, to_y))
+  is_open = every row in top..=bottom {
+    every column in left..=right {
+      (column == right or not @is_sealed_after(row * @width + column))
+        and (row == bottom or not @is_sealed_under(row * @width + column))
+    }
+  }
+
+  // With just one row, the rest of the rectangle may be missing, and the only way is along the row.
+  (from, to) = (y * @width + x, to_y * @width + to_x)
+  is_open
+    and (@height > 1 or every cell in min(from, to)..max(from, to) { not @is_sealed_after(cell) })
+}
+
+// Whether, in the round, the edge between the cell at this position and the next is sealed.
+internal fn Picture.is_sealed_after(self, cell: Int) -> Bool {
+  seals = @seals.get(cell) else return false
+  if (cell + 1) % @width == 0 { @is_sealed_at_join(cell / @width) } else { seals.right }
+}
+
+internal fn Picture.is_sealed_under(self, cell: Int) -> Bool { @seals.get(cell)?.below else false }
 
 // Whether a run can go on from the cell at this position to the next: they're in the same row,
 // neither is masked or pinned, and there's no seal between them.
