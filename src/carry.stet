@@ -1,7 +1,7 @@
 // Moves error from one cell to others. No other code does.
 
 import ./diffusion { gain, moved }
-import ./kernel { Kernel }
+import ./kernel { Kernel, Share }
 import ./picture { Picture }
 import ./rules { error_in, has_no_leak_at, is_in, is_sealed_off }
 
@@ -37,10 +37,19 @@ pub fn spread(edit errors: [i128], picture: Picture, kernel: Kernel, cell: Size,
 pub fn loses_error(picture: Picture, kernel: Kernel, cell: Size) -> Bool {
   (x, y) = (cell % picture.width, cell / picture.width)
   kernel.shares.sum(share => share.weight) < kernel.divisor or kernel.shares.any(share => {
+    if picture.is_round { return is_lost_around(picture, x, y, share) }
+
     to_x = if 0 <= x + share.right < picture.width { x + share.right } else { x - share.right }
     to_y = if y + share.down < picture.height { y + share.down } else { y - share.down }
     not can_deliver(picture, x, y, to_x, to_y)
   })
+}
+
+// In the round, a share can only fall off the end, and its mirror image goes as far back.
+fn is_lost_around(picture: Picture, x: Int, y: Int, share: Share) -> Bool {
+  step = share.down * picture.width + share.right
+  sign = if picture.position(x, y) + step < picture.shades.size { 1 } else { -1 }
+  step <= 0 or not is_reachable_around(picture, x, y, x + sign * share.right, y + sign * share.down)
 }
 
 fn can_deliver(picture: Picture, x: Int, y: Int, to_x: Int, to_y: Int) -> Bool {

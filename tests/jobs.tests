@@ -7,6 +7,7 @@ import random
 pub data Job {
   width: Size,
   height: Size,
+  is_round: Bool = false,
   shades: List<Int?>,
   pins: List<Pin?>,
   sealed_right: List<Bool>,
@@ -76,6 +77,14 @@ pub fn any_pinned_job(edit rng: random.Rng) -> Job {
   job
 }
 
+// Half of these have pins. Half are narrow, so that shares come round further than a row.
+pub fn any_round_job(edit rng: random.Rng) -> Job {
+  var job = if rng.below(2) == 0 { any_job(edit rng) } else { any_pinned_job(edit rng) }
+  job.is_round = true
+  if rng.below(2) == 0 { swap(edit job.width, edit job.height) }
+  job
+}
+
 pub fn Job.pin(self, cell: Int) -> Pin? {
   if @shades[cell] is none { none } else { @pins[cell] }
 }
@@ -107,6 +116,7 @@ pub fn Job.picture(self) -> Picture {
     if @sealed_below[cell] { picture.seal_below(cell % @width, cell / @width) }
   }
 
+  if @is_round { picture.work_in_round() }
   picture
 }
 

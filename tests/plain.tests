@@ -2,7 +2,7 @@
 
 import dither { PinKind }
 import random
-import ./jobs { Job, any_job, any_pinned_job }
+import ./jobs { Job, any_job, any_pinned_job, any_round_job }
 
 data Outcome { choices: List<Size?>, leftovers: List<i128> }
 
@@ -127,6 +127,13 @@ fn is_leaky(job: Job, cell: Int) -> Bool {
   for down, row in job.table {
     for column, weight in row {
       right = if down == 0 { column + 1 } else { column - row.size / 2 }
+      if job.is_round {
+        step = right + down * job.width
+        sign = if cell + step < job.shades.size { 1 } else { -1 }
+        if step > 0 and comes_round(job, cell, sign * right, sign * down) { kept -= weight }
+        continue
+      }
+
       to_x = [x + right, x - right].first_where(at => 0 <= at < job.width) else continue
       to_y = [y + down, y - down].first_where(at => 0 <= at < job.height) else continue
       is_sealed = has_seal(job, min(x, to_x), max(x, to_x), min(y, to_y), max(y, to_y))
@@ -265,6 +272,15 @@ fn shares(job: Job, cell: Int, error: Int) -> List<(Int, Int)> {
       before = part(error, total, job.divisor)
       total += weight
       (to_x, to_y) = (x + if down == 0 { column + 1 } else { column - row.size / 2 }, y + down)
+      if job.is_round {
+        step = to_x - x + down * job.width
+        if step > 0 and comes_round(job, cell, to_x - x, down) {
+          shares.push((cell + step, part(error, total, job.divisor) - before))
+        }
+
+        continue
+      }
+
       if not (0 <= to_x < job.width and to_y < job.height) { continue }
 
       to = to_y * job.width + to_x
@@ -290,17 +306,50 @@ fn has_seal(job: Job, left: Int, right: Int, top: Int, bottom: Int) -> Bool {
   false
 }
 
+// Whether there's a cell that far along the spiral, with no seal in the way.
+fn comes_round(job: Job, cell: Int, right: Int, down: Int) -> Bool {
+  to = cell + right + down * job.width
+  if not (0 <= to < job.shades.size) or job.shades[to] is none { return false }
+  if job.height == 1 and job.sealed_right[min(cell, to)..max(cell, to)].has(true) { return false }
+
+  corner = cell + min(right, 0) + min(down, 0) * job.width
+  for row in 0..=down.abs() {
+    for column in 0..=right.abs() {
+      at = corner + column + row * job.width
+      if not (0 <= at < job.shades.size) { continue }
+      is_line_at_join =
+        (at + 1) % job.width == 0 and job.sealed_below[at] and job.sealed_below[at + 1 - job.width]
+      if column < right.abs() and (job.sealed_right[at] or is_line_at_join) { return false }
+      if row < down.abs() and job.sealed_below[at] { return false }
+    }
+  }
+
+  true
+}
+
 fn compare(seed: u64, pairs: Int) {
   var rng = random.new(seed)
   for _ in 0..pairs {
-    for job in [any_job(edit rng), any_pinned_job(edit rng)] {
-      (pattern, plain) = (job.pattern(), plain_pattern(job))
-      expect pattern.choices == plain.choices
-      expect pattern.leftovers == plain.leftovers
-    }
+    for job in [any_job(edit rng), any_pinned_job(edit rng)] { expect_plain(job) }
   }
+}
+
+fn expect_plain(job: Job) {
+  (pattern, plain) = (job.pattern(), plain_pattern(job))
+  expect pattern.choices == plain.choices
+  expect pattern.leftovers == plain.leftovers
 }
 
 test "two thousand jobs come out as they do in the plain version" { compare(u64(each(0..20)), 50) }
 
 test "any job comes out as it does in the plain version" (seed: u64) { compare(seed, 2) }
+
+test "two thousand jobs in the round come out as they do in the plain version" {
+  var rng = random.new(u64(each(0..20)))
+  for _ in 0..100 { expect_plain(any_round_job(edit rng)) }
+}
+
+test "any job in the round comes out as it does in the plain version" (seed: u64) {
+  var rng = random.new(seed)
+  for _ in 0..4 { expect_plain(any_round_job(edit rng)) }
+}

@@ -84,6 +84,12 @@ test "a rope has no bare stripe" {
   expect pattern.choices == rope(white: none).choices
 }
 
+test "a rope with half of the white that it wants has some all along it" {
+  pattern = rope(white: 40)
+  expect 30 <= pattern.counts[1] <= 40
+  for half in pattern.choices.chunks(400) { expect half.count(choice => choice == 1) >= 12 }
+}
+
 test "an empty picture can be marked" {
   (width, height) = each((Size(0), Size(3)), (Size(3), Size(0)))
   expect with_next(round(flat(width, height, 0))).choices == []
