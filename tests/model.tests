@@ -64,6 +64,7 @@ test "masks, seals, stocks and runs together keep the rules, for any shades" (
   var picture = Picture.new(width, height, (x, y) => cells[y * width + x].shade)
   picture.mask((x, y) => cells[y * width + x].region is :masked)
   picture.seal_regions((x, y) => cells[y * width + x].region is :sky)
+  if each(false, true) { picture.work_in_round() }
   palette =
     entries.map(((shade, stock)) => Swatch { item: shade, shade, stock: stock.map(n => Size(n)) })
 
@@ -107,6 +108,7 @@ test "pins of either kind keep the rules, for any shades" (
   var picture = Picture.new(4, 3, (x, y) => grid[y * 4 + x].0.shade)
   picture.mask((x, y) => grid[y * 4 + x].0.region is :masked)
   picture.seal_regions((x, y) => grid[y * 4 + x].0.region is :sky)
+  if each(false, true) { picture.work_in_round() }
   var pins = [0; 3]
   for at, (cell, pin) in grid {
     (swatch, kind) = pin else continue

@@ -4,7 +4,7 @@ import dither {
 }
 import random
 import ./helpers { black_and_white, chart, flat, three_grays }
-import ./jobs { any_pinned_job }
+import ./jobs { Job, any_pinned_job }
 
 fn limited(black: Size?, white: Size?) -> List<Swatch<Char>> {
   [Swatch { item: '#', shade: 0, stock: black }, Swatch { item: '.', shade: 100, stock: white }]
@@ -90,6 +90,7 @@ test "rows that were made with short stock draw no stripe of it below them" {
   (shade, gray) = each((50, some(Size(0))), (0, none))
   (min_run, recount) = (each(1, 3), each(400, 300))
   var picture = flat(40, 40, shade)
+  if each(false, true) { picture.work_in_round() }
   keep_rows(edit picture, make(picture, three_grays(400, gray, none), min_run: min_run), 20)
   pattern = make(picture, three_grays(recount, gray, none), min_run: min_run)
 
@@ -98,6 +99,21 @@ test "rows that were made with short stock draw no stripe of it below them" {
   for band in pattern.choices[800..].chunks(160) {
     expect left <= 10 * band.count(choice => choice == 0) <= 3 * left
   }
+}
+
+test "with more stock, the band below such rows can fill the rest, unless they're painted" {
+  var picture = flat(40, 40, 50)
+  if each(false, true) { picture.work_in_round() }
+  made = make(picture, limited(0, none))
+  keep_rows(edit picture, made, 30)
+
+  // In a flat piece it thins out from the left, where error falls off the side.
+  for row in chart(make(picture, black_and_white()))[30..] {
+    expect row.ends_with("#".repeat(if picture.is_round { 40 } else { 31 }))
+  }
+
+  picture.pin_each((x, y) => if y < 30 { made.choices[y * 40 + x] } else { none })
+  expect make(picture, black_and_white()).choices[1200..].count(choice => choice == 0) == 200
 }
 
 test "with short stock, a kept cell passes on no more than the limit" {
@@ -137,7 +153,7 @@ test "stock that's set aside isn't left for a run" {
 
 test "any pins get their swatches, within the stock, and the totals balance" (seed: u64) {
   var rng = random.new(seed)
-  job = any_pinned_job(edit rng)
+  job = Job { ..any_pinned_job(edit rng), is_round: each(false, true) }
   pattern = job.pattern()
   for cell, choice in pattern.choices {
     if job.pin(cell) is some(pin) { expect choice == pin.swatch }
@@ -157,7 +173,7 @@ test "with no limits, keeping whole rows changes nothing, nor any cells with run
   seed: u64,
 ) {
   var rng = random.new(seed)
-  var job = any_pinned_job(edit rng)
+  var job = Job { ..any_pinned_job(edit rng), is_round: each(false, true) }
   job.stocks = job.stocks.map(_ => none)
   is_by_row = each(true, false)
   if not is_by_row { job.min_run = 1 }

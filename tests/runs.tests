@@ -1,7 +1,7 @@
 import dither { Kernel, Picture, Swatch, make }
 import random
 import ./helpers { black_and_white, chart, flat, three_grays }
-import ./jobs { any_job, any_pinned_job }
+import ./jobs { any_job, any_pinned_job, any_round_job }
 
 test "a middle gray is made of whole runs, and the last takes up the slack" {
   pattern = make(flat(14, 1, 50), black_and_white(), Kernel.new([1], [], 1), min_run: 3)
@@ -69,7 +69,9 @@ test "a short run is better than no pattern" {
 
 test "long runs still show each shade, to within 2 in 100" {
   (shade, min_run) = (each(10, 35, 50, 80), each(1, 3, 6))
-  pattern = make(flat(60, 40, shade), black_and_white(), min_run: min_run)
+  var picture = flat(60, 40, shade)
+  if each(false, true) { picture.work_in_round() }
+  pattern = make(picture, black_and_white(), min_run: min_run)
   expect (pattern.counts[1] * 100 - shade * 2400).abs() <= 2 * 2400
   for row in chart(pattern) {
     expect row.bytes.chunks_by(item => item).all(run => run.size >= min_run)
@@ -102,7 +104,7 @@ test "an item that's used up later has whole runs until then" {
 
 test "a run is only short where an item has just run out, and the rest nearly have" (seed: u64) {
   var rng = random.new(seed)
-  job = each(any_job(edit rng), any_pinned_job(edit rng))
+  job = each(any_job(edit rng), any_pinned_job(edit rng), any_round_job(edit rng))
   choices = job.pattern().choices
   var start = 0, may_be_short = true
   for cell, choice in choices {

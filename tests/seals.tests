@@ -1,7 +1,7 @@
 import dither { Kernel, Picture, make }
 import random
 import ./helpers { black_and_white, chart, flat }
-import ./jobs { any_job, any_pinned_job }
+import ./jobs { any_job, any_pinned_job, any_round_job }
 
 test "a seal stops error along a row" {
   var picture = flat(2, 1, 40)
@@ -48,6 +48,10 @@ test "the shades outside a sealed shape make no difference inside it" (
 
   first.seal_regions((x, y) => shape[y * 5 + x])
   second.seal_regions((x, y) => shape[y * 5 + x])
+  if each(false, true) {
+    first.work_in_round()
+    second.work_in_round()
+  }
 
   one = make(first, black_and_white(), Kernel.jarvis())
   other = make(second, black_and_white(), Kernel.jarvis())
@@ -61,7 +65,7 @@ test "the shades outside a sealed shape make no difference inside it" (
 
 test "shades, masks and pins outside make no difference, with any table or run length" (seed: u64) {
   var rng = random.new(seed)
-  var job = each(any_job(edit rng), any_pinned_job(edit rng))
+  var job = each(any_job(edit rng), any_pinned_job(edit rng), any_round_job(edit rng))
   job.stocks = job.stocks.map(_ => none)
 
   // Each row has one span of the shape, which leaves room for runs.
@@ -93,6 +97,17 @@ test "shades, masks and pins outside make no difference, with any table or run l
       expect before.leftovers[cell] == after.leftovers[cell]
     }
   }
+}
+
+test "with no limits, a piece in the round with every join sealed comes out flat" (seed: u64) {
+  var rng = random.new(seed)
+  var job = any_round_job(edit rng)
+  job.stocks = job.stocks.map(_ => none)
+  for y in 1..=job.height { job.sealed_right[y * job.width - 1] = true }
+
+  sealed = job.pattern()
+  job.is_round = false
+  expect sealed.choices == job.pattern().choices and sealed.leftovers == job.pattern().leftovers
 }
 
 test "sealing regions seals just their borders, and keeps earlier seals" (regions: [u8; 12]) {

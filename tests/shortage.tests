@@ -32,6 +32,11 @@ fn striped(stripes: [Stripe], sign: Int) -> Picture {
   picture
 }
 
+fn worked(take picture: Picture, is_round: Bool) -> Picture {
+  if is_round { picture.work_in_round() }
+  picture
+}
+
 // Only the first item is limited.
 fn grays(stock: Size?, sign: Int) -> List<Swatch<Int>> {
   [0, 50, 100].map(shade => Swatch {
@@ -60,7 +65,7 @@ test "a shortage never smears more than three rows into a plain area" {
     Stripe { shade: rng.below(20), texture: :solid },
     Stripe { shade: 100, texture: :solid },
   ]
-  picture = striped(stripes, sign)
+  picture = worked(striped(stripes, sign), is_round: each(false, true))
   wanted = make(picture, grays(none, sign), kernel).counts[0]
   pattern = make(picture, grays(Size(rng.below(wanted)), sign), kernel)
   expect pattern.choices[(2 * stripe_height + 3) * width..].count(choice => choice != 2) == 0
@@ -69,7 +74,8 @@ test "a shortage never smears more than three rows into a plain area" {
 test "an item that's short is nearly all used" {
   var rng = random.new(u64(each(0..100)))
   (kernel, sign) = (any_kernel(edit rng), each(1, -1))
-  picture = striped([any_stripe(edit rng, lightest: 24), any_stripe(edit rng, lightest: 50)], sign)
+  stripes = [any_stripe(edit rng, lightest: 24), any_stripe(edit rng, lightest: 50)]
+  picture = worked(striped(stripes, sign), is_round: each(false, true))
   wanted = make(picture, grays(none, sign), kernel).counts[0]
   stock = Size(each(wanted - 1, rng.below(wanted)))
 
@@ -82,10 +88,11 @@ test "an item that's short is mostly used, however thin the picture is" {
   (kernel, sign) = (any_kernel(edit rng), each(1, -1))
   (shade, thickness, min_run) = (rng.below(50), Size(1 + rng.below(10)), each(1, 3))
   (across, down) = each((Size(100), thickness), (thickness, Size(100)))
-  picture = Picture.new(across, down, (_, _) => shade * sign)
+  is_round = each(false, true)
+  picture = worked(Picture.new(across, down, (_, _) => shade * sign), is_round)
 
   // An item that's only called for by how a share happens to round isn't really wanted.
-  fainter = Picture.new(across, down, (_, _) => (shade + 1) * sign)
+  fainter = worked(Picture.new(across, down, (_, _) => (shade + 1) * sign), is_round)
   wanted = make(fainter, grays(none, sign), kernel, min_run).counts[0]
   stock = Size(rng.below(wanted + 1))
   used = make(picture, grays(stock, sign), kernel, min_run).counts[0]
@@ -97,7 +104,8 @@ test "what the pins leave of a short item is mostly used, however they cut up th
   (kernel, sign, min_run) = (any_kernel(edit rng), each(1, -1), each(1, 3))
   (shade, period, is_by_row) = (rng.below(25), 4 + rng.below(12), rng.below(2) == 0)
   (painted, swatch) = (1 + rng.below(period - 3), rng.below(3))
-  var picture = Picture.new(width, width, (_, _) => shade * sign)
+  var picture =
+    worked(Picture.new(width, width, (_, _) => shade * sign), is_round: each(false, true))
   picture.pin_each((x, y) => {
     if (if is_by_row { y } else { x }) % period < painted { some(swatch) } else { none }
   })
