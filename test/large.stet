@@ -62,4 +62,7 @@ fn main() {
     Kernel.floyd_steinberg(),
     3,
   )
+
+  picture.work_in_round()
+  check("4 items, in the round", picture, grays(4, none), Kernel.floyd_steinberg(), 1)
 }
