@@ -1,9 +1,12 @@
 // Moves error from one cell to others. No other code does.
 
-import ./diffusion { gain, moved }
+import ./diffusion { can_reach_around, gain, moved }
 import ./kernel { Kernel, Share }
 import ./picture { Picture }
-import ./rules { error_in, has_no_leak_at, is_in, is_sealed_off }
+import ./rules {
+  error_in, has_no_leak_at, has_open_rectangle, has_open_right_edges, is_in, is_sealed_from_next,
+  is_sealed_from_row_below, is_sealed_off,
+}
 
 // Passes `error` from a cell to its neighbors. A share that can't be delivered stays in the cell.
 pub fn spread(edit errors: [i128], picture: Picture, kernel: Kernel, cell: Size, error: i128) {
@@ -82,6 +85,7 @@ fn transfer(
   amount: i128,
 ) {
   require picture.has_cell(x, y) and errors.size == picture.shades.size
+  proved require y <= to_y
   claim errors.sum() == (old errors).sum()
   claim every area: List<Bool> {
     if is_sealed_off(picture, area) { error_in(area, errors) == error_in(area, old errors) }
@@ -98,7 +102,11 @@ fn transfer(
   prove every area: List<Bool> {
     if is_sealed_off(picture, area) { is_in(area, source) == is_in(area, target) }
   } by {
-    open_cells_are_on_one_side(picture, area, x, y, to_x, to_y)
+    if picture.is_round {
+      share_stays_on_one_side(picture, area, x, y, to_x, to_y)
+    } else {
+      open_cells_are_on_one_side(picture, area, x, y, to_x, to_y)
+    }
   }
 
   add(edit errors, source, -amount)
@@ -139,4 +147,77 @@ pub proof fn open_cells_are_on_one_side(
     prove has_no_leak_at(picture, area, x, min(y, next))
     open_cells_are_on_one_side(picture, area, x, next, to_x, to_y)
   }
+}
+
+// The same goes for a share that's delivered in the round.
+pub proof fn share_stays_on_one_side(
+  picture: Picture,
+  area: [Bool],
+  x: Int,
+  y: Int,
+  to_x: Int,
+  to_y: Int,
+) {
+  require picture.is_round and is_sealed_off(picture, area)
+  require y <= to_y and can_reach_around(picture, x, y, to_x, to_y)
+  claim is_in(area, y * picture.width + x) == is_in(area, to_y * picture.width + to_x)
+
+  if picture.height > 1 {
+    walk_rectangle(picture, area, x, y, to_x, to_y)
+  } else {
+    walk_row(picture, area, y * picture.width + x, to_y * picture.width + to_x)
+  }
+}
+
+// A corner of the rectangle may be before the first cell or beyond the last. With two rows or more,
+// there's still a way through it: go down if there's a cell below, and otherwise left.
+proof fn walk_rectangle(picture: Picture, area: [Bool], x: Int, y: Int, to_x: Int, to_y: Int) {
+  spec from = y * picture.width + x
+  spec to = to_y * picture.width + to_x
+
+  require picture.is_round and picture.height > 1 and is_sealed_off(picture, area)
+  require 0 <= from < picture.shades.size and 0 <= to < picture.shades.size and y <= to_y
+  require has_open_rectangle(picture, x, y, to_x, to_y)
+  decreases (to_x - x).abs() + to_y - y
+
+  claim is_in(area, from) == is_in(area, to)
+
+  if x < to_x {
+    open_edges_dont_leak(picture, area, from)
+    walk_rectangle(picture, area, x + 1, y, to_x, to_y)
+  } else if y < to_y and from + picture.width < picture.shades.size {
+    open_edges_dont_leak(picture, area, from)
+    walk_rectangle(picture, area, x, y + 1, to_x, to_y)
+  } else if x > to_x {
+    open_edges_dont_leak(picture, area, y * picture.width + (x - 1))
+    walk_rectangle(picture, area, x - 1, y, to_x, to_y)
+  }
+}
+
+proof fn walk_row(picture: Picture, area: [Bool], from: Int, to: Int) {
+  require picture.is_round and is_sealed_off(picture, area)
+  require 0 <= from <= to < picture.shades.size
+  require has_open_right_edges(picture, from, to)
+  decreases to - from
+
+  claim is_in(area, from) == is_in(area, to)
+
+  if from < to {
+    open_edges_dont_leak(picture, area, from)
+    walk_row(picture, area, from + 1, to)
+  }
+}
+
+proof fn open_edges_dont_leak(picture: Picture, area: [Bool], cell: Int) {
+  require picture.is_round and is_sealed_off(picture, area) and 0 <= cell < picture.shades.size
+  claim if cell + 1 < picture.shades.size and not is_sealed_from_next(picture, cell) {
+    is_in(area, cell) == is_in(area, cell + 1)
+  }
+
+  claim if cell + picture.width < picture.shades.size
+      and not is_sealed_from_row_below(picture, cell) {
+    is_in(area, cell) == is_in(area, cell + picture.width)
+  }
+
+  prove has_no_leak_at(picture, area, cell % picture.width, cell / picture.width)
 }

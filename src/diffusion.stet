@@ -3,7 +3,7 @@
 
 import ./kernel { Kernel }
 import ./picture { Picture }
-import ./rules { is_joined, pinned_to }
+import ./rules { has_open_way, is_joined, pinned_to }
 import ./tone { Aims }
 
 // What one sweep works from. `targets`, `write_offs` and `error_limit` are those of its Aims.
@@ -129,6 +129,8 @@ pub spec fn gain(
 // A share is delivered if its cell is there to take it, and no edge is sealed inside the rectangle
 // that has the two cells at its corners.
 pub spec fn can_reach(picture: Picture, x: Int, y: Int, to_x: Int, to_y: Int) -> Bool {
+  if picture.is_round { return can_reach_around(picture, x, y, to_x, to_y) }
+
   (left, right, top, bottom) = (min(x, to_x), max(x, to_x), min(y, to_y), max(y, to_y))
   0 <= left
     and right < picture.width
@@ -141,6 +143,15 @@ pub spec fn can_reach(picture: Picture, x: Int, y: Int, to_x: Int, to_y: Int) ->
     and (every row in top..bottom {
       every column in left..=right { not picture.is_sealed_below(column, row) }
     })
+}
+
+// In the round, a share for the cell `a` to the right and `b` down goes `a + b * width` cells on,
+// if that's a later cell and isn't masked.
+pub spec fn can_reach_around(picture: Picture, x: Int, y: Int, to_x: Int, to_y: Int) -> Bool {
+  (from, to) = (y * picture.width + x, to_y * picture.width + to_x)
+  0 <= from < to < picture.shades.size
+    and picture.shades[to] is not none
+    and has_open_way(picture, x, y, to_x, to_y)
 }
 
 // Each of these choices is the one that's made when there are no limits.

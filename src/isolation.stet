@@ -1,15 +1,18 @@
 // Why nothing outside a sealed area makes a difference inside it, when there are no limits.
 
-import ./carry { open_cells_are_on_one_side }
+import ./carry { open_cells_are_on_one_side, share_stays_on_one_side }
 import ./diffusion { Diffusion, can_reach, moved, new_run_length, room_from, run_length }
 import ./picture { Picture }
 import ./rules { has_no_leak_at, is_in, is_joined, is_sealed_off, output_shade }
 
-// The pictures have the same seals, which close off the area, and the same shades, masks and pins
-// in it.
+// The pictures are both flat or both in the round. They have the same seals, which close off the
+// area, and the same shades, masks and pins in it.
 pub spec fn differ_only_outside(one: Picture, other: Picture, area: [Bool]) -> Bool {
   one.width == other.width
     and one.height == other.height
+    and one.is_round == other.is_round
+    and (not one.is_round
+      or every y in 0..one.height { one.is_sealed_at_join(y) == other.is_sealed_at_join(y) })
     and is_sealed_off(one, area)
     and agree_in(area, one.shades, other.shades)
     and (every cell in 0..one.shades.size {
@@ -200,14 +203,22 @@ proof fn reaches_agree(twins: Twins, x: Int, y: Int, to_x: Int, to_y: Int) {
   spec ours = can_reach(twins.a.picture, x, y, to_x, to_y)
   spec theirs = can_reach(twins.b.picture, x, y, to_x, to_y)
 
-  require differ_only_outside(twins.a.picture, twins.b.picture, twins.area)
+  require differ_only_outside(twins.a.picture, twins.b.picture, twins.area) and y <= to_y
 
   claim if is_in(twins.area, y * width + x) { ours == theirs }
   claim if ours or theirs {
     is_in(twins.area, to_y * width + to_x) == is_in(twins.area, y * width + x)
   }
 
-  if ours or theirs {
+  if twins.a.picture.is_round {
+    if ours {
+      share_stays_on_one_side(twins.a.picture, twins.area, x, y, to_x, to_y)
+    }
+
+    if theirs {
+      share_stays_on_one_side(twins.b.picture, twins.area, x, y, to_x, to_y)
+    }
+  } else if ours or theirs {
     open_cells_are_on_one_side(twins.a.picture, twins.area, x, y, to_x, to_y)
   }
 }

@@ -1,5 +1,7 @@
 // The grid of shades that a pattern is made from, with its masks, pins and seals.
 
+import ./rules { has_open_lower_edges, has_open_right_edges, has_open_way }
+
 // The cell in column x and row y is at position `y * width + x`, and (0, 0) is the top left.
 pub type Picture {
   pub readonly width: Size,
@@ -188,6 +190,10 @@ pub fn Picture.seal_right_of(edit self, x: Int, y: Int) {
     }
   }
 
+  claim every row in 0..@height {
+    @is_sealed_at_join(row) == ((old self).is_sealed_at_join(row) or (@width - 1, row) == (x, y))
+  }
+
   @seals[@position(x, y)].right = true
 }
 
@@ -208,6 +214,11 @@ pub fn Picture.seal_below(edit self, x: Int, y: Int) {
         and @is_sealed_below(column, row)
           == ((old self).is_sealed_below(column, row) or (column, row) == (x, y))
     }
+  }
+
+  claim every row in 0..@height {
+    ends_line = row == y and (x == 0 or x == @width - 1) and @has_both_ends_sealed_below(y)
+    @is_sealed_at_join(row) == ((old self).is_sealed_at_join(row) or ends_line)
   }
 
   @seals[@position(x, y)].below = true
@@ -235,6 +246,13 @@ pub fn Picture.seal_regions<Region: Equal>(edit self, region_of: fn(Int, Int) ->
           == ((old self).is_sealed_below(x, y)
             or (y + 1 < @height and region_of(x, y + 1) != region_of(x, y)))
     }
+  }
+
+  claim every y, join in @joins {
+    @is_sealed_at_join(y)
+      == ((old self).is_sealed_at_join(y)
+        or (y + 1 < @height and region_of(@width - 1, y) != region_of(0, y + 1))
+        or (join.is_near_line and @has_both_ends_sealed_below(y)))
   }
 
   for cell in 0..@seals.size {
@@ -268,9 +286,14 @@ pub fn Picture.is_sealed_at_join(self, y: Int) -> Bool {
   join.is_border or is_in_line or @is_sealed_right_of(@width - 1, y)
 }
 
+spec fn Picture.has_both_ends_sealed_below(self, y: Int) -> Bool {
+  @is_sealed_below(0, y) and @is_sealed_below(@width - 1, y)
+}
+
 pub spec fn Picture.has_no_seals(self) -> Bool {
   @joins.all(join => join == Join {}) and every y in 0..@height {
-    every x in 0..@width { not @is_sealed_right_of(x, y) and not @is_sealed_below(x, y) }
+    not @is_sealed_at_join(y)
+      and every x in 0..@width { not @is_sealed_right_of(x, y) and not @is_sealed_below(x, y) }
   }
 }
 
@@ -291,27 +314,45 @@ pub fn Picture.is_open_between(self, x: Int, y: Int, to_x: Int, to_y: Int) -> Bo
 // The same for a piece in the round, where the rectangle goes on across the join. A column beyond
 // either side stands for the cell that's so far on in reading order.
 internal fn Picture.is_open_around(self, x: Int, y: Int, to_x: Int, to_y: Int) -> Bool {
+  claim result == has_open_way(self, x, y, to_x, to_y)
+
   (left, right, top, bottom) = (min(x, to_x), max(x, to_x), min(y, to_y), max(y, to_y))
-  is_open = every row in top..=bottom {
-    every column in left..=right {
-      (column == right or not @is_sealed_after(row * @width + column))
-        and (row == bottom or not @is_sealed_under(row * @width + column))
+  for row in top..bottom + 1 {
+    invariant every done in top..row {
+      has_open_right_edges(self, done * @width + left, done * @width + right)
+        and (done == bottom
+          or has_open_lower_edges(self, done * @width + left, done * @width + right))
     }
+
+    (first, last) = (row * @width + left, row * @width + right)
+    if not @is_open_along(first, last) { return false }
+    if row < bottom and not @is_open_under(first, last) { return false }
   }
 
   // With just one row, the rest of the rectangle may be missing, and the only way is along the row.
   (from, to) = (y * @width + x, to_y * @width + to_x)
-  is_open
-    and (@height > 1 or every cell in min(from, to)..max(from, to) { not @is_sealed_after(cell) })
+  @height > 1 or @is_open_along(min(from, to), max(from, to))
 }
 
-// Whether, in the round, the edge between the cell at this position and the next is sealed.
-internal fn Picture.is_sealed_after(self, cell: Int) -> Bool {
-  seals = @seals.get(cell) else return false
-  if (cell + 1) % @width == 0 { @is_sealed_at_join(cell / @width) } else { seals.right }
+// Whether no edge is sealed along the spiral from one position to a later one.
+fn Picture.is_open_along(self, first: Int, last: Int) -> Bool {
+  claim result == has_open_right_edges(self, first, last)
+
+  every cell in max(first, 0)..min(last, @seals.size) {
+    not if (cell + 1) % @width == 0 {
+      @is_sealed_at_join(cell / @width)
+    } else {
+      @seals[cell].right
+    }
+  }
 }
 
-internal fn Picture.is_sealed_under(self, cell: Int) -> Bool { @seals.get(cell)?.below else false }
+// Whether no cell from one position to a later one is sealed below.
+fn Picture.is_open_under(self, first: Int, last: Int) -> Bool {
+  claim result == has_open_lower_edges(self, first, last)
+
+  every cell in max(first, 0)..min(last + 1, @seals.size) { not @seals[cell].below }
+}
 
 // Whether a run can go on from the cell at this position to the next: they're in the same row,
 // neither is masked or pinned, and there's no seal between them.

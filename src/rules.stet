@@ -84,7 +84,8 @@ pub spec fn output_shade(choice: Size?, levels: [Int]) -> Int {
 // An area is any set of cells, and has `true` at each of their positions.
 pub spec fn is_in(area: [Bool], cell: Int) -> Bool { area.get(cell) == true }
 
-// Every edge between a cell in the area and a cell outside it is sealed.
+// Every edge between a cell in the area and a cell outside it is sealed. In the round, the joins
+// are edges too.
 pub spec fn is_sealed_off(picture: Picture, area: [Bool]) -> Bool {
   every y in 0..picture.height {
     every x in 0..picture.width { has_no_leak_at(picture, area, x, y) }
@@ -95,8 +96,53 @@ pub spec fn has_no_leak_at(picture: Picture, area: [Bool], x: Int, y: Int) -> Bo
   cell = y * picture.width + x
   is_open_right = x + 1 < picture.width and not picture.is_sealed_right_of(x, y)
   is_open_below = y + 1 < picture.height and not picture.is_sealed_below(x, y)
-  (not is_open_right or is_in(area, cell) == is_in(area, cell + 1))
+  is_open_at_join = picture.is_round
+    and x + 1 == picture.width
+    and y + 1 < picture.height
+    and not picture.is_sealed_at_join(y)
+  (not (is_open_right or is_open_at_join) or is_in(area, cell) == is_in(area, cell + 1))
     and (not is_open_below or is_in(area, cell) == is_in(area, cell + picture.width))
+}
+
+// In the round, the edge between the cell at this position and the next is sealed.
+pub spec fn is_sealed_from_next(picture: Picture, cell: Int) -> Bool {
+  if not (0 <= cell < picture.shades.size) { return false }
+  (x, y) = (cell % picture.width, cell / picture.width)
+  if x + 1 == picture.width {
+    picture.is_sealed_at_join(y)
+  } else {
+    picture.is_sealed_right_of(x, y)
+  }
+}
+
+pub spec fn is_sealed_from_row_below(picture: Picture, cell: Int) -> Bool {
+  0 <= cell < picture.shades.size
+    and picture.is_sealed_below(cell % picture.width, cell / picture.width)
+}
+
+// In the round, no seal stops a share between these cells. Either column may be beyond a side.
+pub spec fn has_open_way(picture: Picture, x: Int, y: Int, to_x: Int, to_y: Int) -> Bool {
+  (from, to) = (y * picture.width + x, to_y * picture.width + to_x)
+  has_open_rectangle(picture, x, y, to_x, to_y)
+    and (picture.height > 1 or has_open_right_edges(picture, min(from, to), max(from, to)))
+}
+
+// No edge is sealed inside the rectangle, which goes on across the join.
+pub spec fn has_open_rectangle(picture: Picture, x: Int, y: Int, to_x: Int, to_y: Int) -> Bool {
+  (left, right, top, bottom) = (min(x, to_x), max(x, to_x), min(y, to_y), max(y, to_y))
+  every row in top..=bottom {
+    (first, last) = (row * picture.width + left, row * picture.width + right)
+    has_open_right_edges(picture, first, last)
+      and (row == bottom or has_open_lower_edges(picture, first, last))
+  }
+}
+
+pub spec fn has_open_right_edges(picture: Picture, first: Int, last: Int) -> Bool {
+  every cell in first..last { not is_sealed_from_next(picture, cell) }
+}
+
+pub spec fn has_open_lower_edges(picture: Picture, first: Int, last: Int) -> Bool {
+  every cell in first..=last { not is_sealed_from_row_below(picture, cell) }
 }
 
 pub spec fn error_in(area: [Bool], errors: [i128]) -> Int {
