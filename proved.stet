@@ -24,6 +24,8 @@ pub fn a_covering_stock_changes_nothing(
 
   ideal = make(picture, unlimited, kernel, min_run) catch _ { return proof_only(true) }
   prove every item, count in ideal.counts { pin_count(picture, item) <= count }
+
+  // A stock that covers the pattern can't be too little for the picture.
   proof a_covering_stock_is_enough(bought, ideal.counts)
   pattern = make(picture, bought, kernel, min_run) catch _ {
     return proof_only(not covers(bought, ideal.counts))

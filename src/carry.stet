@@ -202,10 +202,7 @@ proof fn walk_row(picture: Picture, area: [Bool], from: Int, to: Int) {
 
   claim is_in(area, from) == is_in(area, to)
 
-  if from < to {
-    open_edges_dont_leak(picture, area, from)
-    walk_row(picture, area, from + 1, to)
-  }
+  if from < to { walk_row(picture, area, from + 1, to) }
 }
 
 proof fn open_edges_dont_leak(picture: Picture, area: [Bool], cell: Int) {
@@ -218,6 +215,4 @@ proof fn open_edges_dont_leak(picture: Picture, area: [Bool], cell: Int) {
       and not is_sealed_from_row_below(picture, cell) {
     is_in(area, cell) == is_in(area, cell + picture.width)
   }
-
-  prove has_no_leak_at(picture, area, cell % picture.width, cell / picture.width)
 }

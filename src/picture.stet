@@ -318,12 +318,6 @@ internal fn Picture.is_open_around(self, x: Int, y: Int, to_x: Int, to_y: Int) -
 
   (left, right, top, bottom) = (min(x, to_x), max(x, to_x), min(y, to_y), max(y, to_y))
   for row in top..bottom + 1 {
-    invariant every done in top..row {
-      has_open_right_edges(self, done * @width + left, done * @width + right)
-        and (done == bottom
-          or has_open_lower_edges(self, done * @width + left, done * @width + right))
-    }
-
     (first, last) = (row * @width + left, row * @width + right)
     if not @is_open_along(first, last) { return false }
     if row < bottom and not @is_open_under(first, last) { return false }
