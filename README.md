@@ -1,5 +1,5 @@
 # dither
-A Stet package that turns a grid of whole-number shades into a pattern of a few items, such as beads, yarns or pixels. Each cell's rounding error is passed to its neighbors, so that a few items suggest many shades. You can mask cells out, pin them to an item, seal boundaries, limit each item's stock and ask for a minimum run length.
+A Stet package that turns a grid of whole-number shades into a pattern of a few items, such as beads, yarns or pixels. Each cell's rounding error is passed to its neighbors, so that a few items suggest many shades. You can mask cells out, pin them to an item, seal boundaries, limit each item's stock, ask for a minimum run length and work in the round.
 
 Add it with `stet add DIR local/dither`, where DIR is this folder.
 
@@ -47,6 +47,7 @@ demo/main.stet charts a moon with lettering, for beads and for knitting. Build a
 | `picture.pin_each(swatch_at, kind)` | Pins each cell for which `swatch_at(x, y)` gives a position, and not `none`. |
 | `picture.seal_regions(region_of)` | Seals every border between two regions. |
 | `picture.seal_right_of(x, y)`, `picture.seal_below(x, y)` | Seals one edge of a cell, which must be in the picture. |
+| `picture.work_in_round()` | Marks the picture as one spiral. It's flat until then. |
 | `Kernel.new(ahead: [7], below: [[3, 5, 1]], divisor: 16)` | Makes the table of each neighbor's share, or fails with `InvalidKernel`. Each row of `below` is centered under the cell. |
 | `Kernel.floyd_steinberg()`, `Kernel.jarvis()`, `Kernel.atkinson()` | The well-known tables. The first is the default. |
 | `make(picture, palette, kernel, min_run)` | Makes a pattern, or fails with one of the refusals below. The last two arguments are optional. |
@@ -91,7 +92,36 @@ revised = dither.make(picture, recounted, min_run: 2)
 ##.#########..###..###+++..###+++++..++....++............#..
 counts [75, 80, 81], leftover -218
 ```
-Later cells make up for kept ones that are far from their shades, which can show as a stripe. So paint any lettering again after you keep the rows that it's in. And if you made some rows with short stock and have since bought more, paint those rows.
+Later cells make up for kept ones that are far from their shades, which can show as a stripe. So paint any lettering again after you keep the rows that it's in. And if you made some rows with short stock and have since bought more, paint those rows. If you keep them, the new rows make up for them in a band of the item that was scarce, and **that band can fill the whole rest of the piece.**
+
+## In the round
+A hat, a sock or a bead rope is worked as one spiral. Its flat chart can have a bare stripe at the join, because error falls off the sides. So mark the picture, at any time before you make its pattern:
+```stet
+var rope = Picture.new(8, 100, (_, _) => 10)
+beads = [Swatch { item: '#', shade: 0 }, Swatch { item: '.', shade: 100 }]
+flat = dither.make(rope, beads)  // This has 60 white beads, and none in three columns.
+
+rope.work_in_round()
+round = dither.make(rope, beads)  // This has all 80, with 9 to 11 in each column.
+```
+Here are the first 40 rows of each, on their sides, so that each line is a column:
+```text
+flat                                        round
+########################################    ###.####.##.###.##########.###########.#
+########################################    #####################.#######.##########
+###.###.#####.#####.#####.#####.#####.##    ######.##########.######.#########.##.##
+##########.#####.#####.#####.#####.#####    ##.#########.#######.#######.###########
+##.####################################.    #########.#####.################.#######
+########.######.#########.######.#######    ######.############.######.###########.#
+#####.######.######.##.######.######.###    ###.#######.###########.###########.####
+########################################    #################.###########.##.#######
+```
+Each row's first cell now follows the last cell of the row before, so a share for the cell `a` to the right and `b` down goes `a + b * width` cells further on in reading order. It's still left over if it would land on a mask or beyond the last cell, or on the giving cell or an earlier one, as it can in a very narrow piece. Runs still end with the row, and masks, pins, stocks and reading work as they do when flat.
+
+Seals work across the join too, whether you add them before or after the mark:
+- `seal_regions` seals the join wherever a row's last cell and the next row's first are in different regions.
+- `seal_right_of` a row's last cell seals the join there. A line down the middle of the chart doesn't cut a tube in two, so seal the join as well if you want two sides.
+- A line of `seal_below` that's under both ends of a row goes on across the join, with no gap.
 
 ## When stock is short
 If your stock covers the pattern that you'd get with the same pins and no limits, you get that pattern. Otherwise what the pins need is set aside, the rest of a scarce item is spread over the unpinned cells that want it, and other items are mixed to stand in for it. If no mix is dark or light enough, those shades are moved about as far as the stock requires, and the difference is in the leftover.
@@ -99,7 +129,7 @@ If your stock covers the pattern that you'd get with the same pins and no limits
 That can take one more pass for each scarce item, and starts again if a quarter of one is left unused, so it suits a palette of dozens of items better than one of hundreds. On one machine, 1920 × 1080 cells took under half a second in two unlimited items, and 4 seconds in 16 with none to spare. 200 × 200 cells in 256 items with none to spare took up to 10 seconds.
 
 ## What's proved
-These hold for any picture, shades, pins, stocks, table and run length, whenever the call returns. They're checked for the types of item that this project uses, and the code that chooses never sees an item.
+These hold for any picture, flat or in the round, and any shades, pins, stocks, table and run length, whenever the call returns. They're checked for the types of item that this project uses, and the code that chooses never sees an item.
 
 **Stock**
 - No swatch is used beyond its stock.
@@ -115,12 +145,13 @@ These hold for any picture, shades, pins, stocks, table and run length, whenever
 **Error and seals**
 - The input total equals the output total plus the leftover, exactly.
 - Each cell's leftover is exactly what sharing by your table leaves there, and a share that would cross a seal isn't delivered, even if the seal has open ends. With no limits, a painted cell passes on just the error that's carried to it, and a kept cell passes on what a chosen one would.
+- In the round, each share goes as far on in reading order as "In the round" says, or is left over for one of the reasons there or because of a seal.
 - The rule on sharing holds with short stock too. The shades are then fitted to a stock of each item that's no less than what the pins leave, and no more than that or what the pattern with no limits wants, whichever is greater. The fitting itself is only tested, and so is how much of its error a cell then passes on.
-- An area that's sealed all round balances by itself, so it neither gains error nor loses any.
+- An area that's sealed all round balances by itself, so it neither gains error nor loses any. In the round, that includes any join on its outline.
 - With no limits, the shades, masks and pins outside such an area make no difference to the items or leftovers inside it. With short stock they can, since all areas draw on one stock.
 
 **Building and reading**
-- A picture has just the shades, masks, pins and seals that you gave it. For the calls that take a function, that's checked for the functions that this project passes.
+- A picture has just the shades, masks, pins and seals that you gave it, with its joins sealed as above. It's flat until you mark it, and marking it changes nothing else. For the calls that take a function, that's checked for the functions that this project passes.
 - `Kernel.new` accepts exactly the valid tables, and keeps each weight in its place.
 - `item_at` returns the item that `choices` names. `runs` lists all of a row's whole runs, in order, and nothing else. Neither can panic.
 - `make` never loops forever.
@@ -130,7 +161,8 @@ The claims are on those functions, and the ones that compare two calls are in pr
 ## What's only tested
 - Which item a cell gets when stock is short, which includes how evenly a scarce item is spread, and how far shades are moved. Small jobs that use every feature at once are compared with a slow, plain version. Larger ones are checked for an even pace, for smears, and for scarce items left unused.
 - That with no limits, keeping whole rows as they came out changes nothing, and nor does keeping any cells with a minimum run of 1.
-- That the patterns look right. With no limits they're compared with textbook error diffusion, and long runs are checked to show each shade.
+- That with no limits, a piece in the round with every join sealed comes out as it does flat.
+- That the patterns look right. With no limits, flat ones are compared with textbook error diffusion. Long runs are checked to show each shade, and a rope to have no bare stripe.
 - That the three well-known tables are the published ones.
 - Which fault a refused table or an uneven picture reports, and the messages.
 
