@@ -131,6 +131,8 @@ That can take one more pass for each scarce item, and starts again if a quarter 
 ## What's proved
 These hold for any picture, flat or in the round, and any shades, pins, stocks, table and run length, whenever the call returns. They're checked for the types of item that this project uses, and the code that chooses never sees an item.
 
+**With short stock, how the pattern looks isn't proved.** The rules below still hold unless they say "with no limits". But which item an unpinned cell gets, and how much of its error any cell passes on, are then only tested.
+
 **Stock**
 - No swatch is used beyond its stock.
 - A picture is refused exactly when one of the three refusals applies. You get the first that does, with the cell or swatch and the numbers that the table above describes.
@@ -138,28 +140,29 @@ These hold for any picture, flat or in the round, and any shades, pins, stocks, 
 
 **Cells and runs**
 - Every unmasked cell gets one item, a masked cell gets none, and the counts are those of the pattern.
-- Every pinned cell that isn't masked gets its swatch. The next two rules are about the other cells.
-- With no limits, a run that's whole, and has room for another after it, gives way to the item that's nearest to the mean of the cells that a new run would cover, with their carried error. It stays if its own item is nearer to the first of them, unless that's the last chance to change. An item that has to fill every cell up to a mask, a pin, a seal or the end of a row is the nearest to their mean. With a minimum run of 1, that's just the nearest item for each cell.
-- Between masks, pins, seals and the ends of a row, the item only changes after a whole run and with room for another. The one exception is a cell that takes the very last of its item, when every other item is limited and has too few left for a run, apart from what's set aside for pins. Near a mask, a pin, a seal or the end of a row, "too few" is fewer than `2 * min_run - 1`, since a run there may have to take up the slack.
+- Every pinned cell that isn't masked gets its swatch.
+- With no limits and a minimum run of 1, each unpinned cell gets the item that's nearest to its shade plus the error that's carried to it. In all of the rules for no limits, a shade beyond the palette's range counts as that end of the range, and the difference is left over in its cell.
+- With no limits and a longer minimum, wherever a new run may start, it gets the item that's nearest to the mean of the cells that it must cover, with their carried error. But the current item stays if it's nearer to the first of those cells, unless that's the last chance to change.
+- Between masks, pins, seals and the ends of a row, the item only changes after at least `min_run` cells, and with room for `min_run` more. The exception is where an item has just run out, and every other item has fewer than `min_run` left, not counting what's set aside for pins. Near the end of such a stretch it's fewer than `2 * min_run - 1`, since a run there may have to take up the slack.
 
 **Error and seals**
 - The input total equals the output total plus the leftover, exactly.
-- Each cell's leftover is exactly what sharing by your table leaves there, and a share that would cross a seal isn't delivered, even if the seal has open ends. With no limits, a painted cell passes on just the error that's carried to it, and a kept cell passes on what a chosen one would.
+- The error that a cell passes on is split exactly as your table says. A share that would cross a seal stays in the cell as leftover, even if the seal has open ends.
+- With no limits, a chosen or kept cell gives its whole error to the table to split. A painted cell gives just the error that's carried to it.
 - In the round, each share goes as far on in reading order as "In the round" says, or is left over for one of the reasons there or because of a seal.
-- The rule on sharing holds with short stock too. The shades are then fitted to a stock of each item that's no less than what the pins leave, and no more than that or what the pattern with no limits wants, whichever is greater. The fitting itself is only tested, and so is how much of its error a cell then passes on.
-- An area that's sealed all round balances by itself, so it neither gains error nor loses any. In the round, that includes any join on its outline.
+- An area that's sealed all round balances by itself, so it neither gains error nor loses any. A mask doesn't count as a seal. In the round, nor do the chart's sides, so the joins on the area's outline must be sealed too. `seal_regions` does that for you. By hand, the left edge of row `y` is `seal_right_of(width - 1, y - 1)`, on the row above.
 - With no limits, the shades, masks and pins outside such an area make no difference to the items or leftovers inside it. With short stock they can, since all areas draw on one stock.
 
 **Building and reading**
 - A picture has just the shades, masks, pins and seals that you gave it, with its joins sealed as above. It's flat until you mark it, and marking it changes nothing else. For the calls that take a function, that's checked for the functions that this project passes.
 - `Kernel.new` accepts exactly the valid tables, and keeps each weight in its place.
-- `item_at` returns the item that `choices` names. `runs` lists all of a row's whole runs, in order, and nothing else. Neither can panic.
+- `item_at` returns the item that `choices` names. `runs` lists all of a row's runs, in order and each at its full length, and nothing else. Neither can panic.
 - `make` never loops forever.
 
 The claims are on those functions, and the ones that compare two calls are in proved.stet. Their terms are defined in src/rules.stet, src/reserve.stet and src/diffusion.stet.
 
 ## What's only tested
-- Which item a cell gets when stock is short, which includes how evenly a scarce item is spread, and how far shades are moved. Small jobs that use every feature at once are compared with a slow, plain version. Larger ones are checked for an even pace, for smears, and for scarce items left unused.
+- Which item a cell gets when stock is short, which includes how evenly a scarce item is spread, how far shades are moved, and how new rows carry on from kept ones. Small jobs that use every feature at once are compared with a slow, plain version. Larger ones are checked for an even pace, for smears, and for scarce items left unused.
 - That with no limits, keeping whole rows as they came out changes nothing, and nor does keeping any cells with a minimum run of 1.
 - That with no limits, a piece in the round with every join sealed comes out as it does flat.
 - That the patterns look right. With no limits, flat ones are compared with textbook error diffusion. Long runs are checked to show each shade, and a rope to have no bare stripe.
