@@ -57,7 +57,23 @@ pub spec fn ideal_targets(picture: Picture, levels: [Int]) -> [Int?] {
 
 pub spec fn clamped(cell: Int?, levels: [Int]) -> Int? {
   shade = try cell
-  min(max(shade, levels.min() else shade), levels.max() else shade)
+  if levels.size == 0 { return shade }
+  min(max(shade, furthest(levels, -1)), furthest(levels, 1))
+}
+
+// The lightest of the levels, or with a `sign` of -1 the darkest. A list's own `min` and `max` are
+// ordinary code, and a caller's release can't prove that they accept a proof's list.
+pub spec fn furthest(levels: [Int], sign: Int) -> Int {
+  claim levels.size == 0 or any level in levels { level == result }
+  claim every level in levels {
+    if sign < 0 { result <= level } else { level <= result }
+  }
+
+  if levels.size == 0 { return 0 }
+  last = levels[levels.size - 1]
+  if levels.size == 1 { return last }
+  rival = furthest(levels[..levels.size - 1], sign)
+  if sign < 0 { min(rival, last) } else { max(rival, last) }
 }
 
 // The error that a cell holds after these choices: what's been carried to it, plus its own
