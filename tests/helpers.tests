@@ -4,6 +4,10 @@ pub fn black_and_white() -> List<Swatch<Char>> {
   [Swatch { item: '#', shade: 0 }, Swatch { item: '.', shade: 100 }]
 }
 
+pub fn limited(black: Size?, white: Size?) -> List<Swatch<Char>> {
+  [Swatch { item: '#', shade: 0, stock: black }, Swatch { item: '.', shade: 100, stock: white }]
+}
+
 pub fn three_grays(black: Size?, gray: Size?, white: Size?) -> List<Swatch<Char>> {
   [
     Swatch { item: '#', shade: 0, stock: black },

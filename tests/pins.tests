@@ -3,12 +3,8 @@ import dither {
   TooManyPins, make,
 }
 import random
-import ./helpers { black_and_white, chart, flat, three_grays }
+import ./helpers { black_and_white, chart, flat, limited, three_grays }
 import ./jobs { Job, any_pinned_job }
-
-fn limited(black: Size?, white: Size?) -> List<Swatch<Char>> {
-  [Swatch { item: '#', shade: 0, stock: black }, Swatch { item: '.', shade: 100, stock: white }]
-}
 
 fn along_row(picture: Picture, min_run: RunLength = 1) -> Pattern<Char> {
   make(picture, black_and_white(), Kernel.new([1], [], 1), min_run)

@@ -1,0 +1,67 @@
+// Where scarce items go in pictures that lose error to seals, masks and edges.
+
+import dither { Kernel, Pattern, Picture, make }
+import ./helpers { chart, flat, limited }
+
+fn lace(take picture: Picture) -> Picture {
+  picture.mask((x, y) => (x + y) % 2 == 1)
+  picture
+}
+
+fn sealed(take picture: Picture, region_of: fn(Int, Int) -> Int) -> Picture {
+  picture.seal_regions(region_of)
+  picture
+}
+
+fn white_by_row(pattern: Pattern<Char>) -> List<Size> { chart(pattern).map(row => row.count(".")) }
+
+test "a seal between two rows draws no line of a scarce item" {
+  (stock, kernel, least_used, most_in_row) = each(
+    (160, Kernel.floyd_steinberg(), 120, 12),
+    (800, Kernel.floyd_steinberg(), 600, 24),
+    (80, Kernel.jarvis(), 54, 12),
+  )
+  var picture = sealed(flat(40, 40, 80), (_, y) => y / 20)
+  if each(false, true) { picture.work_in_round() }
+  pattern = make(picture, limited(none, Size(stock)), kernel)
+  expect pattern.counts[1] >= least_used
+  for white in white_by_row(pattern) { expect white <= most_in_row }
+}
+
+test "nor does a seal between two columns" {
+  var picture = sealed(flat(40, 40, 80), (x, _) => x / 20)
+  if each(false, true) { picture.work_in_round() }
+  pattern = make(picture, limited(none, 160))
+  expect pattern.counts[1] >= 120
+  for x in 0..40 { expect chart(pattern).count(row => row[x] == '.') <= 12 }
+}
+
+test "a masked disc gets no outline of a scarce item" {
+  var picture = flat(40, 40, 100)
+  picture.mask((x, y) => (F64(x) - 19.5).hypot(F64(y) - 19.5) > 20.0)
+  pattern = make(picture, limited(none, 200))
+
+  var outline = List<Char>()
+  for cell in 0..1600 {
+    (x, y) = (cell % 40, cell / 40)
+    gives_to_mask = Kernel.floyd_steinberg().shares.any(share => {
+      (to_x, to_y) = (x + share.right, y + share.down)
+      picture.has_cell(to_x, to_y) and picture.shade_at(to_x, to_y) is none
+    })
+
+    if gives_to_mask and pattern.item_at(x, y) is some(item) { outline.push(item) }
+  }
+
+  expect pattern.counts[1] >= 150
+  expect outline.size == 86 and outline.count(item => item == '.') <= 28
+}
+
+test "lace and sealed rows use a scarce item, from top to bottom" {
+  picture = each(lace(flat(40, 40, 80)), sealed(flat(40, 40, 80), (_, y) => y))
+  rows = white_by_row(make(picture, limited(none, 160)))
+  expect rows.sum() >= 120 and rows[..20].sum() >= 50 and rows[20..].sum() >= 50
+}
+
+test "a single string uses a scarce item" {
+  expect make(flat(100, 1, 80), limited(none, 20)).counts[1] >= 14
+}
