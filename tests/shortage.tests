@@ -116,3 +116,41 @@ test "what the pins leave of a short item is mostly used, however they cut up th
   used = make(picture, grays(Size(pinned + spare), sign), kernel, min_run).counts[0] - pinned
   expect used >= spare * 3 / 4 - 2 * min_run
 }
+
+// Which way some lines run across a square of 40.
+type Slant = level | upright | diagonal
+
+// Numbers the lines so that line 19 has 40 cells, and error goes from it toward line 20.
+fn Slant.line_at(self, x: Int, y: Int) -> Int {
+  match self {
+    :level => y
+    :upright => x
+    :diagonal => x + y - 20
+  }
+}
+
+test "the cells beside a seal or a mask get about as much of a short item as the rest, or less" {
+  var rng = random.new(u64(each(0..100)))
+  (kernel, sign, min_run) = (any_kernel(edit rng), [1, -1][rng.below(2)], [1, 1, 3][rng.below(3)])
+  (slant, near, far) = (each(Slant.all), rng.below(40), rng.below(60))
+  var picture = worked(
+    Picture.new(40, 40, (x, y) => (if slant.line_at(x, y) < 20 { near } else { far }) * sign),
+    is_round: rng.below(2) == 0,
+  )
+  if each(false, true) {
+    picture.mask((x, y) => 20 <= slant.line_at(x, y) < 24)
+  } else {
+    picture.seal_regions((x, y) => slant.line_at(x, y) < 20)
+  }
+
+  wanted = make(picture, grays(none, sign), kernel, min_run).counts[0]
+  pattern = make(picture, grays(Size(rng.below(wanted + 1)), sign), kernel, min_run)
+  area = List
+    .filled_by(1600, cell => (slant.line_at(cell % 40, cell / 40), pattern.choices[cell]))
+    .filter(((line, _)) => line < 20)
+
+  // The table's own grain can give one line its neighbor's share, so two are taken together. Even
+  // with no seal, they can be some runs over.
+  even = 80 * area.count(((_, choice)) => choice == 0) / area.size
+  expect area.count(((line, choice)) => line >= 18 and choice == 0) <= even + 10 + 2 * min_run
+}
