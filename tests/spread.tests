@@ -1,7 +1,7 @@
 // Where scarce items go in pictures that lose error to seals, masks and edges.
 
 import dither { Kernel, Pattern, Picture, make }
-import ./helpers { chart, flat, limited }
+import ./helpers { chart, flat, limited, three_grays }
 
 fn lace(take picture: Picture) -> Picture {
   picture.mask((x, y) => (x + y) % 2 == 1)
@@ -64,4 +64,41 @@ test "lace and sealed rows use a scarce item, from top to bottom" {
 
 test "a single string uses a scarce item" {
   expect make(flat(100, 1, 80), limited(none, 20)).counts[1] >= 14
+}
+
+// The first half of the cells, in reading order, has one shade, and the rest another.
+fn halves(width: Size, height: Size, first: Int, second: Int) -> Picture {
+  Picture.new(width, height, (x, y) => if 2 * (y * width + x) < width * height {
+    first
+  } else {
+    second
+  })
+}
+
+// Most of the gray is used, and the lighter half comes out as light, give or take three grays.
+fn expect_in_order(pattern: Pattern<Char>, lighter_half: Int) {
+  totals = pattern.choices.chunks(pattern.choices.size / 2)
+    .map(half => half.filter_map(choice => choice).sum(item => pattern.palette[item].shade))
+
+  expect pattern.palette[1].stock is some(gray) and 3 * pattern.counts[1] >= 2 * gray
+  expect totals[lighter_half] >= totals[1 - lighter_half] - 150
+}
+
+test "lace that's short of gray and white isn't a negative" {
+  (gray, white) = each((Size(80), Size(0)), (Size(99), Size(0)), (Size(80), Size(10)))
+  expect_in_order(make(lace(halves(20, 20, 60, 100)), three_grays(none, gray, white)), 1)
+}
+
+test "nor is lace that's short of gray and black" {
+  expect_in_order(make(lace(halves(20, 20, 40, 0)), three_grays(0, 80, none)), 0)
+}
+
+test "nor are sealed rows" {
+  picture = sealed(halves(40, 40, 60, 100), (_, y) => y)
+  expect_in_order(make(picture, three_grays(none, 640, 0)), 1)
+}
+
+test "nor is a single string" {
+  (kernel, min_run) = each((Kernel.floyd_steinberg(), 3), (Kernel.jarvis(), 1))
+  expect_in_order(make(halves(100, 1, 60, 100), three_grays(none, 40, 0), kernel, min_run), 1)
 }
