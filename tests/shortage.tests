@@ -154,3 +154,45 @@ test "the cells beside a seal or a mask get about as much of a short item as the
   even = 80 * area.count(((_, choice)) => choice == 0) / area.size
   expect area.count(((line, choice)) => line >= 18 and choice == 0) <= even + 10 + 2 * min_run
 }
+
+// Some are out of stock, most are short, and one has no limit.
+fn any_short_palette(edit rng: random.Rng, cells: Int) -> List<Swatch<Int>> {
+  shades = [0, 100] + List.filled_by(1 + rng.below(5), _ => [50, rng.below(100)][rng.below(2)])
+  unlimited = rng.below(shades.size)
+  List.filled_by(shades.size, item => {
+    stock = Size(rng.below([1, cells / 8, cells / 2, cells / 2][rng.below(4)]))
+    Swatch { item, shade: shades[item], stock: if item == unlimited { none } else { some(stock) } }
+  })
+}
+
+test "of two plain areas that are worked alike, the lighter never comes out darker" {
+  var rng = random.new(u64(each(0..20)))
+  for _ in 0..100 {
+    (kernel, min_run) = (any_kernel(edit rng), [1, 1, 3][rng.below(3)])
+    (first, second) = (rng.below(101), rng.below(101))
+    (across, down) = [(Size(20), Size(20)), (Size(200), Size(1))][rng.below(4) / 3]
+    half = across * down / 2
+    picture = textured(
+      Picture.new(across, down, (x, y) => if y * across + x < half { first } else { second }),
+      Texture.all[rng.below(Texture.all.size)],
+    )
+    palette = any_short_palette(edit rng, picture.items_needed())
+    totals = make(picture, palette, kernel, min_run).choices
+      .chunks(half)
+      .map(area => area.filter_map(choice => choice).sum(item => palette[item].shade))
+
+    // It may be out by four runs of white in place of black.
+    expect (totals[0] - totals[1]) * (second - first).sign() <= 4 * min_run * 100
+  }
+}
+
+fn textured(take picture: Picture, texture: Texture) -> Picture {
+  match texture {
+    :solid => {}
+    :lace => picture.mask((x, y) => (x + y) % 2 == 1)
+    :sealed_rows => picture.seal_regions((_, y) => y)
+    :sealed_cells => picture.seal_regions((x, y) => (x, y))
+  }
+
+  picture
+}
