@@ -9,6 +9,7 @@ import ./choose { RunLength }
 import ./diffusion { clamped, ideal_targets }
 import ./kernel { Kernel }
 import ./picture { Picture, PinKind }
+import ./turns { Wish, take_turns }
 
 // What a sweep's cells aim for, and how much of their error they pass on.
 pub data Aims {
@@ -73,16 +74,25 @@ pub fn fit(
 
   if picture.has_kept_pins() { move_kept(edit amounts, picture, unkept, levels, stocks) }
 
-  // Once a target is moved, it may take carried error to call for the scarce item. So a cell that
-  // loses error keeps its target, and its amount is written off after the choice instead.
   var targets = own_targets(picture, levels)
-  for cell, edit amount in amounts {
-    if amount != 0
-        and targets[cell] is some(target)
-        and not carry.loses_error(picture, kernel, cell) {
-      targets[cell] = Int(amount + target)
-      amount = 0
-    }
+  unhindered = if picture.has_kept_pins() { unkept } else { ideal }
+  wishes = List.filled_by(targets.size, cell => {
+    if picture.pin_of(cell) is not none { return none }
+    own = try targets[cell]
+    some(Wish { own, aim: Int(amounts[cell] + own), ideal: levels[try unhindered[cell]] })
+  })
+
+  var leaky = List<Size>()
+  for cell, entry in wishes {
+    wish = entry else continue
+    (targets[cell], amounts[cell]) = (wish.aim, 0)
+    if carry.loses_error(picture, kernel, cell) { leaky.push(cell) }
+  }
+
+  // A cell that takes a turn still measures its error from its aim.
+  for (cell, target) in take_turns(picture, leaky, wishes, levels, stocks, min_run) {
+    aim = replace(edit targets[cell], target) else panic("only a masked cell has no target")
+    amounts[cell] = i128(aim) - target
   }
 
   Aims { targets, write_offs: amounts, error_limit: error_limit(levels, min_run) }

@@ -17,7 +17,8 @@ fn plain_pattern(given: Job) -> Outcome {
 
   var pretended = copy job
   loop {
-    outcome = plain_rationing(job, own, fit(pretended, own, ideal))
+    fitted = fit(pretended, own, ideal)
+    outcome = plain_rationing(job, by_turns(pretended, own, fitted), fitted)
     before = copy pretended.stocks
     for (item, stock) in overdrawn(job, ideal) {
       unused = stock - job.uses(outcome.choices, item)
@@ -31,10 +32,8 @@ fn plain_pattern(given: Job) -> Outcome {
   }
 }
 
-fn plain_rationing(job: Job, own: [Int], fitted: [Int]) -> Outcome {
+fn plain_rationing(job: Job, matched: [Int], fitted: [Int]) -> Outcome {
   var schedules = List<Schedule>.filled(job.levels.size, none)
-  matched =
-    List.filled_by(own.size, cell => if is_leaky(job, cell) { own[cell] } else { fitted[cell] })
   levels = job.levels.sorted()
   most = (levels[levels.size - 1] - levels[0]) * job.min_run
   loop {
@@ -69,10 +68,16 @@ fn fit(job: Job, own: [Int], ideal: Outcome) -> List<Int> {
     }
   }
 
-  unlimited = plain_sweep(unkept, own, own, job.stocks.map(_ => none), Int.max_value())
+  unlimited = without_keeping(job, own)
   free = steps(job, own, wishes(job), ideal, job.stocks, none)
   kept = steps(job, own, wishes(unkept), unlimited, held, :kept)
   List.filled_by(own.size, cell => own[cell] + free[cell] + kept[cell])
+}
+
+// Returns the pattern with no limits and no kept pins.
+fn without_keeping(job: Job, own: [Int]) -> Outcome {
+  unkept = Job { ..job, pins: job.pins.map(pin => if pin?.kind == :kept { none } else { pin }) }
+  plain_sweep(unkept, own, own, job.stocks.map(_ => none), Int.max_value())
 }
 
 // Returns the aims of the unpinned cells, if they share the stock among them.
@@ -118,6 +123,46 @@ fn steps(
   }
 
   moved
+}
+
+// Returns the shades that items are chosen for. Leaky cells whose shades have moved take turns at
+// the items on either side of their aims.
+fn by_turns(job: Job, own: [Int], fitted: [Int]) -> List<Int> {
+  ideal = without_keeping(job, own).choices.map(choice => job.levels[choice else 0])
+  stocked = List.filled_by(job.levels.size, item => item).filter(item => job.stocks[item] != 0)
+  var matched = copy fitted, owed = List<(Int, Int)>()
+  for cell, shade in job.shades {
+    if shade is none or job.pins[cell] is not none or not is_leaky(job, cell) { continue }
+    if fitted[cell] == own[cell] { continue }
+
+    offered = stocked.map(item => job.levels[item])
+    (low, mean, high) = blend(offered, own[cell], fitted[cell], ideal[cell])
+    debt = owed.sum(((to, amount)) => if to == own[cell] { amount } else { 0 })
+    matched[cell] = one_of(job, cell, low, mean + debt / (2 * job.min_run), high)
+    owed.push((own[cell], mean - matched[cell]))
+  }
+
+  matched
+}
+
+// Returns the offered shades on either side of `aim`, and between them the mean to show. If `aim`
+// is a third of the way from `own` to one of them, the mean is a third of the way from `ideal`.
+fn blend(offered: [Int], own: Int, aim: Int, ideal: Int) -> (Int, Int, Int) {
+  low = offered.filter(level => level <= aim).max() else offered.min() else panic("none is left")
+  high = offered.filter(level => level >= aim).min() else low
+  if low == high { return (low, low, low) }
+
+  end = if aim < own { low } else { high }
+  (left, whole) = ((aim - end).abs(), (own.clamp(low, high) - end).abs())
+  (low, end + part(ideal.clamp(low, high) - end, left, whole), high)
+}
+
+fn one_of(job: Job, cell: Int, low: Int, mean: Int, high: Int) -> Int {
+  if (mean - low) * 65_536 > (high - low) * turn(job, cell, 18_367, 26_863) { high } else { low }
+}
+
+fn turn(job: Job, cell: Int, across: Int, down: Int) -> Int {
+  (cell % job.width / job.min_run * across + cell / job.width * down + 32_768) % 65_536
 }
 
 // Whether a cell would keep any of its error, if shares bounced back from the picture's edges.

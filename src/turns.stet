@@ -1,0 +1,73 @@
+// Mixes items in the cells where carried error can't, when stock is short.
+//
+// A cell that loses its error can't leave it to a neighbor to make up for its item. So such cells
+// take turns, in a fixed and evenly scattered order, at the items on either side of their aim.
+
+import ./choose { RunLength }
+import ./picture { Picture }
+
+// What an unpinned cell wants: its own shade, the one that it aims for with this stock, and that of
+// the item that it gets with no limits.
+pub data Wish { own: Int, aim: Int, ideal: Int }
+
+// Returns each of the `leaky` cells with the shade that its item should be matched to.
+pub fn take_turns(
+  picture: Picture,
+  leaky: [Size],
+  wishes: [Wish?],
+  levels: [Int],
+  stocks: [Size],
+  min_run: RunLength,
+) -> List<(Size, Int)> {
+  var supplies = List.filled_by(levels.size, item => (levels[item], stocks[item])).sorted()
+  supplies.retain(((_, stock)) => stock > 0)
+  on_offer = supplies.map(((level, _)) => level)
+
+  // Turns only come out roughly even, so what each shade's cells are owed tips the next of them.
+  var debts = Map<Int, i128>()
+  leaky.map(cell => {
+    wish = wishes[cell] else panic("only an unpinned cell takes a turn")
+    if wish.aim == wish.own { return (cell, wish.own) }
+
+    mix = wish.mix(on_offer)
+    edit debt = debts.get_or_insert(wish.own, 0)
+    level = mix.pick(mixing_turn(picture, cell, min_run), bias: debt / 2 / min_run)
+    debt += mix.mean - level
+    (cell, level)
+  })
+}
+
+// The two shades that a cell is to get by turns, and what they should average.
+data Mix { below: Int, above: Int, mean: i128 }
+
+// The table may show more or less of a shade than its number says, or none of it. To keep to that,
+// the mean starts from the ideal item, and moves in proportion to the shade. `levels` is sorted.
+fn Wish.mix(self, levels: [Int]) -> Mix {
+  next = levels.partition_point(level => level < @aim)
+  above = levels[min(next, levels.size - 1)]
+  if next == 0 or above <= @aim { return Mix { below: above, above, mean: above } }
+
+  below = levels[next - 1]
+  end = i128(if @aim < @own { below } else { above })
+  (own, ideal) = (@own.clamp(below, above), @ideal.clamp(below, above))
+  rest = (ideal - end).mul_div(@aim - end, own - end, :half_up) else panic("an aim is out of range")
+  Mix { below, above, mean: end + rest }
+}
+
+fn Mix.pick(self, turn: Int, bias: i128 = 0) -> Int {
+  is_up = (@mean + bias - @below) * turn_count > (i128(@above) - @below) * turn
+  if is_up { @above } else { @below }
+}
+
+const turn_count = 65_536
+
+// These steps scatter the early turns evenly along rows, columns and diagonals, and over lace.
+fn mixing_turn(picture: Picture, cell: Int, min_run: RunLength) -> Int {
+  scatter(picture, cell, min_run, across: 18_367, down: 26_863)
+}
+
+// Neighbors in a row share a turn, so that there are enough of them for a run.
+fn scatter(picture: Picture, cell: Int, min_run: RunLength, across: Int, down: Int) -> Int {
+  (x, y) = (cell % picture.width / min_run, cell / picture.width)
+  (x % turn_count * across + y % turn_count * down + turn_count / 2) % turn_count
+}
