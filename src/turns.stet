@@ -19,15 +19,16 @@ pub fn take_turns(
   stocks: [Size],
   min_run: RunLength,
 ) -> List<(Size, Int)> {
-  var supplies = List.filled_by(levels.size, item => (levels[item], stocks[item])).sorted()
-  supplies.retain(((_, stock)) => stock > 0)
-  on_offer = supplies.map(((level, _)) => level)
+  if leaky.is_empty() { return [] }
+  offers = find_offers(picture, wishes, levels, stocks, min_run)
 
   // Turns only come out roughly even, so what each shade's cells are owed tips the next of them.
   var debts = Map<Int, i128>()
   leaky.map(cell => {
     wish = wishes[cell] else panic("only an unpinned cell takes a turn")
-    if wish.aim == wish.own { return (cell, wish.own) }
+    turn = serving_turn(picture, cell, min_run)
+    on_offer = offers[offers.partition_point(offer => offer.first_turn <= turn) - 1].levels
+    if wish.is_met_by(on_offer) { return (cell, wish.own) }
 
     mix = wish.mix(on_offer)
     edit debt = debts.get_or_insert(wish.own, 0)
@@ -36,6 +37,46 @@ pub fn take_turns(
     (cell, level)
   })
 }
+
+// The shades that are still in stock from this serving turn on, darkest first.
+data Offer { first_turn: Int, levels: List<Int> }
+
+// Serves every cell on paper, to find when each shade runs out. The turns are scattered, so it runs
+// out for all areas alike, whether they want it for itself or to stand in for another.
+fn find_offers(
+  picture: Picture,
+  wishes: [Wish?],
+  levels: [Int],
+  stocks: [Size],
+  min_run: RunLength,
+) -> List<Offer> {
+  var supplies = List.filled_by(levels.size, item => (levels[item], stocks[item])).sorted()
+  supplies.retain(((_, stock)) => stock > 0)
+  var on_offer = supplies.map(((level, _)) => level), left = supplies.map(((_, stock)) => stock)
+  var offers: List<Offer> = [Offer { first_turn: 0, levels: on_offer }]
+
+  var queue = List.filled_by(wishes.size, cell => cell)
+  queue.sort_by_int(cell => serving_turn(picture, cell, min_run))
+  for cell in queue {
+    wish = wishes[cell] else continue
+    served = if wish.is_met_by(on_offer) {
+      wish.ideal
+    } else {
+      wish.mix(on_offer).pick(mixing_turn(picture, cell, min_run))
+    }
+
+    at = on_offer.partition_point(level => level < served)
+    left[at] -= 1
+    if left[at] > 0 { continue }
+    _ = (on_offer.remove(at), left.remove(at))
+    offers.push(Offer { first_turn: serving_turn(picture, cell, min_run) + 1, levels: on_offer })
+  }
+
+  offers
+}
+
+// Whether the shortage leaves this cell alone.
+fn Wish.is_met_by(self, levels: [Int]) -> Bool { @aim == @own and levels.has(@ideal) }
 
 // The two shades that a cell is to get by turns, and what they should average.
 data Mix { below: Int, above: Int, mean: i128 }
@@ -64,6 +105,11 @@ const turn_count = 65_536
 // These steps scatter the early turns evenly along rows, columns and diagonals, and over lace.
 fn mixing_turn(picture: Picture, cell: Int, min_run: RunLength) -> Int {
   scatter(picture, cell, min_run, across: 18_367, down: 26_863)
+}
+
+// So do these, in an order that's unrelated to that one.
+fn serving_turn(picture: Picture, cell: Int, min_run: RunLength) -> Int {
+  scatter(picture, cell, min_run, across: 27_157, down: 51_109)
 }
 
 // Neighbors in a row share a turn, so that there are enough of them for a run.

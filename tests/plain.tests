@@ -125,17 +125,30 @@ fn steps(
   moved
 }
 
-// Returns the shades that items are chosen for. Leaky cells whose shades have moved take turns at
-// the items on either side of their aims.
+// Returns the shades that items are chosen for. Leaky cells whose shades have moved, or whose items
+// are gone by their turn, take turns at the items on either side of their aims.
 fn by_turns(job: Job, own: [Int], fitted: [Int]) -> List<Int> {
   ideal = without_keeping(job, own).choices.map(choice => job.levels[choice else 0])
-  stocked = List.filled_by(job.levels.size, item => item).filter(item => job.stocks[item] != 0)
-  var matched = copy fitted, owed = List<(Int, Int)>()
-  for cell, shade in job.shades {
-    if shade is none or job.pins[cell] is not none or not is_leaky(job, cell) { continue }
-    if fitted[cell] == own[cell] { continue }
+  free = List
+    .filled_by(own.size, cell => Int(cell))
+    .filter(cell => job.shades[cell] is not none and job.pins[cell] is none)
 
-    offered = stocked.map(item => job.levels[item])
+  // Each cell takes an item from the box in its turn. Those that share a turn see the same box.
+  var box = List<Int>(), seen = Map<Int, List<Int>>()
+  for item, level in job.levels { box.grow_by(job.stocks[item] else own.size, level) }
+  for cell in free.sorted_by(cell => serving(job, cell)) {
+    if not seen.has(serving(job, cell)) { seen[serving(job, cell)] = box }
+    (low, mean, high) = blend(box, own[cell], fitted[cell], ideal[cell])
+    is_met = fitted[cell] == own[cell] and box.has(ideal[cell])
+    taken = if is_met { ideal[cell] } else { one_of(job, cell, low, mean, high) }
+    _ = box.remove(box.find(taken) else panic("it isn't in the box"))
+  }
+
+  var matched = copy fitted, owed = List<(Int, Int)>()
+  for cell in free.filter(cell => is_leaky(job, cell)) {
+    offered = seen.get(serving(job, cell)) else panic("a cell had no turn")
+    if fitted[cell] == own[cell] and offered.has(ideal[cell]) { continue }
+
     (low, mean, high) = blend(offered, own[cell], fitted[cell], ideal[cell])
     debt = owed.sum(((to, amount)) => if to == own[cell] { amount } else { 0 })
     matched[cell] = one_of(job, cell, low, mean + debt / (2 * job.min_run), high)
@@ -144,6 +157,8 @@ fn by_turns(job: Job, own: [Int], fitted: [Int]) -> List<Int> {
 
   matched
 }
+
+fn serving(job: Job, cell: Int) -> Int { turn(job, cell, 27_157, 51_109) }
 
 // Returns the offered shades on either side of `aim`, and between them the mean to show. If `aim`
 // is a third of the way from `own` to one of them, the mean is a third of the way from `ideal`.
