@@ -20,19 +20,22 @@ pub fn take_turns(
   min_run: RunLength,
 ) -> List<(Size, Int)> {
   if leaky.is_empty() { return [] }
-  offers = find_offers(picture, wishes, levels, stocks, min_run)
+  slots = find_slots(picture, min_run)
+  offers = find_offers(slots, wishes, levels, stocks)
 
   // Turns only come out roughly even, so what each shade's cells are owed tips the next of them.
-  var debts = Map<Int, i128>()
+  var debts = Map<Int, i128>(), last_slot: Slot? = none, bias: i128 = 0
   leaky.map(cell => {
     wish = wishes[cell] else panic("only an unpinned cell takes a turn")
-    turn = serving_turn(picture, cell, min_run)
+    slot = slots[cell]
+    turn = slot.serving_turn()
     on_offer = offers[offers.partition_point(offer => offer.first_turn <= turn) - 1].levels
     if wish.is_met_by(on_offer) { return (cell, wish.own) }
 
     mix = wish.mix(on_offer)
     edit debt = debts.get_or_insert(wish.own, 0)
-    level = mix.pick(mixing_turn(picture, cell, min_run), bias: debt / 2 / min_run)
+    if last_slot != slot { (last_slot, bias) = (slot, debt / 2 / min_run) }
+    level = mix.pick(slot.mixing_turn(), bias)
     debt += mix.mean - level
     (cell, level)
   })
@@ -43,33 +46,34 @@ data Offer { first_turn: Int, levels: List<Int> }
 
 // Serves every cell on paper, to find when each shade runs out. The turns are scattered, so it runs
 // out for all areas alike, whether they want it for itself or to stand in for another.
-fn find_offers(
-  picture: Picture,
-  wishes: [Wish?],
-  levels: [Int],
-  stocks: [Size],
-  min_run: RunLength,
-) -> List<Offer> {
+fn find_offers(slots: [Slot], wishes: [Wish?], levels: [Int], stocks: [Size]) -> List<Offer> {
   var supplies = List.filled_by(levels.size, item => (levels[item], stocks[item])).sorted()
   supplies.retain(((_, stock)) => stock > 0)
   var on_offer = supplies.map(((level, _)) => level), left = supplies.map(((_, stock)) => stock)
   var offers: List<Offer> = [Offer { first_turn: 0, levels: on_offer }]
 
   var queue = List.filled_by(wishes.size, cell => cell)
-  queue.sort_by_int(cell => serving_turn(picture, cell, min_run))
+  queue.sort_by_int(cell => slots[cell].serving_turn())
   for cell in queue {
     wish = wishes[cell] else continue
     served = if wish.is_met_by(on_offer) {
       wish.ideal
     } else {
-      wish.mix(on_offer).pick(mixing_turn(picture, cell, min_run))
+      wish.mix(on_offer).pick(slots[cell].mixing_turn())
     }
 
     at = on_offer.partition_point(level => level < served)
     left[at] -= 1
     if left[at] > 0 { continue }
     _ = (on_offer.remove(at), left.remove(at))
-    offers.push(Offer { first_turn: serving_turn(picture, cell, min_run) + 1, levels: on_offer })
+    offers.push(Offer { first_turn: slots[cell].serving_turn() + 1, levels: on_offer })
+  }
+
+  // A shortage in the middle of the range moves no shades, and is spread by the item's ration. If
+  // it's the only one, no cell wants that item as a stand-in, so the ration needs no help.
+  has_both_ends = on_offer.first() == levels.min() and on_offer.last() == levels.max()
+  if has_both_ends and on_offer.size + 1 == levels.size {
+    return [Offer { first_turn: 0, levels: levels.sorted() }]
   }
 
   offers
@@ -100,20 +104,36 @@ fn Mix.pick(self, turn: Int, bias: i128 = 0) -> Int {
   if is_up { @above } else { @below }
 }
 
+// Cells in a row that take their turns together, so that there are enough of them for a run. Slots
+// are numbered from the left in each row.
+data Slot { number: Int, row: Int }
+
+// Returns each cell's slot. Cells that are too few for a run join the slot before, if they can.
+fn find_slots(picture: Picture, min_run: RunLength) -> List<Slot> {
+  var slots = List<Slot>(), number = 0
+  for last in 0..picture.shades.size {
+    if picture.is_joined_to_next(last) { continue }
+
+    if slots.size % picture.width == 0 { number = 0 }
+    (length, row) = (last + 1 - slots.size, last / picture.width)
+    count = max(length / min_run, 1)
+    for at in 0..length {
+      slots.push(Slot { number: number + min(at / min_run, count - 1), row })
+    }
+
+    number += count
+  }
+
+  slots
+}
+
 const turn_count = 65_536
 
-// These steps scatter the early turns evenly along rows, columns and diagonals, and over lace.
-fn mixing_turn(picture: Picture, cell: Int, min_run: RunLength) -> Int {
-  scatter(picture, cell, min_run, across: 18_367, down: 26_863)
-}
+// These steps scatter the early turns evenly along rows, columns and diagonals, and over lace. The
+// two orders are unrelated.
+fn Slot.mixing_turn(self) -> Int { @turn(across: 18_367, down: 26_863) }
+fn Slot.serving_turn(self) -> Int { @turn(across: 27_157, down: 51_109) }
 
-// So do these, in an order that's unrelated to that one.
-fn serving_turn(picture: Picture, cell: Int, min_run: RunLength) -> Int {
-  scatter(picture, cell, min_run, across: 27_157, down: 51_109)
-}
-
-// Neighbors in a row share a turn, so that there are enough of them for a run.
-fn scatter(picture: Picture, cell: Int, min_run: RunLength, across: Int, down: Int) -> Int {
-  (x, y) = (cell % picture.width / min_run, cell / picture.width)
-  (x % turn_count * across + y % turn_count * down + turn_count / 2) % turn_count
+fn Slot.turn(self, across: Int, down: Int) -> Int {
+  (@number % turn_count * across + @row % turn_count * down + turn_count / 2) % turn_count
 }

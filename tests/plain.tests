@@ -134,23 +134,34 @@ fn by_turns(job: Job, own: [Int], fitted: [Int]) -> List<Int> {
     .filter(cell => job.shades[cell] is not none and job.pins[cell] is none)
 
   // Each cell takes an item from the box in its turn. Those that share a turn see the same box.
-  var box = List<Int>(), seen = Map<Int, List<Int>>()
-  for item, level in job.levels { box.grow_by(job.stocks[item] else own.size, level) }
+  var left = job.stocks.map(stock => stock else Size(job.shades.count(shade => shade is not none)))
+  var seen = Map<Int, List<Int>>()
   for cell in free.sorted_by(cell => serving(job, cell)) {
+    items = List.filled_by(left.size, item => item).filter(item => left[item] > 0)
+    box = items.map(item => job.levels[item])
     if not seen.has(serving(job, cell)) { seen[serving(job, cell)] = box }
     (low, mean, high) = blend(box, own[cell], fitted[cell], ideal[cell])
     is_met = fitted[cell] == own[cell] and box.has(ideal[cell])
     taken = if is_met { ideal[cell] } else { one_of(job, cell, low, mean, high) }
-    _ = box.remove(box.find(taken) else panic("it isn't in the box"))
+    alike = items.filter(item => job.levels[item] == taken)
+    left[alike.min_by(item => job.stocks[item] else own.size) else panic("it's gone")] -= 1
   }
 
-  var matched = copy fitted, owed = List<(Int, Int)>()
+  // One shade in the middle that runs out is left to its schedule.
+  rest = List.filled_by(left.size, item => item).filter(item => left[item] > 0)
+  is_only_rationed = rest.size + 1 == left.size
+    and [job.levels.min(), job.levels.max()].all(end => rest.any(item => job.levels[item] == end))
+
+  // A group goes by what was owed when the first of its cells had to mix.
+  var matched = copy fitted, owed = List<(Int, Int)>(), debts = Map<Int, Int>()
   for cell in free.filter(cell => is_leaky(job, cell)) {
-    offered = seen.get(serving(job, cell)) else panic("a cell had no turn")
+    offered = if is_only_rationed { job.levels } else { seen[serving(job, cell)] }
     if fitted[cell] == own[cell] and offered.has(ideal[cell]) { continue }
 
     (low, mean, high) = blend(offered, own[cell], fitted[cell], ideal[cell])
-    debt = owed.sum(((to, amount)) => if to == own[cell] { amount } else { 0 })
+    group = List.filled_by(cell + 1, at => starts_group(job, at)).count(it => it)
+    due = owed.sum(((to, amount)) => if to == own[cell] { amount } else { 0 })
+    debt = debts.get_or_insert(group, due)
     matched[cell] = one_of(job, cell, low, mean + debt / (2 * job.min_run), high)
     owed.push((own[cell], mean - matched[cell]))
   }
@@ -177,7 +188,17 @@ fn one_of(job: Job, cell: Int, low: Int, mean: Int, high: Int) -> Int {
 }
 
 fn turn(job: Job, cell: Int, across: Int, down: Int) -> Int {
-  (cell % job.width / job.min_run * across + cell / job.width * down + 32_768) % 65_536
+  row = cell / job.width
+  earlier = List.filled_by(cell % job.width, x => starts_group(job, row * job.width + x + 1))
+  (earlier.count(it => it) * across + row * down + 32_768) % 65_536
+}
+
+// Cells take their turns in groups, each of which is a whole run and leaves room for the next.
+fn starts_group(job: Job, cell: Int) -> Bool {
+  var before = 0, room = 1
+  while joins_next(job, cell - before - 1) { before += 1 }
+  while joins_next(job, cell + room - 1) { room += 1 }
+  before == 0 or (before % job.min_run == 0 and room >= job.min_run)
 }
 
 // Whether a cell would keep any of its error, if shares bounced back from the picture's edges.

@@ -36,6 +36,12 @@ test "nor does a seal between two columns" {
   for x in 0..40 { expect chart(pattern).count(row => row[x] == '.') <= 12 }
 }
 
+test "nor does one that leaves room for part of a run" {
+  picture = sealed(flat(40, 40, 73), (x, _) => x / 20)
+  pattern = make(picture, limited(none, 480), Kernel.new([], [], 1), min_run: 3)
+  for x in 0..40 { expect chart(pattern).count(row => row[x] == '.') <= 18 }
+}
+
 test "a masked disc gets no outline of a scarce item" {
   var picture = flat(40, 40, 100)
   picture.mask((x, y) => (F64(x) - 19.5).hypot(F64(y) - 19.5) > 20.0)
@@ -54,6 +60,14 @@ test "a masked disc gets no outline of a scarce item" {
 
   expect pattern.counts[1] >= 150
   expect outline.size == 86 and outline.count(item => item == '.') <= 28
+}
+
+test "beside a seal, stand-ins for a scarce item are mixed as they are elsewhere" {
+  picture = sealed(flat(40, 40, 50), (_, y) => y / 20)
+  kernel = each(Kernel.floyd_steinberg(), Kernel.jarvis(), Kernel.atkinson())
+  for row in chart(make(picture, three_grays(none, 400, none), kernel))[18..20] {
+    expect 6 <= row.count("+") <= 14 and 11 <= row.count("#") <= 19
+  }
 }
 
 test "lace and sealed rows use a scarce item, from top to bottom" {
