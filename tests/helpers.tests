@@ -20,6 +20,10 @@ pub fn flat(width: Size, height: Size, shade: Int) -> Picture {
   Picture.new(width, height, (_, _) => shade)
 }
 
+pub fn keep_rows(edit picture: Picture, made: Pattern<Char>, rows: Int) {
+  picture.pin_each((x, y) => if y < rows { made.choices[y * made.width + x] } else { none }, :kept)
+}
+
 // Returns a line for each row, with a space for each masked cell.
 pub fn chart(pattern: Pattern<Char>) -> List<Text> {
   List.filled_by(pattern.height, y => {

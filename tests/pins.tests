@@ -3,15 +3,11 @@ import dither {
   TooManyPins, make,
 }
 import random
-import ./helpers { black_and_white, chart, flat, limited, three_grays }
+import ./helpers { black_and_white, chart, flat, keep_rows, limited, three_grays }
 import ./jobs { Job, any_pinned_job }
 
 fn along_row(picture: Picture, min_run: RunLength = 1) -> Pattern<Char> {
   make(picture, black_and_white(), Kernel.new([1], [], 1), min_run)
-}
-
-fn keep_rows(edit picture: Picture, made: Pattern<Char>, rows: Int) {
-  picture.pin_each((x, y) => if y < rows { made.choices[y * made.width + x] } else { none }, :kept)
 }
 
 test "a painted cell's own error stays in it" {
