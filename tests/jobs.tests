@@ -120,13 +120,15 @@ pub fn Job.picture(self) -> Picture {
   picture
 }
 
+pub fn Job.pattern(self) -> Pattern<Int> { @pattern_of(@picture()) }
+
 // Each item is its own position in the palette.
-pub fn Job.pattern(self) -> Pattern<Int> {
+pub fn Job.pattern_of(self, picture: Picture) -> Pattern<Int> {
   palette = List.filled_by(@levels.size, item => Swatch {
     item: Int(item),
     shade: @levels[item],
     stock: @stocks[item],
   })
 
-  make(@picture(), palette, Kernel.new(@table[0], @table[1..], @divisor), @min_run)
+  make(picture, palette, Kernel.new(@table[0], @table[1..], @divisor), @min_run)
 }

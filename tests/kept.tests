@@ -1,7 +1,9 @@
 // Making a pattern again with whole rows kept, when stock is short.
 
-import dither { Kernel, Pattern, Picture, make }
+import dither { Kernel, Pattern, Picture, Pin, Swatch, make }
+import random
 import ./helpers { flat, keep_rows, limited, three_grays }
+import ./jobs { Job, any_job, any_round_job }
 
 // The lower half is black.
 fn over_black(width: Size, height: Size, shade: Int) -> Picture {
@@ -40,4 +42,75 @@ test "after a recount that finds less, a hat gets no ring below the kept rows" {
   used = first.choices[..1800].count(choice => choice == 2)
   recounted = make(picture, three_grays(none, none, Size((used + 40).ceil_div(2))))
   expect used < 39 and recounted.choices[1800..].count(choice => choice != 0) <= 6
+}
+
+// Moves some of the stock that no pin needs from one item to another, and adds a little.
+fn restock(edit job: Job, edit rng: random.Rng) {
+  (from, to) = (rng.below(job.levels.size), rng.below(job.levels.size))
+  moved = rng.below((job.spare()[from] else 0) + 1)
+  if edit job.stocks[from] is some(stock) { stock -= moved }
+  if edit job.stocks[to] is some(stock) { stock += moved + rng.below(3) }
+}
+
+// Keeps some rows of a job, several times over, with or without a change of stock between.
+fn keep_in_stages(edit rng: random.Rng) {
+  var job = if rng.below(2) == 0 { any_job(edit rng) } else { any_round_job(edit rng) }
+  var picture = job.picture()
+  for _ in 0..4 {
+    if rng.below(2) == 0 { restock(edit job, edit rng) }
+    made = job.pattern_of(picture)
+
+    // A row that's kept in part may have come out alike in two patterns, so it has no one answer.
+    is_kept = job.pins.chunks(job.width)
+      .map(row => rng.below(3) == 0 and not row.any(pin => pin?.kind == :kept))
+
+    for cell, choice in made.choices {
+      if is_kept[cell / job.width] and job.pins[cell] is none and choice is some(swatch) {
+        job.pins[cell] = Pin { swatch, kind: :kept }
+      }
+    }
+
+    picture.pin_each((x, y) => {
+      pin = try job.pin(y * job.width + x)
+      if pin.kind is :kept { some(pin.swatch) } else { none }
+    }, :kept)
+
+    expect_same(job.pattern_of(picture), made)
+  }
+}
+
+test "keeping any whole rows as they came out changes nothing, whatever the stock" {
+  var rng = random.new(u64(each(0..20)))
+  for _ in 0..100 { keep_in_stages(edit rng) }
+}
+
+test "nor does it for any seed" (seed: u64) {
+  var rng = random.new(seed)
+  keep_in_stages(edit rng)
+}
+
+test "with a stock that's still short, kept rows spill nothing into a plain area below" {
+  var rng = random.new(u64(each(0..300)))
+  kernel = [Kernel.floyd_steinberg(), Kernel.jarvis(), Kernel.atkinson()][rng.below(3)]
+  (width, min_run) = (Size(4 + rng.below(40)), [1, 1, 3][rng.below(3)])
+  var picture = over_black(width, 40, 76 + rng.below(25))
+  if each(false, true) { picture.work_in_round() }
+  gray = each(none, some(Size(0)))
+  unlimited = make(picture, three_grays(none, gray, none), kernel, min_run)
+  bought = Size(rng.below(unlimited.counts[2]))
+  first = make(picture, three_grays(none, gray, bought), kernel, min_run)
+  keep_rows(edit picture, first, 20)
+
+  used = first.choices[..20 * width].count(choice => choice == 2)
+  stock = Size(used + rng.below(bought - used + 1))
+  covering = make(picture, three_grays(none, none, none), kernel, min_run).counts
+  if stock == bought or (covering[2] <= stock and covering[1] <= (gray else covering[1])) { return }
+
+  // The edge of an area may be a little ragged with any stock.
+  recounted = make(picture, three_grays(none, gray, stock), kernel, min_run)
+  strays = [unlimited, first, recounted].map(pattern => {
+    pattern.choices[20 * width..].count(choice => choice != 0)
+  })
+
+  expect strays[2] <= max(strays[0], strays[1]) + 2 * min_run
 }
