@@ -1,6 +1,6 @@
 // The grid of shades that a pattern is made from, with its masks, pins and seals.
 
-import ./rules { has_open_lower_edges, has_open_right_edges, has_open_way }
+import ./rules { has_open_lower_edges, has_open_right_edges, has_open_way, is_finished_row }
 
 // The cell in column x and row y is at position `y * width + x`, and (0, 0) is the top left.
 pub type Picture {
@@ -169,6 +169,17 @@ pub fn Picture.pin_of(self, cell: Int) -> Pin? {
 }
 
 internal fn Picture.has_kept_pins(self) -> Bool { @pins.any(pin => pin?.kind == :kept) }
+
+// Says for each row that has cells whether all of them are pinned or masked.
+internal fn Picture.finished_rows(self) -> List<Bool> {
+  claim every y, is_finished in result { is_finished == is_finished_row(self, y) }
+
+  List.filled_by(@joins.size, y => {
+    every cell in y * @width..(y + 1) * @width {
+      @shades[cell] is none or @pin_of(cell) is not none
+    }
+  })
+}
 
 internal fn Picture.without_kept_pins(self) -> Picture {
   Picture { ..self, pins: @pins.map(pin => if pin?.kind == :kept { none } else { pin }) }

@@ -49,6 +49,11 @@ pub spec fn is_free(picture: Picture, cell: Int) -> Bool {
     and pinned_to(picture, cell) is none
 }
 
+// No cell of this row is left to choose.
+pub spec fn is_finished_row(picture: Picture, y: Int) -> Bool {
+  every cell in y * picture.width..(y + 1) * picture.width { not is_free(picture, cell) }
+}
+
 pub spec fn free_before(picture: Picture, end: Int) -> Int {
   range_list(0, end).count(cell => is_free(picture, cell))
 }

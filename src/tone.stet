@@ -72,7 +72,10 @@ pub fn fit(
     scale_down(edit amounts, sign, total_toward(shortfalls, sign))
   }
 
-  if picture.has_kept_pins() { move_kept(edit amounts, picture, unkept, levels, stocks) }
+  if picture.has_kept_pins() {
+    move_kept(edit amounts, picture, unkept, levels, stocks)
+    settle_finished_rows(edit amounts, picture, unkept, levels)
+  }
 
   var targets = own_targets(picture, levels)
   unhindered = if picture.has_kept_pins() { unkept } else { ideal }
@@ -125,6 +128,18 @@ fn move_kept(
   for sign in [1, -1] { scale_down(edit own, sign, total_toward(shortfalls, sign)) }
 
   for cell, amount in own { amounts[cell] += amount }
+}
+
+// Moving is only right on the whole, and what it misses over many rows would spill below them. So
+// in a finished row, a kept cell passes on just the error that it would with no limits, unkept.
+fn settle_finished_rows(edit amounts: [i128], picture: Picture, unkept: [Size?], levels: [Int]) {
+  is_finished = picture.finished_rows()
+  for cell, choice in unkept {
+    (some(item), some(pin)) = (choice, picture.pin_of(cell)) else continue
+    if pin.kind is :kept and is_finished[cell / picture.width] {
+      amounts[cell] = i128(levels[pin.swatch]) - levels[item]
+    }
+  }
 }
 
 fn shown(choices: [Size?], levels: [Int]) -> List<Int?> {

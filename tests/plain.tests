@@ -71,7 +71,19 @@ fn fit(job: Job, own: [Int], ideal: Outcome) -> List<Int> {
   unlimited = without_keeping(job, own)
   free = steps(job, own, wishes(job), ideal, job.stocks, none)
   kept = steps(job, own, wishes(unkept), unlimited, held, :kept)
-  List.filled_by(own.size, cell => own[cell] + free[cell] + kept[cell])
+  List.filled_by(own.size, cell => {
+    // In a finished row, a kept cell misses its aim by as much as its item with no limits did.
+    if job.pin(cell) is some(pin) and pin.kind is :kept and is_in_finished_row(job, cell) {
+      return own[cell] + job.levels[pin.swatch] - job.levels[unlimited.choices[cell] else 0]
+    }
+
+    own[cell] + free[cell] + kept[cell]
+  })
+}
+
+fn is_in_finished_row(job: Job, cell: Int) -> Bool {
+  first = cell - cell % job.width
+  every at in first..first + job.width { job.shades[at] is none or job.pins[at] is not none }
 }
 
 // Returns the pattern with no limits and no kept pins.
