@@ -9,6 +9,7 @@ import ./src/kernel as kernels
 import ./src/picture as pictures
 import ./src/plan
 import ./src/reserve { pins_are_in_palette, pins_fit }
+import ./src/resume
 import ./src/rules {
   are_counts_of, difference_in, error_in, fills, follows_pins, input_total, is_sealed_off,
   is_within, keeps_runs, may_assume, pin_count, output_total,
@@ -188,7 +189,10 @@ pub fn make<Item: Owned + Copy>(
   })
 
   prove spare == limits
-  draft = plan.within_stock(picture, palette.map(swatch => swatch.shade), spare, kernel, min_run)
+  levels = palette.map(swatch => swatch.shade)
+  draft = resume.as_it_came_out(picture, levels, spare, kernel, min_run)
+    else plan.within_stock(picture, levels, spare, kernel, min_run)
+
   Pattern {
     width: picture.width,
     height: picture.height,

@@ -1,6 +1,8 @@
 // The grid of shades that a pattern is made from, with its masks, pins and seals.
 
-import ./rules { has_open_lower_edges, has_open_right_edges, has_open_way, is_finished_row }
+import ./rules {
+  has_open_lower_edges, has_open_right_edges, has_open_way, is_finished_row, is_in_kept_row,
+}
 
 // The cell in column x and row y is at position `y * width + x`, and (0, 0) is the top left.
 pub type Picture {
@@ -11,10 +13,12 @@ pub type Picture {
   seals: List<Seals>,
   joins: List<Join>,      // One for each row that has cells.
   pins: List<Pin?> = [],  // It only reaches as far as the last pin, so that none cost nothing.
+  history: History = History {},
 }
   where shades.size == width * height
     and seals.size == shades.size
     and pins.size <= shades.size
+    and history.batches.size == pins.size
     and joins.size == min(height, shades.size)
 
 // Which of a cell's edges are sealed. Its other two edges belong to its neighbors.
@@ -26,6 +30,10 @@ data Join {
   is_border: Bool = false,     // The two cells are in different regions.
   is_near_line: Bool = false,  // `seal_below` has sealed one of the row's ends.
 }
+
+// The order in which the pins were put in. Each call of `pin_each` is a batch, and so are the calls
+// of `pin` between two of those. A pin that's put in again as it was stays in its batch.
+data History { batches: List<Size> = [], current: Size = 0 }
 
 pub type PinKind =
   | painted  // For lettering and outlines. The cell's own error stays in it, and makes no halo.
@@ -118,7 +126,7 @@ pub fn Picture.items_needed(self) -> Size { @shades.count(shade => shade is not 
 // Pins a cell to the swatch at this position in the palette, in place of any earlier pin.
 pub fn Picture.pin(edit self, x: Int, y: Int, swatch: Int, kind: PinKind = :painted) {
   require @has_cell(x, y)
-  claim identical(self, Picture { ..old self, pins: @pins })
+  claim identical(self, Picture { ..old self, pins: @pins, history: @history })
   claim every cell in 0..@shades.size {
     @pin_of(cell)
       == if cell == y * @width + x and @shades[cell] is not none {
@@ -130,13 +138,15 @@ pub fn Picture.pin(edit self, x: Int, y: Int, swatch: Int, kind: PinKind = :pain
 
   cell = @position(x, y)
   @pins.grow_to(cell + 1, none)
+  @history.batches.grow_to(cell + 1, 0)
+  if @pins[cell] != Pin { swatch, kind } { @history.batches[cell] = @history.current }
   @pins[cell] = Pin { swatch, kind }
 }
 
 // Pins each cell for which `swatch_at(x, y)` gives a position in the palette. The others keep any
 // pins that they had.
 pub fn Picture.pin_each(edit self, swatch_at: fn(Int, Int) -> Int?, kind: PinKind = :painted) {
-  claim identical(self, Picture { ..old self, pins: @pins })
+  claim identical(self, Picture { ..old self, pins: @pins, history: @history })
   claim every cell in 0..@shades.size {
     @pin_of(cell)
       == if swatch_at(cell % @width, cell / @width) is some(swatch) and @shades[cell] is not none {
@@ -146,6 +156,7 @@ pub fn Picture.pin_each(edit self, swatch_at: fn(Int, Int) -> Int?, kind: PinKin
       }
   }
 
+  @history.current += 1
   for cell in 0..@shades.size {
     invariant every at in 0..@shades.size {
       @pin_of(at)
@@ -161,6 +172,8 @@ pub fn Picture.pin_each(edit self, swatch_at: fn(Int, Int) -> Int?, kind: PinKin
     (x, y) = (cell % @width, cell / @width)
     if swatch_at(x, y) is some(swatch) { @pin(x, y, swatch, kind) }
   }
+
+  @history.current += 1
 }
 
 // Returns the pin on the cell at this position. A masked cell has none, whichever came first.
@@ -183,6 +196,41 @@ internal fn Picture.finished_rows(self) -> List<Bool> {
 
 internal fn Picture.without_kept_pins(self) -> Picture {
   Picture { ..self, pins: @pins.map(pin => if pin?.kind == :kept { none } else { pin }) }
+}
+
+// Returns the batch of each kept pin that's in a finished row, and none for every other cell.
+internal fn Picture.kept_row_batches(self) -> List<Size?> {
+  claim result.size == @shades.size
+  claim every cell, batch in result {
+    if batch is not none { is_in_kept_row(self, cell) }
+  }
+
+  is_finished = @finished_rows()
+  List.filled_by(@shades.size, cell => {
+    is_kept = @pin_of(cell)?.kind == :kept
+    if is_kept and is_finished[cell / @width] { some(@history.batches[cell]) } else { none }
+  })
+}
+
+internal fn Picture.without_pins(self, is_dropped: [Bool]) -> Picture {
+  require is_dropped.size == @shades.size
+  claim result.is_repinning_of(self)
+  claim every cell, is_gone in is_dropped {
+    result.pin_of(cell) == if is_gone { none } else { @pin_of(cell) }
+  }
+
+  pins = List.filled_by(@pins.size, cell => if is_dropped[cell] { none } else { @pins[cell] })
+  Picture { ..self, pins }
+}
+
+// The two pictures differ in nothing but their pins.
+pub spec fn Picture.is_repinning_of(self, other: Picture) -> Bool {
+  @width == other.width
+    and @height == other.height
+    and @shades == other.shades
+    and @is_round == other.is_round
+    and @seals == other.seals
+    and @joins == other.joins
 }
 
 pub spec fn Picture.has_no_pins(self) -> Bool {

@@ -54,6 +54,23 @@ pub spec fn is_finished_row(picture: Picture, y: Int) -> Bool {
   every cell in y * picture.width..(y + 1) * picture.width { not is_free(picture, cell) }
 }
 
+pub spec fn is_in_kept_row(picture: Picture, cell: Int) -> Bool {
+  picture.width > 0
+    and 0 <= cell < picture.shades.size
+    and picture.pin_of(cell)?.kind == :kept
+    and is_finished_row(picture, cell / picture.width)
+}
+
+// The picture is the earlier one with one or more whole rows kept.
+pub spec fn adds_kept_rows(earlier: Picture, picture: Picture) -> Bool {
+  earlier.is_repinning_of(picture)
+    and (any cell in 0..picture.shades.size { earlier.pin_of(cell) != picture.pin_of(cell) })
+    and every cell in 0..picture.shades.size {
+      earlier.pin_of(cell) == picture.pin_of(cell)
+        or (earlier.pin_of(cell) is none and is_in_kept_row(picture, cell))
+    }
+}
+
 pub spec fn free_before(picture: Picture, end: Int) -> Int {
   range_list(0, end).count(cell => is_free(picture, cell))
 }

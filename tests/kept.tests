@@ -35,6 +35,16 @@ test "keeping rows as they came out gives the same pattern" {
   expect_same(make(kept, palette, kernel, min_run), first)
 }
 
+test "so does keeping more of them after a recount" {
+  var picture = flat(8, 100, 90)
+  keep_rows(edit picture, make(picture, limited(none, 200)), 30)
+  recounted = make(picture, limited(none, 120))
+  for rows in [31, 60, 97] {
+    keep_rows(edit picture, recounted, rows)
+    expect_same(make(picture, limited(none, 120)), recounted)
+  }
+}
+
 test "after a recount that finds less, a hat gets no ring below the kept rows" {
   var picture = hat()
   first = make(picture, three_grays(none, none, 40))
@@ -42,6 +52,33 @@ test "after a recount that finds less, a hat gets no ring below the kept rows" {
   used = first.choices[..1800].count(choice => choice == 2)
   recounted = make(picture, three_grays(none, none, Size((used + 40).ceil_div(2))))
   expect used < 39 and recounted.choices[1800..].count(choice => choice != 0) <= 6
+}
+
+test "rows may be kept in pieces, or finished after a pattern was made with part of one" {
+  var picture = flat(8, 100, 90)
+  first = make(picture, limited(none, 120))
+  picture.pin_each((x, y) => if y * 8 + x < 404 { first.choices[y * 8 + x] } else { none }, :kept)
+  followed = each(first, make(picture, limited(none, 120)))
+  for cell in 404..776 {
+    picture.pin(cell % 8, cell / 8, try followed.choices[cell], :kept)
+  }
+
+  expect_same(make(picture, limited(none, 120)), followed)
+}
+
+test "in any other case, a stock that covers the pattern with no limits gets it, band and all" {
+  var picture = flat(8, 100, 90)
+  first = make(picture, limited(none, 120))
+
+  // Either there's more white, or a row is only kept in part.
+  (kept_cells, white) = each((776, 140), (796, 120))
+  picture.pin_each(
+    (x, y) => if y * 8 + x < kept_cells { first.choices[y * 8 + x] } else { none },
+    :kept,
+  )
+  unlimited = make(picture, limited(none, none))
+  expect unlimited.counts[1] <= white and unlimited.choices[kept_cells..].all(choice => choice == 1)
+  expect_same(make(picture, limited(none, Size(white))), unlimited)
 }
 
 // Moves some of the stock that no pin needs from one item to another, and adds a little.

@@ -9,7 +9,26 @@ data Outcome { choices: List<Size?>, leftovers: List<i128> }
 // An item that has no limit, or else the cell at which each unit of its stock is due.
 type Schedule = List<Int>?
 
-fn plain_pattern(given: Job) -> Outcome {
+// If the finished rows come out the same when they aren't kept, that's the pattern. A job's pins
+// are all put in at one time.
+fn plain_pattern(job: Job) -> Outcome {
+  pins = List.filled_by(job.pins.size, cell => {
+    if job.pin(cell)?.kind == :kept and is_in_finished_row(job, cell) {
+      none
+    } else {
+      job.pins[cell]
+    }
+  })
+
+  before = planned_afresh(Job { ..job, pins })
+  is_as_kept = every cell, choice in before.choices {
+    if job.pin(cell) is some(pin) { choice == pin.swatch }
+  }
+
+  if is_as_kept { before } else { planned_afresh(job) }
+}
+
+fn planned_afresh(given: Job) -> Outcome {
   job = Job { ..given, stocks: given.spare() }
   own = aims(job, job.stocks.map(_ => none))
   ideal = plain_sweep(job, own, own, job.stocks.map(_ => none), Int.max_value())
