@@ -23,7 +23,9 @@ pub fn as_it_came_out(
 
   // The stock may have changed after any batch, so each may be the first that came out of this one.
   batches = picture.kept_row_batches()
-  for first in Set.of(batches.filter_map(batch => batch)).keys().sorted() {
+  var firsts = batches.filter_map(batch => batch)
+  firsts.dedup()
+  for first in Set.of(firsts).keys().sorted() {
     earlier = picture.without_pins(batches.map(batch => batch is some(own) and own >= first))
     held = held_since(earlier, picture, levels.size)
     restored = List.filled_by(stocks.size, item => Size(stocks[item] + held[item]))

@@ -73,8 +73,13 @@ pub fn fit(
   }
 
   if picture.has_kept_pins() {
-    move_kept(edit amounts, picture, unkept, levels, stocks)
-    settle_finished_rows(edit amounts, picture, unkept, levels)
+    is_finished = picture.finished_rows()
+    is_any_kept_in_part = any cell in 0..amounts.size {
+      picture.pin_of(cell)?.kind == :kept and not is_finished[cell / picture.width]
+    }
+
+    if is_any_kept_in_part { move_kept(edit amounts, picture, unkept, levels, stocks) }
+    settle_finished_rows(edit amounts, picture, is_finished, unkept, levels)
   }
 
   var targets = own_targets(picture, levels)
@@ -132,8 +137,13 @@ fn move_kept(
 
 // Moving is only right on the whole, and what it misses over many rows would spill below them. So
 // in a finished row, a kept cell passes on just the error that it would with no limits, unkept.
-fn settle_finished_rows(edit amounts: [i128], picture: Picture, unkept: [Size?], levels: [Int]) {
-  is_finished = picture.finished_rows()
+fn settle_finished_rows(
+  edit amounts: [i128],
+  picture: Picture,
+  is_finished: [Bool],
+  unkept: [Size?],
+  levels: [Int],
+) {
   for cell, choice in unkept {
     (some(item), some(pin)) = (choice, picture.pin_of(cell)) else continue
     if pin.kind is :kept and is_finished[cell / picture.width] {

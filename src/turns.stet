@@ -52,21 +52,27 @@ fn find_offers(slots: [Slot], wishes: [Wish?], levels: [Int], stocks: [Size]) ->
   var on_offer = supplies.map(((level, _)) => level), left = supplies.map(((_, stock)) => stock)
   var offers: List<Offer> = [Offer { first_turn: 0, levels: on_offer }]
 
-  var queue = List.filled_by(wishes.size, cell => cell)
-  queue.sort_by_int(cell => slots[cell].serving_turn())
-  for cell in queue {
-    wish = wishes[cell] else continue
-    served = if wish.is_met_by(on_offer) {
-      wish.ideal
-    } else {
-      wish.mix(on_offer).pick(slots[cell].mixing_turn())
-    }
+  // Sorting the cells in parts is several times faster, as each part fits in the cache.
+  var queues = List.filled(turn_count / queue_span, List<(Slot, Wish)>())
+  for cell, slot in slots {
+    if wishes[cell] is some(wish) { queues[slot.serving_turn() / queue_span].push((slot, wish)) }
+  }
 
-    at = on_offer.partition_point(level => level < served)
-    left[at] -= 1
-    if left[at] > 0 { continue }
-    _ = (on_offer.remove(at), left.remove(at))
-    offers.push(Offer { first_turn: slots[cell].serving_turn() + 1, levels: on_offer })
+  for edit queue in queues {
+    queue.sort_by_int(((slot, _)) => slot.serving_turn())
+    for (slot, wish) in queue {
+      served = if wish.is_met_by(on_offer) {
+        wish.ideal
+      } else {
+        wish.mix(on_offer).pick(slot.mixing_turn())
+      }
+
+      at = on_offer.partition_point(level => level < served)
+      left[at] -= 1
+      if left[at] > 0 { continue }
+      _ = (on_offer.remove(at), left.remove(at))
+      offers.push(Offer { first_turn: slot.serving_turn() + 1, levels: on_offer })
+    }
   }
 
   // A shortage in the middle of the range moves no shades, and is spread by the item's ration. If
@@ -128,6 +134,7 @@ fn find_slots(picture: Picture, min_run: RunLength) -> List<Slot> {
 }
 
 const turn_count = 65_536
+const queue_span = 256
 
 // These steps scatter the early turns evenly along rows, columns and diagonals, and over lace. The
 // two orders are unrelated.
