@@ -135,6 +135,10 @@ pub fn make<Item: Owned + Copy>(
   spec limits = spare_stocks(picture, palette)
   claim if succeeds { keeps_runs(picture, result.choices, limits, min_run) }
 
+  // Kept rows may be as they came out of the earlier picture with this stock, and then it's that
+  // picture's pattern, of which `within_stock` claims what follows. Otherwise a stock that covers
+  // the ideal pattern gets that pattern.
+  //
   // Each cell's error is shared as the table says, except that a share stays where it is if it
   // would cross a seal, even one with open ends. With short stock, cells aim for shades that it can
   // show, and there's a limit to what they pass on. The stocks that those shades are fitted to are
@@ -142,19 +146,35 @@ pub fn make<Item: Owned + Copy>(
   spec diffusion = Diffusion.ideal(picture, kernel, levels_of(palette))
   claim if succeeds {
     ideal = plan.without_limits(picture, levels_of(palette), kernel, min_run)
-    if is_within(ideal.counts, limits) {
-      diffusion.leaves(result.choices, result.leftovers)
-    } else {
-      unkept = plan.unkept_choices(picture, levels_of(palette), kernel, min_run)
-      any assumed: List<Size> {
-        may_assume(assumed, limits, ideal.counts) and {
-          aims =
-            tone.fit(picture, ideal.choices, unkept, levels_of(palette), assumed, kernel, min_run)
-          Diffusion.aiming(picture, kernel, levels_of(palette), aims)
-            .leaves(result.choices, result.leftovers)
+    is_as_it_came_out = resume.came_out_earlier(
+      picture,
+      levels_of(palette),
+      limits,
+      kernel,
+      min_run,
+      result.choices,
+      result.leftovers,
+    )
+
+    is_as_it_came_out
+      or if is_within(ideal.counts, limits) {
+        result.choices == ideal.choices
+          and result.leftovers == ideal.leftovers
+          and (every item, count in result.counts {
+            count == pin_count(picture, item) + ideal.counts[item]
+          })
+          and diffusion.leaves(result.choices, result.leftovers)
+      } else {
+        unkept = plan.unkept_choices(picture, levels_of(palette), kernel, min_run)
+        any assumed: List<Size> {
+          may_assume(assumed, limits, ideal.counts) and {
+            aims =
+              tone.fit(picture, ideal.choices, unkept, levels_of(palette), assumed, kernel, min_run)
+            Diffusion.aiming(picture, kernel, levels_of(palette), aims)
+              .leaves(result.choices, result.leftovers)
+          }
         }
       }
-    }
   }
 
   // With no limits, each unpinned cell gets the best item for its shade and the error that's
@@ -163,16 +183,14 @@ pub fn make<Item: Owned + Copy>(
     diffusion.picks(result.choices, min_run) and diffusion.leaves(result.choices, result.leftovers)
   }
 
-  // A stock that covers the ideal pattern gets that pattern.
-  claim if succeeds {
+  // With no limits, it's always the ideal pattern.
+  claim if succeeds and has_no_limits(palette) {
     ideal = plan.without_limits(picture, levels_of(palette), kernel, min_run)
-    if has_no_limits(palette) or is_within(ideal.counts, limits) {
-      result.choices == ideal.choices
-        and (every item, count in result.counts {
-          count == pin_count(picture, item) + ideal.counts[item]
-        })
-        and result.leftovers == ideal.leftovers
-    }
+    result.choices == ideal.choices
+      and (every item, count in result.counts {
+        count == pin_count(picture, item) + ideal.counts[item]
+      })
+      and result.leftovers == ideal.leftovers
   }
 
   pinned = reserve.set_aside(picture, palette.map(swatch => swatch.stock))

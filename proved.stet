@@ -8,10 +8,12 @@ import ./src/diffusion { Diffusion }
 import ./src/isolation { Twins, agree_in, differ_only_outside, sweeps_agree }
 import ./src/plan
 import ./src/reserve { pins_fit }
+import ./src/resume { came_out_earlier }
 import ./src/rules { is_within, pin_count }
 
 // If your stock covers the pattern that you'd get with the same pins and no limits, you get that
-// pattern.
+// pattern, unless whole rows are kept as they came out with that stock. Then you get the pattern
+// that they came out of.
 pub fn a_covering_stock_changes_nothing(
   picture: Picture,
   unlimited: [Swatch<Int>],
@@ -31,12 +33,21 @@ pub fn a_covering_stock_changes_nothing(
     return proof_only(not covers(bought, ideal.counts))
   }
 
-  spec sweep = plan.without_limits(picture, levels_of(unlimited), kernel, min_run)
+  sweep = plan.without_limits(picture, unlimited.map(swatch => swatch.shade), kernel, min_run)
   prove every item, count in ideal.counts { count == pin_count(picture, item) + sweep.counts[item] }
   prove if covers(bought, ideal.counts) { is_within(sweep.counts, spare_stocks(picture, bought)) }
   proof_only(
     if covers(bought, ideal.counts) {
-      pattern.choices == ideal.choices and pattern.leftovers == ideal.leftovers
+      (pattern.choices == ideal.choices and pattern.leftovers == ideal.leftovers)
+        or came_out_earlier(
+          picture,
+          levels_of(bought),
+          spare_stocks(picture, bought),
+          kernel,
+          min_run,
+          pattern.choices,
+          pattern.leftovers,
+        )
     }
   )
 }

@@ -7,7 +7,35 @@ import ./choose { RunLength }
 import ./kernel { Kernel }
 import ./picture { Picture }
 import ./plan
+import ./rules {
+  adds_kept_rows, ends_whole_run, follows_pins, free_before, free_count, has_room, is_free,
+  is_joined, is_sealed_off, is_within, keeps_runs, pin_count, pins_before, pinned_to, restores,
+  runs_out, has_no_leak_at,
+}
 import ./sweep { Draft }
+
+// This is the pattern that was planned before some whole rows were kept, for the same stock.
+pub spec fn came_out_earlier(
+  picture: Picture,
+  levels: [Int],
+  stocks: [Int],
+  kernel: Kernel,
+  min_run: RunLength,
+  choices: [Size?],
+  leftovers: [i128],
+) -> Bool {
+  any earlier: Picture {
+    any restored: List<Size> {
+      adds_kept_rows(earlier, picture)
+        and restores(restored, stocks, earlier, picture)
+        and plan.within_stock(earlier, levels, restored, kernel, min_run) returns _
+        and {
+          first = plan.within_stock(earlier, levels, restored, kernel, min_run)
+          choices == first.choices and leftovers == first.leftovers
+        }
+    }
+  }
+}
 
 // Returns the earliest such pattern. The stocks and the counts are those of the unpinned cells.
 pub fn as_it_came_out(
@@ -17,6 +45,19 @@ pub fn as_it_came_out(
   kernel: Kernel,
   min_run: RunLength,
 ) -> Draft? {
+  require stocks.size == levels.size
+  proved require stocks.sum() >= free_count(picture)
+  claim if every stock in stocks { stock >= picture.items_needed() } { result is none }
+  claim if result is some(draft) {
+    draft.accounts_for(picture, levels)
+      and is_within(draft.counts, stocks)
+      and keeps_runs(picture, draft.choices, stocks, min_run)
+  }
+
+  claim if result is some(draft) {
+    came_out_earlier(picture, levels, stocks, kernel, min_run, draft.choices, draft.leftovers)
+  }
+
   // With no limits, kept rows lead on to the same pattern anyway.
   needed = picture.items_needed()
   if stocks.all(stock => stock >= needed) or not picture.has_kept_pins() { return none }
@@ -27,22 +68,61 @@ pub fn as_it_came_out(
   firsts.dedup()
   for first in Set.of(firsts).keys().sorted() {
     earlier = picture.without_pins(batches.map(batch => batch is some(own) and own >= first))
+    prove any batch in batches { batch == first }
+    prove adds_kept_rows(earlier, picture)
     held = held_since(earlier, picture, levels.size)
     restored = List.filled_by(stocks.size, item => Size(stocks[item] + held[item]))
+    prove restored.sum() == stocks.sum() + held.sum()
+    prove restores(restored, stocks, earlier, picture)
     draft = plan.within_stock(earlier, levels, restored, kernel, min_run)
     if has_every_pin(draft, picture) {
-      counts = List.filled_by(held.size, item => Size(draft.counts[item] - held[item]))
-      return Draft { ..draft, counts }
+      proof runs_survive_keeping(earlier, picture, draft.choices, restored, stocks, min_run)
+      return recounted(draft, held, earlier, picture, levels)
     }
   }
 
   none
 }
 
+fn recounted(
+  take draft: Draft,
+  held: [Size],
+  earlier: Picture,
+  picture: Picture,
+  levels: [Int],
+) -> Draft {
+  proved require adds_kept_rows(earlier, picture)
+    and draft.accounts_for(earlier, levels)
+    and follows_pins(picture, draft.choices)
+  proved require held.size == levels.size
+    and held.sum() + free_count(picture) == free_count(earlier)
+  proved require every item, count in held {
+    count == pin_count(picture, item) - pin_count(earlier, item)
+  }
+
+  claim result.accounts_for(picture, levels)
+  claim result.choices == draft.choices and result.leftovers == draft.leftovers
+  claim every item, count in result.counts { count == draft.counts[item] - held[item] }
+
+  counts = List.filled_by(held.size, item => Size(draft.counts[item] - held[item]))
+  prove counts.sum() + held.sum() == draft.counts.sum()
+  prove every area: List<Bool> { is_sealed_off(picture, area) == is_sealed_off(earlier, area) }
+  Draft { ..draft, counts }
+}
+
 // Returns how many of each item the picture's pins take, beyond those of the earlier picture.
 fn held_since(earlier: Picture, picture: Picture, palette_size: Size) -> List<Size> {
+  proved require adds_kept_rows(earlier, picture)
+  claim result.size == palette_size and result.sum() + free_count(picture) == free_count(earlier)
+  claim every item, count in result { count == pin_count(picture, item) - pin_count(earlier, item) }
+
   var held = List.filled(palette_size, Size(0))
   for cell in 0..picture.shades.size {
+    invariant held.sum() + free_before(picture, cell) == free_before(earlier, cell)
+    invariant every item, count in held {
+      count == pins_before(picture, cell, item) - pins_before(earlier, cell, item)
+    }
+
     if picture.pin_of(cell) is some(pin) and earlier.pin_of(cell) is none { held[pin.swatch] += 1 }
   }
 
@@ -50,7 +130,88 @@ fn held_since(earlier: Picture, picture: Picture, palette_size: Size) -> List<Si
 }
 
 fn has_every_pin(draft: Draft, picture: Picture) -> Bool {
+  claim result == follows_pins(picture, draft.choices)
+
   every cell, choice in draft.choices {
     picture.pin_of(cell) is not some(pin) or choice == pin.swatch
   }
+}
+
+proof fn runs_survive_keeping(
+  earlier: Picture,
+  picture: Picture,
+  choices: [Size?],
+  restored: [Size],
+  stocks: [Size],
+  min_run: Int,
+) {
+  require adds_kept_rows(earlier, picture) and restores(restored, stocks, earlier, picture)
+  require min_run >= 1
+    and choices.size == picture.shades.size
+    and keeps_runs(earlier, choices, restored, min_run)
+  claim keeps_runs(picture, choices, stocks, min_run)
+
+  prove every last in 0..choices.size - 1 {
+    if is_joined(picture, last) and choices[last] != choices[last + 1] {
+      (ends_whole_run(picture, choices, last, min_run) and has_room(picture, last + 1, min_run))
+        or runs_out(picture, choices[..last + 1], stocks, min_run)
+    }
+  } by {
+    if is_joined(picture, last) {
+      prove is_joined(earlier, last)
+      stretch_survives(earlier, picture, last + 1, last + 1, min_run)
+      stretch_survives(earlier, picture, last + 1, last + 1, 2 * min_run - 1)
+      stretch_survives(earlier, picture, last, last + 1 - min_run, min_run)
+      prove every item in 0..stocks.size {
+        pins_before(picture, last + 1, item) - pins_before(earlier, last + 1, item)
+          <= pin_count(picture, item) - pin_count(earlier, item)
+      } by {
+        added_pins_grow(earlier, picture, last + 1, picture.shades.size, item)
+      }
+    }
+  }
+}
+
+// A stretch that has a free cell is in a row that wasn't kept, so it's as it was.
+proof fn stretch_survives(earlier: Picture, picture: Picture, free: Int, first: Int, length: Int) {
+  require adds_kept_rows(earlier, picture)
+    and is_free(picture, free)
+    and first <= free < first + length
+  decreases length
+  claim has_room(earlier, first, length) == has_room(picture, first, length)
+
+  if length > 1 {
+    if first < free {
+      stretch_survives(earlier, picture, free, first + 1, length - 1)
+      prove if has_room(picture, first + 1, length - 1) { is_free(picture, first + 1) }
+      join_survives(earlier, picture, first)
+    } else {
+      join_survives(earlier, picture, first)
+      if is_joined(picture, first) {
+        stretch_survives(earlier, picture, first + 1, first + 1, length - 1)
+      }
+    }
+  }
+}
+
+proof fn join_survives(earlier: Picture, picture: Picture, cell: Int) {
+  require adds_kept_rows(earlier, picture)
+  claim if is_free(picture, cell) or is_free(picture, cell + 1) {
+    is_joined(earlier, cell) == is_joined(picture, cell)
+  }
+
+  if is_joined(earlier, cell) {
+    spec y = cell / picture.width
+    prove (cell + 1) / picture.width == y
+    prove y * picture.width <= cell and cell + 1 < (y + 1) * picture.width
+  }
+}
+
+proof fn added_pins_grow(earlier: Picture, picture: Picture, from: Int, to: Int, item: Int) {
+  require adds_kept_rows(earlier, picture) and 0 <= from <= to <= picture.shades.size
+  decreases to - from
+  claim pins_before(picture, from, item) - pins_before(earlier, from, item)
+    <= pins_before(picture, to, item) - pins_before(earlier, to, item)
+
+  if from < to { added_pins_grow(earlier, picture, from, to - 1, item) }
 }

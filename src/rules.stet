@@ -71,6 +71,16 @@ pub spec fn adds_kept_rows(earlier: Picture, picture: Picture) -> Bool {
     }
 }
 
+// `restored` is what the earlier picture's pins leave of each stock, if this one's leave `spare`.
+pub spec fn restores(restored: [Int], spare: [Int], earlier: Picture, picture: Picture) -> Bool {
+  restored.size == spare.size
+    and restored.sum() >= free_count(earlier)
+    and every item, stock in spare {
+      stock <= restored[item]
+        and restored[item] + pin_count(earlier, item) == stock + pin_count(picture, item)
+    }
+}
+
 pub spec fn free_before(picture: Picture, end: Int) -> Int {
   range_list(0, end).count(cell => is_free(picture, cell))
 }
