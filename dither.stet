@@ -11,8 +11,8 @@ import ./src/plan
 import ./src/reserve { pins_are_in_palette, pins_fit }
 import ./src/resume
 import ./src/rules {
-  are_counts_of, difference_in, error_in, fills, follows_pins, input_total, is_sealed_off,
-  is_within, keeps_runs, may_assume, pin_count, output_total,
+  adds_kept_rows, are_counts_of, difference_in, error_in, fills, follows_pins, input_total,
+  is_sealed_off, is_within, keeps_runs, may_assume, pin_count, output_total, restores,
 }
 import ./src/tone
 
@@ -146,15 +146,14 @@ pub fn make<Item: Owned + Copy>(
   spec diffusion = Diffusion.ideal(picture, kernel, levels_of(palette))
   claim if succeeds {
     ideal = plan.without_limits(picture, levels_of(palette), kernel, min_run)
-    is_as_it_came_out = resume.came_out_earlier(
-      picture,
-      levels_of(palette),
-      limits,
-      kernel,
-      min_run,
-      result.choices,
-      result.leftovers,
-    )
+    is_as_it_came_out = any earlier: Picture {
+      any restored: List<Size> {
+        adds_kept_rows(earlier, picture) and restores(restored, limits, earlier, picture) and {
+          first = plan.within_stock(earlier, levels_of(palette), restored, kernel, min_run)
+          result.choices == first.choices and result.leftovers == first.leftovers
+        }
+      }
+    }
 
     is_as_it_came_out
       or if is_within(ideal.counts, limits) {
@@ -211,12 +210,15 @@ pub fn make<Item: Owned + Copy>(
   draft = resume.as_it_came_out(picture, levels, spare, kernel, min_run)
     else plan.within_stock(picture, levels, spare, kernel, min_run)
 
+  counts = List.filled_by(palette.size, item => Size(pinned[item] + draft.counts[item]))
+  prove draft.accounts_for(picture, levels)
+  prove counts.sum() == pinned.sum() + draft.counts.sum()
   Pattern {
     width: picture.width,
     height: picture.height,
     palette,
     choices: draft.choices,
-    counts: List.filled_by(palette.size, item => Size(pinned[item] + draft.counts[item])),
+    counts,
     leftover: draft.leftovers.sum(),
     leftovers: draft.leftovers,
   }

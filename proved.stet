@@ -8,8 +8,7 @@ import ./src/diffusion { Diffusion }
 import ./src/isolation { Twins, agree_in, differ_only_outside, sweeps_agree }
 import ./src/plan
 import ./src/reserve { pins_fit }
-import ./src/resume { came_out_earlier }
-import ./src/rules { is_within, pin_count }
+import ./src/rules { adds_kept_rows, is_within, pin_count, restores }
 
 // If your stock covers the pattern that you'd get with the same pins and no limits, you get that
 // pattern, unless whole rows are kept as they came out with that stock. Then you get the pattern
@@ -39,15 +38,21 @@ pub fn a_covering_stock_changes_nothing(
   proof_only(
     if covers(bought, ideal.counts) {
       (pattern.choices == ideal.choices and pattern.leftovers == ideal.leftovers)
-        or came_out_earlier(
-          picture,
-          levels_of(bought),
-          spare_stocks(picture, bought),
-          kernel,
-          min_run,
-          pattern.choices,
-          pattern.leftovers,
-        )
+        or any earlier: Picture {
+          any restored: List<Size> {
+            adds_kept_rows(earlier, picture)
+              and restores(restored, spare_stocks(picture, bought), earlier, picture)
+              and if plan.within_stock(
+                earlier,
+                levels_of(bought),
+                restored,
+                kernel,
+                min_run,
+              ) returns first {
+                pattern.choices == first.choices and pattern.leftovers == first.leftovers
+              }
+          }
+        }
     }
   )
 }

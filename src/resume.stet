@@ -9,33 +9,10 @@ import ./picture { Picture }
 import ./plan
 import ./rules {
   adds_kept_rows, ends_whole_run, follows_pins, free_before, free_count, has_room, is_free,
-  is_joined, is_sealed_off, is_within, keeps_runs, pin_count, pins_before, pinned_to, restores,
-  runs_out, has_no_leak_at,
+  is_in_kept_row, is_joined, is_sealed_off, is_within, keeps_runs, pin_count, pins_before,
+  pinned_to, restores, runs_out, has_no_leak_at,
 }
 import ./sweep { Draft }
-
-// This is the pattern that was planned before some whole rows were kept, for the same stock.
-pub spec fn came_out_earlier(
-  picture: Picture,
-  levels: [Int],
-  stocks: [Int],
-  kernel: Kernel,
-  min_run: RunLength,
-  choices: [Size?],
-  leftovers: [i128],
-) -> Bool {
-  any earlier: Picture {
-    any restored: List<Size> {
-      adds_kept_rows(earlier, picture)
-        and restores(restored, stocks, earlier, picture)
-        and plan.within_stock(earlier, levels, restored, kernel, min_run) returns _
-        and {
-          first = plan.within_stock(earlier, levels, restored, kernel, min_run)
-          choices == first.choices and leftovers == first.leftovers
-        }
-    }
-  }
-}
 
 // Returns the earliest such pattern. The stocks and the counts are those of the unpinned cells.
 pub fn as_it_came_out(
@@ -54,8 +31,17 @@ pub fn as_it_came_out(
       and keeps_runs(picture, draft.choices, stocks, min_run)
   }
 
+  // This is written out here and on `make`, because a caller's release can't use the claims of a
+  // function if one of them reaches `within_stock` through a spec function.
   claim if result is some(draft) {
-    came_out_earlier(picture, levels, stocks, kernel, min_run, draft.choices, draft.leftovers)
+    any earlier: Picture {
+      any restored: List<Size> {
+        adds_kept_rows(earlier, picture) and restores(restored, stocks, earlier, picture) and {
+          first = plan.within_stock(earlier, levels, restored, kernel, min_run)
+          draft.choices == first.choices and draft.leftovers == first.leftovers
+        }
+      }
+    }
   }
 
   // With no limits, kept rows lead on to the same pattern anyway.
@@ -65,15 +51,13 @@ pub fn as_it_came_out(
   // The stock may have changed after any batch, so each may be the first that came out of this one.
   batches = picture.kept_row_batches()
   var firsts = batches.filter_map(batch => batch)
+  firsts.sort_by_int(batch => batch)
   firsts.dedup()
-  for first in Set.of(firsts).keys().sorted() {
-    earlier = picture.without_pins(batches.map(batch => batch is some(own) and own >= first))
-    prove any batch in batches { batch == first }
-    prove adds_kept_rows(earlier, picture)
+  for first in firsts {
+    earlier = before_batch(picture, batches, first)
     held = held_since(earlier, picture, levels.size)
     restored = List.filled_by(stocks.size, item => Size(stocks[item] + held[item]))
     prove restored.sum() == stocks.sum() + held.sum()
-    prove restores(restored, stocks, earlier, picture)
     draft = plan.within_stock(earlier, levels, restored, kernel, min_run)
     if has_every_pin(draft, picture) {
       proof runs_survive_keeping(earlier, picture, draft.choices, restored, stocks, min_run)
@@ -84,6 +68,19 @@ pub fn as_it_came_out(
   none
 }
 
+// Returns the picture without the kept pins of this batch and the later ones.
+fn before_batch(picture: Picture, batches: [Size?], first: Size) -> Picture {
+  require batches.size == picture.shades.size and batches.has(first)
+  proved require every cell, batch in batches {
+    if batch is not none { is_in_kept_row(picture, cell) }
+  }
+
+  claim adds_kept_rows(result, picture)
+
+  picture.without_pins(batches.map(batch => batch is some(own) and own >= first))
+}
+
+// Returns the earlier picture's draft as one of this picture, whose counts leave out the new pins.
 fn recounted(
   take draft: Draft,
   held: [Size],
@@ -184,26 +181,11 @@ proof fn stretch_survives(earlier: Picture, picture: Picture, free: Int, first: 
     if first < free {
       stretch_survives(earlier, picture, free, first + 1, length - 1)
       prove if has_room(picture, first + 1, length - 1) { is_free(picture, first + 1) }
-      join_survives(earlier, picture, first)
     } else {
-      join_survives(earlier, picture, first)
       if is_joined(picture, first) {
         stretch_survives(earlier, picture, first + 1, first + 1, length - 1)
       }
     }
-  }
-}
-
-proof fn join_survives(earlier: Picture, picture: Picture, cell: Int) {
-  require adds_kept_rows(earlier, picture)
-  claim if is_free(picture, cell) or is_free(picture, cell + 1) {
-    is_joined(earlier, cell) == is_joined(picture, cell)
-  }
-
-  if is_joined(earlier, cell) {
-    spec y = cell / picture.width
-    prove (cell + 1) / picture.width == y
-    prove y * picture.width <= cell and cell + 1 < (y + 1) * picture.width
   }
 }
 
