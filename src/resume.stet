@@ -9,8 +9,8 @@ import ./picture { Picture }
 import ./plan
 import ./rules {
   adds_kept_rows, ends_whole_run, follows_pins, free_before, free_count, has_room, is_free,
-  is_in_kept_row, is_joined, is_sealed_off, is_within, keeps_runs, pin_count, pins_before,
-  pinned_to, restores, runs_out, has_no_leak_at,
+  is_in_kept_row, is_joined, is_sealed_off, is_within, keeps_runs, pin_count, pins_before, restores,
+  runs_out,
 }
 import ./sweep { Draft }
 
@@ -57,7 +57,6 @@ pub fn as_it_came_out(
     earlier = before_batch(picture, batches, first)
     held = held_since(earlier, picture, levels.size)
     restored = List.filled_by(stocks.size, item => Size(stocks[item] + held[item]))
-    prove restored.sum() == stocks.sum() + held.sum()
     draft = plan.within_stock(earlier, levels, restored, kernel, min_run)
     if has_every_pin(draft, picture) {
       proof runs_survive_keeping(earlier, picture, draft.choices, restored, stocks, min_run)
@@ -181,10 +180,8 @@ proof fn stretch_survives(earlier: Picture, picture: Picture, free: Int, first: 
     if first < free {
       stretch_survives(earlier, picture, free, first + 1, length - 1)
       prove if has_room(picture, first + 1, length - 1) { is_free(picture, first + 1) }
-    } else {
-      if is_joined(picture, first) {
-        stretch_survives(earlier, picture, first + 1, first + 1, length - 1)
-      }
+    } else if is_joined(picture, first) {
+      stretch_survives(earlier, picture, first + 1, first + 1, length - 1)
     }
   }
 }
