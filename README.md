@@ -88,11 +88,13 @@ revised = dither.make(picture, recounted, min_run: 2)
 ```text
   ##########++##++++##+++++++++++..++++++..++..++...........
   #####++#####++###++##++##+++++##+++..++++..++...++........
-#########++####++###..++##++..++....##..++..++........+++#..
-##.#########..###..###+++..###+++++..++....++............#..
+#########++#######++###..##+++++..++.....++.....++.......#..
+##.###++######..##++..##++..++##++..##++...++............#..
 counts [75, 80, 81], leftover -218
 ```
-Later cells make up for kept ones that are far from their shades, which can show as a stripe. So paint any lettering again after you keep the rows that it's in. And if you made some rows with short stock and have since bought more, paint those rows. If you keep them, the new rows make up for them in a band of the item that was scarce, and **that band can fill the whole rest of the piece.**
+If you keep whole rows as they came out and change nothing else, you get the same pattern, whatever the stock. To keep more rows after a recount, call `pin_each` again on the same picture, which remembers which rows were kept first.
+
+Otherwise, later cells make up for kept ones that are far from their shades, which can show as a stripe. So paint any lettering again after you keep the rows that it's in. Rows that were made with short stock are far from their shades too. Whole ones don't spill below while the stock is still short, which means that it doesn't cover the pattern with those pins and no limits. But once it does, you get that pattern, in which the new rows make up for the kept ones in a band of the item that was scarce. **That band can fill the whole rest of the piece, and you can get it even if you haven't bought more:** near the end of a piece, a recount that finds one bead less may do it, or keeping part of a row. To avoid it, paint the rows that you've made, and don't keep them.
 
 ## In the round
 A hat, a sock or a bead rope is worked as one spiral. Its flat chart can have a bare stripe at the join, because error falls off the sides. So mark the picture, at any time before you make its pattern:
@@ -118,15 +120,17 @@ flat                                        round
 ```
 Each row's first cell now follows the last cell of the row before, so a share for the cell `a` to the right and `b` down goes `a + b * width` cells further on in reading order. It's still left over if it would land on a mask or beyond the last cell, or on the giving cell or an earlier one, as it can in a very narrow piece. Runs still end with the row, and masks, pins, stocks and reading work as they do when flat.
 
+**An even width turns a plain 50% into lengthwise stripes,** where an odd width gives a checkerboard. That's with the default table, in black and white.
+
 Seals work across the join too, whether you add them before or after the mark:
 - `seal_regions` seals the join wherever a row's last cell and the next row's first are in different regions.
 - `seal_right_of` a row's last cell seals the join there. A line down the middle of the chart doesn't cut a tube in two, so seal the join as well if you want two sides.
 - A line of `seal_below` that's under both ends of a row goes on across the join, with no gap.
 
 ## When stock is short
-If your stock covers the pattern that you'd get with the same pins and no limits, you get that pattern. Otherwise what the pins need is set aside, the rest of a scarce item is spread over the unpinned cells that want it, and other items are mixed to stand in for it. If no mix is dark or light enough, those shades are moved about as far as the stock requires, and the difference is in the leftover.
+If your stock covers the pattern that you'd get with the same pins and no limits, you get that pattern, unless whole rows are kept as they came out with that stock. Otherwise what the pins need is set aside, the rest of a scarce item is spread over the unpinned cells that want it, and other items are mixed to stand in for it. If no mix is dark or light enough, those shades are moved about as far as the stock requires, and the difference is in the leftover. In lace, in thin pieces and beside seals and masks, too much error is lost for it to do the mixing, so those cells take turns at the items in an evenly scattered order.
 
-That can take one more pass for each scarce item, and starts again if a quarter of one is left unused, so it suits a palette of dozens of items better than one of hundreds. On one machine, 1920 × 1080 cells took under half a second in two unlimited items, and 4 seconds in 16 with none to spare. 200 × 200 cells in 256 items with none to spare took up to 10 seconds.
+That can take one more pass for each scarce item, and starts again if a quarter of one is left unused, so it suits a palette of dozens of items better than one of hundreds. On one machine, 1920 × 1080 cells took under half a second in two unlimited items, and 4 seconds in 16 with none to spare. 200 × 200 cells in 256 items with none to spare took up to 10 seconds. With any limits, a picture with kept rows is also planned without them, which can double the time, or more if only that plan is short. If the stock has changed, it's planned again for each earlier call of `pin_each` that kept rows.
 
 ## What's proved
 These hold for any picture, flat or in the round, and any shades, pins, stocks, table and run length, whenever the call returns. They're checked for the types of item that this project uses, and the code that chooses never sees an item.
@@ -136,7 +140,7 @@ These hold for any picture, flat or in the round, and any shades, pins, stocks, 
 **Stock**
 - No swatch is used beyond its stock.
 - A picture is refused exactly when one of the three refusals applies. You get the first that does, with the cell or swatch and the numbers that the table above describes.
-- If your stock covers the pattern that you'd get with the same pins and no limits, you get that pattern and its leftovers.
+- If your stock covers the pattern that you'd get with the same pins and no limits, you get that pattern and its leftovers. The one exception is where whole rows are kept, and agree with a pattern that's planned without them for the same stock. You may get that one instead.
 
 **Cells and runs**
 - Every unmasked cell gets one item, a masked cell gets none, and the counts are those of the pattern.
@@ -162,10 +166,11 @@ These hold for any picture, flat or in the round, and any shades, pins, stocks, 
 The claims are on those functions, and the ones that compare two calls are in proved.stet. Their terms are defined in src/rules.stet, src/reserve.stet and src/diffusion.stet.
 
 ## What's only tested
-- Which item a cell gets when stock is short, which includes how evenly a scarce item is spread, how far shades are moved, and how new rows carry on from kept ones. Small jobs that use every feature at once are compared with a slow, plain version. Larger ones are checked for an even pace, for smears, and for scarce items left unused.
-- That with no limits, keeping whole rows as they came out changes nothing, and nor does keeping any cells with a minimum run of 1.
+- Which item a cell gets when stock is short, which includes how evenly a scarce item is spread, how far shades are moved, and how new rows carry on from kept ones. Small jobs that use every feature at once are compared with a slow, plain version. Larger ones are checked for an even pace, for smears, for lines beside seals and masks, for reversed shades, for spills below kept rows, and for scarce items left unused.
+- That keeping whole rows as they came out changes nothing, whatever the stock. With no limits and a minimum run of 1, nor does keeping any cells.
 - That with no limits, a piece in the round with every join sealed comes out as it does flat.
 - That the patterns look right. With no limits, flat ones are compared with textbook error diffusion. Long runs are checked to show each shade, and a rope to have no bare stripe.
+- That a program which adds the package can be released. Scripts in test/ release the first example above and the demo. A caller's release can need proof steps that this project doesn't, so run them after `stet prove --prune`.
 - That the three well-known tables are the published ones.
 - Which fault a refused table or an uneven picture reports, and the messages.
 

@@ -70,8 +70,8 @@ test "in any other case, a stock that covers the pattern with no limits gets it,
   var picture = flat(8, 100, 90)
   first = make(picture, limited(none, 120))
 
-  // Either there's more white, or a row is only kept in part.
-  (kept_cells, white) = each((776, 140), (796, 120))
+  // There's more white, or less, or a row is only kept in part.
+  (kept_cells, white) = each((776, 140), (784, 119), (796, 120))
   picture.pin_each(
     (x, y) => if y * 8 + x < kept_cells { first.choices[y * 8 + x] } else { none },
     :kept,

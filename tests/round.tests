@@ -90,6 +90,11 @@ test "a rope with half of the white that it wants has some all along it" {
   for half in pattern.choices.chunks(400) { expect half.count(choice => choice == 1) >= 12 }
 }
 
+test "a plain 50% is stripes at an even width, and a checkerboard at an odd one" {
+  expect chart(make(round(flat(4, 3, 50)), black_and_white())) == ["#.#.", "#.#.", "#.#."]
+  expect chart(make(round(flat(5, 3, 50)), black_and_white())) == ["#.#.#", ".#.#.", "#.#.#"]
+}
+
 test "an empty picture can be marked" {
   (width, height) = each((Size(0), Size(3)), (Size(3), Size(0)))
   expect with_next(round(flat(width, height, 0))).choices == []
