@@ -134,6 +134,12 @@ pub fn Kernel.split(self, error: i128, deliver: fn(Share, i128)) {
 inline fn Kernel.scale(self, error: i128, weight: Int) -> i128 {
   claim result == rounded(error * weight, @divisor)
 
+  // Nearly all errors and tables are small, and then this is much faster than a wide division.
+  if error.abs() < 1 << 15 and 0 <= weight <= @divisor < 1 << 15 {
+    size = i128((2 * u32(error.abs()) * u32(weight) + u32(@divisor)) / (2 * u32(@divisor)))
+    return if error < 0 { -size } else { size }
+  }
+
   scaled = error.mul_div(weight, @divisor, :half_up) else panic("the weights exceed the divisor")
   proof nearest_is_rounded(error * weight, @divisor, scaled)
   scaled
