@@ -1,7 +1,7 @@
 # Notes
 
 ## Open questions
-- **May kept rows take more than twice as long, to get the same pattern?** The ticket asks for both, and where they clash we keep the pattern. They clash in two cases. If rows were kept by several calls of `pin_each` and the stock has changed since, the picture is planned once for each of those calls. And if a limited stock covers the pattern with the kept rows, we must still plan the picture without them, which takes a little over twice as long if the stock covers that too, and as long as any shortage if it doesn't.
+- **May kept rows take more than twice as long, to get the same pattern?** The ticket asks for both, and where they clash we keep the pattern. They clash in two cases. If rows were kept by several calls of `pin_each` and the stock has changed since, the picture is planned once for each of those calls. And if a limited stock covers the pattern with the kept rows, we must still plan the picture without them, which takes about twice as long if the stock covers that too, and as long as any shortage if it doesn't.
 - **Is it enough that a second keeping only works on the same picture?** If I keep rows, recount, make the pattern and keep more, the package has to know which rows came first. A picture remembers the order of its `pin_each` calls. One that's built again with all the rows kept at once, or that's only pinned by `pin`, has no such order, so the rest is planned afresh and can differ. Without the order, we'd have to plan it once for every kept row.
 
 ## Rules that must always hold
