@@ -1,9 +1,5 @@
 # Notes
 
-## Open questions
-- **May kept rows take more than twice as long, to get the same pattern?** The ticket asks for both, and where they clash we keep the pattern. They clash in two cases. If rows were kept by several calls of `pin_each` and the stock has changed since, the picture is planned once for each of those calls. And if a limited stock covers the pattern with the kept rows, we must still plan the picture without them, which takes about twice as long if the stock covers that too, and as long as any shortage if it doesn't.
-- **Is it enough that a second keeping only works on the same picture?** If I keep rows, recount, make the pattern and keep more, the package has to know which rows came first. A picture remembers the order of its `pin_each` calls. One that's built again with all the rows kept at once, or that's only pinned by `pin`, has no such order, so the rest is planned afresh and can differ. Without the order, we'd have to plan it once for every kept row.
-
 ## Rules that must always hold
 1. I'm never told to use more of an item than I have, with any pins.
 2. I'm refused at the start if a pin names a position outside the palette, a swatch has more pins than stock, or I have too few items to fill the picture. The first of those that applies is given. Otherwise I get a pattern.
@@ -12,7 +8,7 @@
 5. No error crosses a boundary that I've sealed, with any pins, flat or in the round.
 6. A run of unpinned cells is only too short where there's no room for a longer one, or where an item has just run out and the others nearly have. Stock that's set aside for pins doesn't count as left.
 7. Every pinned cell that isn't masked gets its swatch.
-8. Keeping whole rows as they came out, and changing nothing else, gives the same pattern, whatever the stock. The second open question has the one limit to this.
+8. Keeping whole rows as they came out, and changing nothing else, gives the same pattern, whatever the stock. After a recount, that holds if the picture got its kept rows by calls of `pin_each`, in the order in which they were made. If they're all kept at once, or only by `pin`, the rest can differ.
 
 ## Other rules
 - Cells are chosen left to right and top to bottom, and the same input always gives the same pattern.
@@ -42,6 +38,7 @@
 - A painted cell's shade minus its swatch's shade is left over in that cell. Error that's carried into it is passed on by the table.
 - A kept cell passes on its error as if the package had chosen its swatch. So with no limits and a minimum run of 1, keeping any cells as they came out changes nothing.
 - A row is kept whole if each of its cells is kept, painted or masked. Keeping a cell that was painted is a change, unless it's painted again.
+- Kept rows may take more than twice as long to plan, where the same pattern needs it.
 - If the kept rows came out alike in several earlier patterns with this stock, I get the earliest.
 - Seals, and the limit on error when stock is short, apply to both kinds.
 - When stock is still short, whole kept rows don't spill into the rows below. They pass on just the error that they would with no limits and no kept pins, and the rest is left over in them.
