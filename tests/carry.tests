@@ -39,6 +39,13 @@ test "a masked cell gets no item and no error" {
   expect pattern.leftovers == [40, 0, 40]
 }
 
+test "a table that reaches two cells away passes error over a mask" {
+  var picture = flat(3, 1, 40)
+  picture.mask((x, _) => x == 1)
+  pattern = make(picture, black_and_white(), Kernel.new([0, 1], [], 1))
+  expect chart(pattern) == ["# ."] and pattern.leftovers == [0, 0, -20]
+}
+
 test "there are no items outside the pattern" {
   (x, y) = each((2, 0), (-1, 1), (0, 2), (0, -1))
   expect make(flat(2, 2, 0), black_and_white()).item_at(x, y) is none
@@ -53,6 +60,14 @@ test "an empty palette will only do for an empty picture" {
   palette = List<Swatch<Char>>()
   expect make(flat(0, 3, 0), palette).choices == []
   expect make(flat(2, 1, 0), palette) fails TooLittleStock { needed: 2, available: 0 }
+}
+
+test "a picture that's fully masked needs no palette either" {
+  var picture = flat(3, 2, 0)
+  picture.mask((_, _) => true)
+  pattern = make(picture, List<Swatch<Char>>())
+  expect chart(pattern) == ["   ", "   "] and pattern.counts == [] and pattern.leftover == 0
+  expect pattern.runs(each(0, 1)).is_empty()
 }
 
 test "the part of a shade that's beyond the palette is left over where it is" {

@@ -2,7 +2,7 @@
 
 import dither { Kernel, Pattern, Picture, Pin, Swatch, make }
 import random
-import ./helpers { flat, keep_rows, limited, three_grays }
+import ./helpers { chart, flat, keep_rows, limited, three_grays }
 import ./jobs { Job, any_job, any_round_job }
 
 // The lower half is black.
@@ -43,6 +43,48 @@ test "so does keeping more of them after a recount" {
     keep_rows(edit picture, recounted, rows)
     expect_same(make(picture, limited(none, 120)), recounted)
   }
+}
+
+test "a picture that's built again needs its rows kept in the order in which they were made" {
+  var picture = flat(8, 100, 90)
+  keep_rows(edit picture, make(picture, limited(none, 200)), 30)
+  recounted = make(picture, limited(none, 120))
+  expect recounted.counts[1] == 104
+
+  var in_order = flat(8, 100, 90)
+  keep_rows(edit in_order, recounted, 30)
+  in_order.pin_each((x, y) => if 30 <= y < 60 { recounted.choices[y * 8 + x] } else { none }, :kept)
+  expect_same(make(in_order, limited(none, 120)), recounted)
+
+  var at_once = flat(8, 100, 90)
+  keep_rows(edit at_once, recounted, 60)
+  afresh = make(at_once, limited(none, 120))
+  differs = List.filled_by(800, cell => afresh.choices[cell] != recounted.choices[cell])
+  expect afresh.counts[1] == 112 and differs.count(it => it) == 58 and not differs[..480].has(true)
+}
+
+fn paint_dots(edit picture: Picture) {
+  picture.pin_each((x, y) => if y == 10 and x % 2 == 0 { some(0) } else { none })
+}
+
+test "keeping rows that have lettering gives the same pattern, once it's painted again" {
+  var picture = flat(8, 100, 90)
+  paint_dots(edit picture)
+  first = make(picture, limited(none, 120))
+  expect first.counts[1] == 101
+  keep_rows(edit picture, first, 50)
+  paint_dots(edit picture)
+  expect_same(make(picture, limited(none, 120)), first)
+}
+
+test "after a recount, the rest carries on from a row that's kept in part" {
+  var picture = flat(8, 6, 90)
+  first = make(picture, limited(none, 16))
+  expect chart(first) == ["##.###.#", ".##.#.##", "#.####.#", "##.#.##.", "#.##.#.#", "##.#####"]
+  picture.pin_each((x, y) => if y * 8 + x < 20 { first.choices[y * 8 + x] } else { none }, :kept)
+  second = make(picture, limited(none, 12))
+  expect chart(second) == ["##.###.#", ".##.#.##", "#.######", "####.#.#", "#.#.###.", "##.#####"]
+  expect second.leftover == 3120
 }
 
 test "after a recount that finds less, a hat gets no ring below the kept rows" {

@@ -1,6 +1,6 @@
 import dither { Kernel, Picture, Swatch, make }
 import random
-import ./helpers { black_and_white, chart, flat, three_grays }
+import ./helpers { black_and_white, chart, flat, limited, three_grays }
 import ./jobs { any_job, any_pinned_job, any_round_job }
 
 test "a middle gray is made of whole runs, and the last takes up the slack" {
@@ -65,6 +65,12 @@ test "an item with too few for a run is passed over" {
 
 test "a short run is better than no pattern" {
   expect make(flat(6, 1, 50), three_grays(2, 2, 2), min_run: 3).counts == [2, 2, 2]
+}
+
+test "when every item is limited, no search is made for a way to avoid a short run" {
+  picture = Picture.new(12, 1, (x, _) => if x < 4 { 0 } else { 100 })
+  pattern = make(picture, limited(6, 7), min_run: 3)
+  expect chart(pattern) == ["####.......#"] and pattern.leftover == 100
 }
 
 test "long runs still show each shade, to within 2 in 100" {

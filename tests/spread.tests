@@ -76,6 +76,15 @@ test "lace and sealed rows use a scarce item, from top to bottom" {
   expect rows.sum() >= 120 and rows[..20].sum() >= 50 and rows[20..].sum() >= 50
 }
 
+test "the cells of lace take scattered turns at a scarce item" {
+  pattern = make(lace(flat(12, 4, 80)), limited(none, 6))
+  whites = List
+    .filled_by(48, cell => (cell % 12, cell / 12))
+    .filter(((x, y)) => pattern.item_at(x, y) == '.')
+
+  expect whites == [(2, 0), (5, 1), (0, 2), (6, 2), (1, 3)] and pattern.leftover == 1420
+}
+
 test "a single string uses a scarce item" {
   expect make(flat(100, 1, 80), limited(none, 20)).counts[1] >= 14
 }
