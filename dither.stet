@@ -132,8 +132,9 @@ pub fn make<Item: Owned + Copy>(
 
   // A run is only cut short by a row's end, a mask, a pin or a seal, or where it uses the last of
   // its item and every other item is nearly gone too. What's set aside for pins counts as gone.
-  spec limits = spare_stocks(picture, palette)
-  claim if succeeds { keeps_runs(picture, result.choices, limits, min_run) }
+  claim if succeeds {
+    keeps_runs(picture, result.choices, spare_stocks(picture, palette), min_run)
+  }
 
   // Kept rows may be as they came out of the earlier picture with this stock, and then it's that
   // picture's pattern, of which `within_stock` claims what follows. Otherwise a stock that covers
@@ -145,10 +146,11 @@ pub fn make<Item: Owned + Copy>(
   // the real ones, or at most what the ideal pattern wants.
   spec diffusion = Diffusion.ideal(picture, kernel, levels_of(palette))
   claim if succeeds {
+    spare = spare_stocks(picture, palette)
     ideal = plan.without_limits(picture, levels_of(palette), kernel, min_run)
     is_as_it_came_out = any earlier: Picture {
       any restored: List<Size> {
-        adds_kept_rows(earlier, picture) and restores(restored, limits, earlier, picture) and {
+        adds_kept_rows(earlier, picture) and restores(restored, spare, earlier, picture) and {
           first = plan.within_stock(earlier, levels_of(palette), restored, kernel, min_run)
           result.choices == first.choices and result.leftovers == first.leftovers
         }
@@ -156,7 +158,7 @@ pub fn make<Item: Owned + Copy>(
     }
 
     is_as_it_came_out
-      or if is_within(ideal.counts, limits) {
+      or if is_within(ideal.counts, spare) {
         result.choices == ideal.choices
           and result.leftovers == ideal.leftovers
           and (every item, count in result.counts {
@@ -166,7 +168,7 @@ pub fn make<Item: Owned + Copy>(
       } else {
         unkept = plan.unkept_choices(picture, levels_of(palette), kernel, min_run)
         any assumed: List<Size> {
-          may_assume(assumed, limits, ideal.counts) and {
+          may_assume(assumed, spare, ideal.counts) and {
             aims =
               tone.fit(picture, ideal.choices, unkept, levels_of(palette), assumed, kernel, min_run)
             Diffusion.aiming(picture, kernel, levels_of(palette), aims)
@@ -205,7 +207,7 @@ pub fn make<Item: Owned + Copy>(
     if palette[item].stock is some(stock) { Size(stock - pinned[item]) } else { needed }
   })
 
-  prove spare == limits
+  prove spare == spare_stocks(picture, palette)
   levels = palette.map(swatch => swatch.shade)
   draft = resume.as_it_came_out(picture, levels, spare, kernel, min_run)
     else plan.within_stock(picture, levels, spare, kernel, min_run)

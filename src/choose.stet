@@ -6,11 +6,11 @@ import ./ration { Ration }
 pub type RunLength = Int where it >= 1
 
 // The cells just before this one that have the same item, with no seal among them.
-pub data Run { item: Size, length: Size }
+pub data CurrentRun { item: Size, length: Size }
 
 // The cell that's being chosen for. `room` counts the cells from it to the next mask, pin, seal or
 // end of the row.
-pub data Place { cell: Size, room: Int, run: Run?, min_run: RunLength } where room >= 1
+pub data Place { cell: Size, room: Int, run: CurrentRun?, min_run: RunLength } where room >= 1
 
 // Returns the item whose run has to go on, because it's too short or there's no room for another.
 pub fn Place.unfinished_item(self) -> Size? {

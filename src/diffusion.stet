@@ -3,7 +3,7 @@
 
 import ./kernel { Kernel }
 import ./picture { Picture }
-import ./rules { has_open_way, is_joined, pinned_to }
+import ./rules { has_open_way, stretch_goes_on, pinned_to }
 import ./tone { Aims }
 
 // What one sweep works from. `targets`, `write_offs` and `error_limit` are those of its Aims.
@@ -184,7 +184,7 @@ pub spec fn Diffusion.is_next(self, earlier: [Size?], choice: Size?, min_run: In
   if cell >= @picture.shades.size or @picture.shades[cell] is none { return choice is none }
   item = choice else return false
   if pinned_to(@picture, cell) is some(swatch) { return item == swatch }
-  current = if is_joined(@picture, cell - 1) { earlier[cell - 1] } else { none }
+  current = if stretch_goes_on(@picture, cell - 1) { earlier[cell - 1] } else { none }
   room = room_from(@picture, cell)
   if current is not none and (run_length(@picture, earlier) < min_run or room < min_run) {
     return item == current
@@ -209,7 +209,7 @@ pub proof fn last_choice_suits_the_rest(
   min_run: Int,
 ) {
   spec cell = earlier.size
-  spec current = if is_joined(diffusion.picture, cell - 1) { earlier[cell - 1] } else { none }
+  spec current = if stretch_goes_on(diffusion.picture, cell - 1) { earlier[cell - 1] } else { none }
   spec room = room_from(diffusion.picture, cell)
   spec total = diffusion.wanted(earlier, room)
 
@@ -260,7 +260,7 @@ pub spec fn miss(levels: [Int], item: Int, total: Int, cells: Int) -> Int {
 // The length of the run that these choices end with.
 pub spec fn run_length(picture: Picture, choices: [Size?]) -> Int {
   last = choices.size - 1
-  goes_on = is_joined(picture, last - 1) and choices[last - 1] == choices[last]
+  goes_on = stretch_goes_on(picture, last - 1) and choices[last - 1] == choices[last]
   if goes_on { 1 + run_length(picture, choices[..last]) } else { 1 }
 }
 
@@ -269,5 +269,5 @@ pub spec fn room_from(picture: Picture, cell: Int) -> Int {
   decreases picture.shades.size - cell
   claim result >= 1
 
-  if is_joined(picture, cell) { 1 + room_from(picture, cell + 1) } else { 1 }
+  if stretch_goes_on(picture, cell) { 1 + room_from(picture, cell + 1) } else { 1 }
 }

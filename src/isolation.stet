@@ -3,7 +3,7 @@
 import ./carry { open_cells_are_on_one_side, share_stays_on_one_side }
 import ./diffusion { Diffusion, can_reach, moved, new_run_length, room_from, run_length }
 import ./picture { Picture }
-import ./rules { has_no_leak_at, is_in, is_joined, is_sealed_off, output_shade }
+import ./rules { has_no_leak_at, is_in, stretch_goes_on, is_sealed_off, output_shade }
 
 // The pictures are both flat or both in the round. They have the same seals, which close off the
 // area, and the same shades, masks and pins in it.
@@ -104,9 +104,9 @@ proof fn choices_agree(twins: Twins, ours: Size?, theirs: Size?, min_run: Int) {
   claim ours == theirs
 
   (one, other) = (twins.a.picture, twins.b.picture)
-  joins_agree(one, other, twins.area, cell - 1)
+  stretches_agree(one, other, twins.area, cell - 1)
   rooms_agree(one, other, twins.area, cell)
-  if is_joined(one, cell - 1) { run_lengths_agree(twins) }
+  if stretch_goes_on(one, cell - 1) { run_lengths_agree(twins) }
 
   // A choice looks at the cell itself.
   wants_agree(twins, 1)
@@ -115,10 +115,10 @@ proof fn choices_agree(twins: Twins, ours: Size?, theirs: Size?, min_run: Int) {
   wants_agree(twins, new_run_length(room_from(one, cell), min_run))
 }
 
-proof fn joins_agree(one: Picture, other: Picture, area: [Bool], cell: Int) {
+proof fn stretches_agree(one: Picture, other: Picture, area: [Bool], cell: Int) {
   require differ_only_outside(one, other, area) and (is_in(area, cell) or is_in(area, cell + 1))
-  claim is_joined(one, cell) == is_joined(other, cell)
-  claim if is_joined(one, cell) { is_in(area, cell) and is_in(area, cell + 1) }
+  claim stretch_goes_on(one, cell) == stretch_goes_on(other, cell)
+  claim if stretch_goes_on(one, cell) { is_in(area, cell) and is_in(area, cell + 1) }
 
   if 0 <= cell < one.shades.size {
     (x, y) = (cell % one.width, cell / one.width)
@@ -135,8 +135,8 @@ proof fn rooms_agree(one: Picture, other: Picture, area: [Bool], cell: Int) {
   claim room == room_from(other, cell) and cell + room <= one.shades.size
   claim every ahead in cell..cell + room { is_in(area, ahead) }
 
-  joins_agree(one, other, area, cell)
-  if is_joined(one, cell) { rooms_agree(one, other, area, cell + 1) }
+  stretches_agree(one, other, area, cell)
+  if stretch_goes_on(one, cell) { rooms_agree(one, other, area, cell + 1) }
 }
 
 proof fn run_lengths_agree(twins: Twins) {
@@ -148,8 +148,8 @@ proof fn run_lengths_agree(twins: Twins) {
 
   claim run_length(twins.a.picture, twins.ours) == run_length(twins.b.picture, twins.theirs)
 
-  joins_agree(twins.a.picture, twins.b.picture, twins.area, last - 1)
-  if is_joined(twins.a.picture, last - 1) { run_lengths_agree(twins.earlier()) }
+  stretches_agree(twins.a.picture, twins.b.picture, twins.area, last - 1)
+  if stretch_goes_on(twins.a.picture, last - 1) { run_lengths_agree(twins.earlier()) }
 }
 
 proof fn wants_agree(twins: Twins, count: Int) {

@@ -1,7 +1,7 @@
 // The grid of shades that a pattern is made from, with its masks, pins and seals.
 
 import ./rules {
-  has_open_lower_edges, has_open_right_edges, has_open_way, is_finished_row, is_in_kept_row,
+  has_open_lower_edges, has_open_right_edges, has_open_way, is_whole_row, is_in_kept_row,
 }
 
 // The cell in column x and row y is at position `y * width + x`, and (0, 0) is the top left.
@@ -27,8 +27,11 @@ data Seals { right: Bool = false, below: Bool = false }
 // In the round, a row's last cell meets the next row's first. This is what the seals say of that
 // edge. It's recorded for every picture, since one may be sealed before it's marked.
 data Join {
-  is_border: Bool = false,     // The two cells are in different regions.
-  is_near_line: Bool = false,  // `seal_below` has sealed one of the row's ends.
+  // `seal_regions` found the two cells in different regions.
+  is_border: Bool = false,
+  // `seal_below` was called on the row's first or last cell. A seal from `seal_regions` doesn't
+  // count.
+  has_end_sealed_by_hand: Bool = false,
 }
 
 // The order in which the pins were put in. Each call of `pin_each` is a batch, and so are the calls
@@ -184,8 +187,8 @@ pub fn Picture.pin_of(self, cell: Int) -> Pin? {
 internal fn Picture.has_kept_pins(self) -> Bool { @pins.any(pin => pin?.kind == :kept) }
 
 // Says for each row that has cells whether all of them are pinned or masked.
-internal fn Picture.finished_rows(self) -> List<Bool> {
-  claim every y, is_finished in result { is_finished == is_finished_row(self, y) }
+internal fn Picture.whole_rows(self) -> List<Bool> {
+  claim every y, is_whole in result { is_whole == is_whole_row(self, y) }
 
   List.filled_by(@joins.size, y => {
     every cell in y * @width..(y + 1) * @width {
@@ -198,17 +201,17 @@ internal fn Picture.without_kept_pins(self) -> Picture {
   Picture { ..self, pins: @pins.map(pin => if pin?.kind == :kept { none } else { pin }) }
 }
 
-// Returns the batch of each kept pin that's in a finished row, and none for every other cell.
+// Returns the batch of each kept pin that's in a whole row, and none for every other cell.
 internal fn Picture.kept_row_batches(self) -> List<Size?> {
   claim result.size == @shades.size
   claim every cell, batch in result {
     if batch is not none { is_in_kept_row(self, cell) }
   }
 
-  is_finished = @finished_rows()
+  is_whole = @whole_rows()
   List.filled_by(@shades.size, cell => {
     is_kept = @pin_of(cell)?.kind == :kept
-    if is_kept and is_finished[cell / @width] { some(@history.batches[cell]) } else { none }
+    if is_kept and is_whole[cell / @width] { some(@history.batches[cell]) } else { none }
   })
 }
 
@@ -264,7 +267,8 @@ pub fn Picture.seal_below(edit self, x: Int, y: Int) {
   claim every row, join in @joins {
     before = (old @joins)[row]
     join.is_border == before.is_border
-      and join.is_near_line == (before.is_near_line or (row == y and (x == 0 or x == @width - 1)))
+      and join.has_end_sealed_by_hand
+        == (before.has_end_sealed_by_hand or (row == y and (x == 0 or x == @width - 1)))
   }
 
   claim every row in 0..@height {
@@ -281,7 +285,7 @@ pub fn Picture.seal_below(edit self, x: Int, y: Int) {
   }
 
   @seals[@position(x, y)].below = true
-  if x == 0 or x == @width - 1 { @joins[y].is_near_line = true }
+  if x == 0 or x == @width - 1 { @joins[y].has_end_sealed_by_hand = true }
 }
 
 // Seals each edge between two cells for which `region_of(x, y)` differs, including the joins. To
@@ -290,7 +294,7 @@ pub fn Picture.seal_regions<Region: Equal>(edit self, region_of: fn(Int, Int) ->
   claim identical(self, Picture { ..old self, seals: @seals, joins: @joins })
   claim every y, join in @joins {
     before = (old @joins)[y]
-    join.is_near_line == before.is_near_line
+    join.has_end_sealed_by_hand == before.has_end_sealed_by_hand
       and join.is_border
         == (before.is_border
           or (y + 1 < @height and region_of(@width - 1, y) != region_of(0, y + 1)))
@@ -311,7 +315,7 @@ pub fn Picture.seal_regions<Region: Equal>(edit self, region_of: fn(Int, Int) ->
     @is_sealed_at_join(y)
       == ((old self).is_sealed_at_join(y)
         or (y + 1 < @height and region_of(@width - 1, y) != region_of(0, y + 1))
-        or (join.is_near_line and @has_both_ends_sealed_below(y)))
+        or (join.has_end_sealed_by_hand and @has_both_ends_sealed_below(y)))
   }
 
   for cell in 0..@seals.size {
@@ -341,7 +345,8 @@ pub fn Picture.is_sealed_at_join(self, y: Int) -> Bool {
 
   // The spiral steps down a row here, which would leave a gap in a line that's level on the chart.
   // Regions say for themselves which cells belong together, so they need no such help.
-  is_in_line = join.is_near_line and @is_sealed_below(0, y) and @is_sealed_below(@width - 1, y)
+  is_in_line =
+    join.has_end_sealed_by_hand and @is_sealed_below(0, y) and @is_sealed_below(@width - 1, y)
   join.is_border or is_in_line or @is_sealed_right_of(@width - 1, y)
 }
 
@@ -407,9 +412,9 @@ fn Picture.is_open_under(self, first: Int, last: Int) -> Bool {
   every cell in max(first, 0)..min(last + 1, @seals.size) { not @seals[cell].below }
 }
 
-// Whether a run can go on from the cell at this position to the next: they're in the same row,
-// neither is masked or pinned, and there's no seal between them.
-pub fn Picture.is_joined_to_next(self, cell: Int) -> Bool {
+// A stretch is the part of a row between two masks, pins, seals or ends, and a run lies within one.
+// This says whether the cell at this position is in the same stretch as the next.
+pub fn Picture.stretch_goes_on_after(self, cell: Int) -> Bool {
   claim every y in 0..@height {
     every x in 0..@width {
       if cell == y * @width + x {

@@ -9,29 +9,29 @@ import ./rules { free_count, is_within, keeps_runs, may_assume }
 import ./sweep as sweeps { Draft, sweep }
 import ./tone { Aims }
 
-// Returns the ideal pattern if the stocks cover it, and otherwise a rationed one. Here and
-// below, stocks and counts are those of the unpinned cells.
+// Returns the ideal pattern if the stock covers it, and otherwise a rationed one. Here and below,
+// `spare` is what the pins leave of each stock, and counts are those of the unpinned cells.
 pub fn within_stock(
   picture: Picture,
   levels: [Int],
-  stocks: [Size],
+  spare: [Size],
   kernel: Kernel,
   min_run: RunLength,
 ) -> Draft {
-  require stocks.size == levels.size
-  proved require stocks.sum() >= free_count(picture)
+  require spare.size == levels.size
+  proved require spare.sum() >= free_count(picture)
   claim result.accounts_for(picture, levels)
-  claim every item, count in result.counts { count <= stocks[item] }
-  claim keeps_runs(picture, result.choices, stocks, min_run)
+  claim every item, count in result.counts { count <= spare[item] }
+  claim keeps_runs(picture, result.choices, spare, min_run)
 
   // Whichever sweep is kept, it shared its error by the user's table.
-  claim if is_within(without_limits(picture, levels, kernel, min_run).counts, stocks) {
+  claim if is_within(without_limits(picture, levels, kernel, min_run).counts, spare) {
     Diffusion.ideal(picture, kernel, levels).leaves(result.choices, result.leftovers)
   } else {
     unlimited = without_limits(picture, levels, kernel, min_run)
     unkept = unkept_choices(picture, levels, kernel, min_run)
     any assumed: List<Size> {
-      may_assume(assumed, stocks, unlimited.counts) and {
+      may_assume(assumed, spare, unlimited.counts) and {
         aims = tone.fit(picture, unlimited.choices, unkept, levels, assumed, kernel, min_run)
         Diffusion.aiming(picture, kernel, levels, aims).leaves(result.choices, result.leftovers)
       }
@@ -39,37 +39,37 @@ pub fn within_stock(
   }
 
   // A stock that covers the ideal pattern mustn't change it.
-  claim if is_within(without_limits(picture, levels, kernel, min_run).counts, stocks) {
+  claim if is_within(without_limits(picture, levels, kernel, min_run).counts, spare) {
     result == without_limits(picture, levels, kernel, min_run)
   }
 
-  claim if every stock in stocks { stock >= picture.items_needed() } {
+  claim if every stock in spare { stock >= picture.items_needed() } {
     result == without_limits(picture, levels, kernel, min_run)
       and Diffusion.ideal(picture, kernel, levels).picks(result.choices, min_run)
       and Diffusion.ideal(picture, kernel, levels).leaves(result.choices, result.leftovers)
   }
 
   ideal = without_limits(picture, levels, kernel, min_run)
-  if is_covered(ideal, stocks) { return ideal }
+  if is_covered(ideal, spare) { return ideal }
   unkept = unkept_choices(picture, levels, kernel, min_run)
 
   // Error that falls off the edges can't call for a scarce item, which may then be left unused. If
   // so, the shades are fitted again as if there were more of it, so that they move less.
-  var assumed = copy stocks
+  var assumed = copy spare
   loop {
-    invariant may_assume(assumed, stocks, ideal.counts)
-    decreases stocks.sum() + ideal.counts.sum() - assumed.sum()
+    invariant may_assume(assumed, spare, ideal.counts)
+    decreases spare.sum() + ideal.counts.sum() - assumed.sum()
 
     aims = tone.fit(picture, ideal.choices, unkept, levels, assumed, kernel, min_run)
-    draft = rationed(picture, aims, levels, stocks, kernel, min_run)
-    raised = List.filled_by(stocks.size, item => {
-      next_assumed(assumed[item], stocks[item], draft.counts[item], ideal.counts[item], min_run)
+    draft = rationed(picture, aims, levels, spare, kernel, min_run)
+    raised = List.filled_by(spare.size, item => {
+      next_assumed(assumed[item], spare[item], draft.counts[item], ideal.counts[item], min_run)
     })
 
     if raised == assumed { return draft }
 
     // The loop ends because each pass raises a number, and none goes beyond what's wanted.
-    proof assumptions_rise(assumed, raised, stocks, ideal.counts)
+    proof assumptions_rise(assumed, raised, spare, ideal.counts)
     assumed = raised
   }
 }
@@ -91,28 +91,28 @@ fn rationed(
   picture: Picture,
   aims: Aims,
   levels: [Int],
-  stocks: [Size],
+  spare: [Size],
   kernel: Kernel,
   min_run: RunLength,
 ) -> Draft {
-  require stocks.size == levels.size
-  proved require stocks.sum() >= free_count(picture)
+  require spare.size == levels.size
+  proved require spare.sum() >= free_count(picture)
   claim result.accounts_for(picture, levels)
-  claim every item, count in result.counts { count <= stocks[item] }
-  claim keeps_runs(picture, result.choices, stocks, min_run)
+  claim every item, count in result.counts { count <= spare[item] }
+  claim keeps_runs(picture, result.choices, spare, min_run)
   claim Diffusion.aiming(picture, kernel, levels, aims).leaves(result.choices, result.leftovers)
 
   needed = picture.items_needed()
-  var rations = stocks.map(stock => Ration { limit: max(stock, needed) })
+  var rations = spare.map(stock => Ration { limit: max(stock, needed) })
   loop {
     decreases rations.sum(ration => ration.limit)
 
-    proof limits_cover_stocks(rations, stocks)
+    proof limits_cover_spare(rations, spare)
     draft = sweep(picture, aims, levels, rations, kernel, min_run)
-    if is_covered(draft, stocks) { return draft }
+    if is_covered(draft, spare) { return draft }
 
     // The loop ends because each pass lowers a limit.
-    ration_overdrawn(edit rations, picture, stocks, draft)
+    ration_overdrawn(edit rations, picture, spare, draft)
   }
 }
 
@@ -146,33 +146,33 @@ pub fn unkept_choices(
   without_limits(picture.without_kept_pins(), levels, kernel, min_run).choices
 }
 
-fn is_covered(draft: Draft, stocks: [Size]) -> Bool {
-  every item, count in draft.counts { count <= stocks[item] }
+fn is_covered(draft: Draft, spare: [Size]) -> Bool {
+  every item, count in draft.counts { count <= spare[item] }
 }
 
-fn ration_overdrawn(edit rations: [Ration], picture: Picture, stocks: [Size], draft: Draft) {
-  require stocks.size == rations.size and draft.counts.size == rations.size
+fn ration_overdrawn(edit rations: [Ration], picture: Picture, spare: [Size], draft: Draft) {
+  require spare.size == rations.size and draft.counts.size == rations.size
   claim every item, ration in rations {
     ration.limit
-      == if draft.counts[item] > stocks[item] { stocks[item] } else { (old rations)[item].limit }
+      == if draft.counts[item] > spare[item] { spare[item] } else { (old rations)[item].limit }
   }
 
-  for item, stock in stocks {
+  for item, stock in spare {
     if draft.counts[item] > stock {
       rations[item] = Ration.paced(stock, draft.cells_with(picture, item))
     }
   }
 }
 
-proof fn assumptions_rise(before: [Size], after: [Size], stocks: [Size], wanted: [Size]) {
-  require before.size == stocks.size and after.size == stocks.size and wanted.size == stocks.size
-  require every item, stock in stocks { before[item] <= after[item] <= stock + wanted[item] }
+proof fn assumptions_rise(before: [Size], after: [Size], spare: [Size], wanted: [Size]) {
+  require before.size == spare.size and after.size == spare.size and wanted.size == spare.size
+  require every item, stock in spare { before[item] <= after[item] <= stock + wanted[item] }
   require after != before
-  claim before.sum() < after.sum() <= stocks.sum() + wanted.sum()
+  claim before.sum() < after.sum() <= spare.sum() + wanted.sum()
 }
 
-proof fn limits_cover_stocks(rations: [Ration], stocks: [Size]) {
-  require rations.size == stocks.size
-  require every item, ration in rations { ration.limit >= stocks[item] }
-  claim rations.sum(ration => ration.limit) >= stocks.sum()
+proof fn limits_cover_spare(rations: [Ration], spare: [Size]) {
+  require rations.size == spare.size
+  require every item, ration in rations { ration.limit >= spare[item] }
+  claim rations.sum(ration => ration.limit) >= spare.sum()
 }

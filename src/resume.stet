@@ -9,26 +9,26 @@ import ./picture { Picture }
 import ./plan
 import ./rules {
   adds_kept_rows, ends_whole_run, follows_pins, free_before, free_count, has_room, is_free,
-  is_in_kept_row, is_joined, is_sealed_off, is_within, keeps_runs, pin_count, pins_before, restores,
-  runs_out,
+  is_in_kept_row, stretch_goes_on, is_sealed_off, is_within, keeps_runs, pin_count, pins_before,
+  restores, runs_out,
 }
 import ./sweep { Draft }
 
-// Returns the earliest such pattern. The stocks and the counts are those of the unpinned cells.
+// Returns the earliest such pattern. Its counts, like `spare`, leave out the pinned cells.
 pub fn as_it_came_out(
   picture: Picture,
   levels: [Int],
-  stocks: [Size],
+  spare: [Size],
   kernel: Kernel,
   min_run: RunLength,
 ) -> Draft? {
-  require stocks.size == levels.size
-  proved require stocks.sum() >= free_count(picture)
-  claim if every stock in stocks { stock >= picture.items_needed() } { result is none }
+  require spare.size == levels.size
+  proved require spare.sum() >= free_count(picture)
+  claim if every stock in spare { stock >= picture.items_needed() } { result is none }
   claim if result is some(draft) {
     draft.accounts_for(picture, levels)
-      and is_within(draft.counts, stocks)
-      and keeps_runs(picture, draft.choices, stocks, min_run)
+      and is_within(draft.counts, spare)
+      and keeps_runs(picture, draft.choices, spare, min_run)
   }
 
   // This is written out here and on `make`, because a caller's release can't use the claims of a
@@ -36,7 +36,7 @@ pub fn as_it_came_out(
   claim if result is some(draft) {
     any earlier: Picture {
       any restored: List<Size> {
-        adds_kept_rows(earlier, picture) and restores(restored, stocks, earlier, picture) and {
+        adds_kept_rows(earlier, picture) and restores(restored, spare, earlier, picture) and {
           first = plan.within_stock(earlier, levels, restored, kernel, min_run)
           draft.choices == first.choices and draft.leftovers == first.leftovers
         }
@@ -46,7 +46,7 @@ pub fn as_it_came_out(
 
   // With no limits, kept rows lead on to the same pattern anyway.
   needed = picture.items_needed()
-  if stocks.all(stock => stock >= needed) or not picture.has_kept_pins() { return none }
+  if spare.all(stock => stock >= needed) or not picture.has_kept_pins() { return none }
 
   // The stock may have changed after any batch, so each may be the first that came out of this one.
   batches = picture.kept_row_batches()
@@ -56,10 +56,10 @@ pub fn as_it_came_out(
   for first in firsts {
     earlier = before_batch(picture, batches, first)
     held = held_since(earlier, picture, levels.size)
-    restored = List.filled_by(stocks.size, item => Size(stocks[item] + held[item]))
+    restored = List.filled_by(spare.size, item => Size(spare[item] + held[item]))
     draft = plan.within_stock(earlier, levels, restored, kernel, min_run)
     if has_every_pin(draft, picture) {
-      proof runs_survive_keeping(earlier, picture, draft.choices, restored, stocks, min_run)
+      proof runs_survive_keeping(earlier, picture, draft.choices, restored, spare, min_run)
       return recounted(draft, held, earlier, picture, levels)
     }
   }
@@ -138,27 +138,27 @@ proof fn runs_survive_keeping(
   picture: Picture,
   choices: [Size?],
   restored: [Size],
-  stocks: [Size],
+  spare: [Size],
   min_run: Int,
 ) {
-  require adds_kept_rows(earlier, picture) and restores(restored, stocks, earlier, picture)
+  require adds_kept_rows(earlier, picture) and restores(restored, spare, earlier, picture)
   require min_run >= 1
     and choices.size == picture.shades.size
     and keeps_runs(earlier, choices, restored, min_run)
-  claim keeps_runs(picture, choices, stocks, min_run)
+  claim keeps_runs(picture, choices, spare, min_run)
 
   prove every last in 0..choices.size - 1 {
-    if is_joined(picture, last) and choices[last] != choices[last + 1] {
+    if stretch_goes_on(picture, last) and choices[last] != choices[last + 1] {
       (ends_whole_run(picture, choices, last, min_run) and has_room(picture, last + 1, min_run))
-        or runs_out(picture, choices[..last + 1], stocks, min_run)
+        or runs_out(picture, choices[..last + 1], spare, min_run)
     }
   } by {
-    if is_joined(picture, last) {
-      prove is_joined(earlier, last)
+    if stretch_goes_on(picture, last) {
+      prove stretch_goes_on(earlier, last)
       stretch_survives(earlier, picture, last + 1, last + 1, min_run)
       stretch_survives(earlier, picture, last + 1, last + 1, 2 * min_run - 1)
       stretch_survives(earlier, picture, last, last + 1 - min_run, min_run)
-      prove every item in 0..stocks.size {
+      prove every item in 0..spare.size {
         pins_before(picture, last + 1, item) - pins_before(earlier, last + 1, item)
           <= pin_count(picture, item) - pin_count(earlier, item)
       } by {
@@ -180,7 +180,7 @@ proof fn stretch_survives(earlier: Picture, picture: Picture, free: Int, first: 
     if first < free {
       stretch_survives(earlier, picture, free, first + 1, length - 1)
       prove if has_room(picture, first + 1, length - 1) { is_free(picture, first + 1) }
-    } else if is_joined(picture, first) {
+    } else if stretch_goes_on(picture, first) {
       stretch_survives(earlier, picture, first + 1, first + 1, length - 1)
     }
   }

@@ -1,5 +1,6 @@
 // The terms that the package's claims are written in. Each choice is a position in the palette,
-// whose shades are `levels`, or none for a cell that gets no item.
+// whose shades are `levels`, or none for a cell that gets no item. Here and everywhere else,
+// `spare` is what the pins leave of each stock.
 
 import ./picture { Picture }
 
@@ -49,8 +50,8 @@ pub spec fn is_free(picture: Picture, cell: Int) -> Bool {
     and pinned_to(picture, cell) is none
 }
 
-// No cell of this row is left to choose.
-pub spec fn is_finished_row(picture: Picture, y: Int) -> Bool {
+// A row is whole if none of its cells is left to choose.
+pub spec fn is_whole_row(picture: Picture, y: Int) -> Bool {
   every cell in y * picture.width..(y + 1) * picture.width { not is_free(picture, cell) }
 }
 
@@ -58,7 +59,7 @@ pub spec fn is_in_kept_row(picture: Picture, cell: Int) -> Bool {
   picture.width > 0
     and 0 <= cell < picture.shades.size
     and picture.pin_of(cell)?.kind == :kept
-    and is_finished_row(picture, cell / picture.width)
+    and is_whole_row(picture, cell / picture.width)
 }
 
 // The picture is the earlier one with one or more whole rows kept.
@@ -71,7 +72,7 @@ pub spec fn adds_kept_rows(earlier: Picture, picture: Picture) -> Bool {
     }
 }
 
-// `restored` is what the earlier picture's pins leave of each stock, if this one's leave `spare`.
+// `restored` is the earlier picture's spare stock, if this one's is `spare`.
 pub spec fn restores(restored: [Int], spare: [Int], earlier: Picture, picture: Picture) -> Bool {
   restored.size == spare.size
     and restored.sum() >= free_count(earlier)
@@ -92,15 +93,15 @@ pub spec fn are_free_counts_of(counts: [Size], picture: Picture, choices: [Size?
   every item, count in counts { count == times_chosen(picture, choices, item) }
 }
 
-pub spec fn is_within(counts: [Size], stocks: [Int]) -> Bool {
-  counts.size == stocks.size and every item, count in counts { count <= stocks[item] }
+pub spec fn is_within(counts: [Size], spare: [Int]) -> Bool {
+  counts.size == spare.size and every item, count in counts { count <= spare[item] }
 }
 
 // Each item is assumed to have its real stock, or if that's short, at most as many as are `wanted`.
-pub spec fn may_assume(assumed: [Size], stocks: [Int], wanted: [Size]) -> Bool {
-  assumed.size == stocks.size
-    and wanted.size == stocks.size
-    and every item, stock in stocks { stock <= assumed[item] <= max(stock, wanted[item]) }
+pub spec fn may_assume(assumed: [Size], spare: [Int], wanted: [Size]) -> Bool {
+  assumed.size == spare.size
+    and wanted.size == spare.size
+    and every item, stock in spare { stock <= assumed[item] <= max(stock, wanted[item]) }
 }
 
 pub spec fn input_total(shades: [Int?]) -> Int { shades.sum(shade => shade else 0) }
@@ -190,14 +191,13 @@ pub spec fn difference_in(area: [Bool], shades: [Int?], choices: [Size?], levels
     + if is_in(area, cell) { input - output_shade(choices[cell], levels) } else { 0 }
 }
 
-// Wherever the item changes between two joined cells, the first item has had a whole run and
-// there's room for another, unless the stock has run out right there. `stocks` leaves out what's
-// set aside for pins.
-pub spec fn keeps_runs(picture: Picture, choices: [Size?], stocks: [Int], min_run: Int) -> Bool {
+// Wherever the item changes within a stretch, the first item has had a whole run and there's room
+// for another, unless the spare stock has run out right there.
+pub spec fn keeps_runs(picture: Picture, choices: [Size?], spare: [Int], min_run: Int) -> Bool {
   every last in 0..choices.size - 1 {
-    if is_joined(picture, last) and choices[last] != choices[last + 1] {
+    if stretch_goes_on(picture, last) and choices[last] != choices[last + 1] {
       (ends_whole_run(picture, choices, last, min_run) and has_room(picture, last + 1, min_run))
-        or runs_out(picture, choices[..last + 1], stocks, min_run)
+        or runs_out(picture, choices[..last + 1], spare, min_run)
     }
   }
 }
@@ -205,10 +205,10 @@ pub spec fn keeps_runs(picture: Picture, choices: [Size?], stocks: [Int], min_ru
 // The last of these choices uses up its item, and no other item could have done better, because
 // each one is limited and has too few left for a run. Near the end of a stretch, a run may have to
 // be almost twice as long, to take up the slack.
-pub spec fn runs_out(picture: Picture, choices: [Size?], stocks: [Int], min_run: Int) -> Bool {
+pub spec fn runs_out(picture: Picture, choices: [Size?], spare: [Int], min_run: Int) -> Bool {
   longest = 2 * min_run - 1
   enough = if has_room(picture, choices.size, longest) { min_run } else { longest }
-  choices.size > 0 and every item, stock in stocks {
+  choices.size > 0 and every item, stock in spare {
     left = stock - times_chosen(picture, choices, item)
     stock < picture.items_needed()
       and left < enough
@@ -221,17 +221,17 @@ pub spec fn times_chosen(picture: Picture, choices: [Size?], item: Int) -> Int {
   choices.count(choice => choice == item) - pins_before(picture, choices.size, item)
 }
 
-pub spec fn is_joined(picture: Picture, cell: Int) -> Bool {
-  0 <= cell < picture.shades.size and picture.is_joined_to_next(cell)
+pub spec fn stretch_goes_on(picture: Picture, cell: Int) -> Bool {
+  0 <= cell < picture.shades.size and picture.stretch_goes_on_after(cell)
 }
 
 pub spec fn ends_whole_run(picture: Picture, choices: [Size?], last: Int, length: Int) -> Bool {
   first = last + 1 - length
-  0 <= first
-    and last < choices.size
-    and every cell in first..last { is_joined(picture, cell) and choices[cell] == choices[last] }
+  0 <= first and last < choices.size and every cell in first..last {
+    stretch_goes_on(picture, cell) and choices[cell] == choices[last]
+  }
 }
 
 pub spec fn has_room(picture: Picture, first: Int, length: Int) -> Bool {
-  every cell in first..first + length - 1 { is_joined(picture, cell) }
+  every cell in first..first + length - 1 { stretch_goes_on(picture, cell) }
 }

@@ -1,14 +1,15 @@
 // One pass over a picture, which chooses an item for each cell in reading order.
 
 import ./carry
-import ./choose { Place, Run, RunLength, Shelf }
+import ./choose { Place, CurrentRun, RunLength, Shelf }
 import ./diffusion { Diffusion, room_from, run_length }
 import ./kernel { Kernel }
 import ./picture { Picture }
 import ./ration { Ration }
 import ./rules {
   are_free_counts_of, follows_pins, free_before, free_count, difference_in, ends_whole_run,
-  error_in, fills, has_room, input_total, is_joined, is_sealed_off, keeps_runs, output_total, suits,
+  error_in, fills, has_room, input_total, stretch_goes_on, is_sealed_off, keeps_runs, output_total,
+  suits,
 }
 import ./tone { Aims }
 
@@ -69,7 +70,7 @@ pub fn sweep(
   claim keeps_runs(picture, result.choices, limits, min_run)
 
   var choices = List<Size?>(), counts = List.filled(levels.size, Size(0))
-  var run: Run? = none, stretch_end: Size = 0, wanted = List<i128>()
+  var run: CurrentRun? = none, stretch_end: Size = 0, wanted = List<i128>()
 
   // A cell holds the error that's carried to it, and after its turn, whatever it didn't pass on.
   var errors = List.filled(picture.shades.size, i128(0))
@@ -96,7 +97,7 @@ pub fn sweep(
     // The runs so far keep the minimum, and `run` and `stretch_end` describe the one in progress.
     invariant keeps_runs(picture, choices, limits, min_run)
     invariant stretch_end <= picture.shades.size
-      and not is_joined(picture, max(cell, stretch_end) - 1)
+      and not stretch_goes_on(picture, max(cell, stretch_end) - 1)
     invariant if cell < stretch_end {
       run is some(current)
         and 1 <= current.length <= cell
@@ -147,7 +148,7 @@ pub fn sweep(
 
     prove if is_unlimited { diffusion.is_next(choices, item, min_run) }
     length = if run is some(current) and current.item == item { current.length + 1 } else { 1 }
-    run = Run { item, length }
+    run = CurrentRun { item, length }
     choices.push(item)
     if pin is none { counts[item] += 1 }
 
@@ -178,7 +179,7 @@ proof fn stretch_needs_items(picture: Picture, first: Size, length: Int) {
 proof fn room_is_stretch(picture: Picture, first: Int, length: Int) {
   require length >= 1
     and has_room(picture, first, length)
-    and not is_joined(picture, first + length - 1)
+    and not stretch_goes_on(picture, first + length - 1)
   decreases length
   claim room_from(picture, first) == length
 
@@ -189,15 +190,14 @@ fn wanted_at(targets: [Int?], errors: [i128], cell: Size) -> i128 {
   errors[cell] + (targets[cell] else panic("only a masked cell has no target"))
 }
 
-// A stretch is the part of a row between two masks, pins, seals or ends, and a pinned cell is one
-// by itself. This returns the position just past the one that `first` is in.
+// Returns the position just past the stretch that `first` is in. A pinned cell is one by itself.
 fn end_of_stretch(picture: Picture, first: Size) -> Size {
   require first < picture.shades.size
   claim first < result <= picture.shades.size
-  claim has_room(picture, first, result - first) and not is_joined(picture, result - 1)
+  claim has_room(picture, first, result - first) and not stretch_goes_on(picture, result - 1)
 
   var last = first
-  while picture.is_joined_to_next(last) {
+  while picture.stretch_goes_on_after(last) {
     decreases picture.shades.size - last
 
     last += 1

@@ -42,32 +42,32 @@ pub fn own_targets(picture: Picture, levels: [Int]) -> List<Int?> {
 }
 
 // Returns the aims for when the stocks don't cover `ideal`, the choices that are made with no
-// limits. `unkept` has those that are made with no kept pins either, and the stocks are those that
-// the pins leave.
+// limits. `unkept` has those that are made with no kept pins either, and `spare` is what the pins
+// leave of each stock.
 pub fn fit(
   picture: Picture,
   ideal: [Size?],
   unkept: [Size?],
   levels: [Int],
-  stocks: [Size],
+  spare: [Size],
   kernel: Kernel,
   min_run: RunLength,
 ) -> Aims {
-  var amounts = reach.moves(pinned_as(picture, picture.shades, [none]), levels, stocks)
+  var amounts = reach.moves(pinned_as(picture, picture.shades, [none]), levels, spare)
 
   // Error that's lost calls for no items, so the shades can overstate a shortage. It's never worse
   // than that of the ideal pattern itself.
-  shortfalls = reach.moves(pinned_as(picture, shown(ideal, levels), [none]), levels, stocks)
+  shortfalls = reach.moves(pinned_as(picture, shown(ideal, levels), [none]), levels, spare)
   reach.cap_total(edit amounts, shortfalls)
 
   if picture.has_kept_pins() {
-    is_finished = picture.finished_rows()
+    is_whole = picture.whole_rows()
     is_any_kept_in_part = any cell in 0..amounts.size {
-      picture.pin_of(cell)?.kind == :kept and not is_finished[cell / picture.width]
+      picture.pin_of(cell)?.kind == :kept and not is_whole[cell / picture.width]
     }
 
-    if is_any_kept_in_part { move_kept(edit amounts, picture, unkept, levels, stocks) }
-    settle_finished_rows(edit amounts, picture, is_finished, unkept, levels)
+    if is_any_kept_in_part { move_kept(edit amounts, picture, unkept, levels, spare) }
+    settle_whole_rows(edit amounts, picture, is_whole, unkept, levels)
   }
 
   var targets = own_targets(picture, levels)
@@ -86,7 +86,7 @@ pub fn fit(
   }
 
   // A cell that takes a turn still measures its error from its aim.
-  for (cell, target) in take_turns(picture, leaky, wishes, levels, stocks, min_run) {
+  for (cell, target) in take_turns(picture, leaky, wishes, levels, spare, min_run) {
     aim = replace(edit targets[cell], target) else panic("only a masked cell has no target")
     amounts[cell] = i128(aim) - target
   }
@@ -124,17 +124,17 @@ fn move_kept(
 }
 
 // Moving is only right on the whole, and what it misses over many rows would spill below them. So
-// in a finished row, a kept cell passes on just the error that it would with no limits, unkept.
-fn settle_finished_rows(
+// in a whole row, a kept cell passes on just the error that it would with no limits, unkept.
+fn settle_whole_rows(
   edit amounts: [i128],
   picture: Picture,
-  is_finished: [Bool],
+  is_whole: [Bool],
   unkept: [Size?],
   levels: [Int],
 ) {
   for cell, choice in unkept {
     (some(item), some(pin)) = (choice, picture.pin_of(cell)) else continue
-    if pin.kind is :kept and is_finished[cell / picture.width] {
+    if pin.kind is :kept and is_whole[cell / picture.width] {
       amounts[cell] = i128(levels[pin.swatch]) - levels[item]
     }
   }

@@ -16,12 +16,12 @@ pub fn take_turns(
   leaky: [Size],
   wishes: [Wish?],
   levels: [Int],
-  stocks: [Size],
+  spare: [Size],
   min_run: RunLength,
 ) -> List<(Size, Int)> {
   if leaky.is_empty() { return [] }
   slots = find_slots(picture, min_run)
-  offers = find_offers(slots, wishes, levels, stocks)
+  offers = find_offers(slots, wishes, levels, spare)
 
   // Turns only come out roughly even, so what each shade's cells are owed tips the next of them.
   var debts = Map<Int, i128>(), last_slot: Slot? = none, bias: i128 = 0
@@ -46,8 +46,8 @@ data Offer { first_turn: Int, levels: List<Int> }
 
 // Serves every cell on paper, to find when each shade runs out. The turns are scattered, so it runs
 // out for all areas alike, whether they want it for itself or to stand in for another.
-fn find_offers(slots: [Slot], wishes: [Wish?], levels: [Int], stocks: [Size]) -> List<Offer> {
-  var supplies = List.filled_by(levels.size, item => (levels[item], stocks[item])).sorted()
+fn find_offers(slots: [Slot], wishes: [Wish?], levels: [Int], spare: [Size]) -> List<Offer> {
+  var supplies = List.filled_by(levels.size, item => (levels[item], spare[item])).sorted()
   supplies.retain(((_, stock)) => stock > 0)
   var on_offer = supplies.map(((level, _)) => level), left = supplies.map(((_, stock)) => stock)
   var offers: List<Offer> = [Offer { first_turn: 0, levels: on_offer }]
@@ -118,7 +118,7 @@ data Slot { number: Int, row: Int }
 fn find_slots(picture: Picture, min_run: RunLength) -> List<Slot> {
   var slots = List<Slot>(), number = 0
   for last in 0..picture.shades.size {
-    if picture.is_joined_to_next(last) { continue }
+    if picture.stretch_goes_on_after(last) { continue }
 
     if slots.size % picture.width == 0 { number = 0 }
     (length, row) = (last + 1 - slots.size, last / picture.width)

@@ -9,15 +9,11 @@ data Outcome { choices: List<Size?>, leftovers: List<i128> }
 // An item that has no limit, or else the cell at which each unit of its stock is due.
 type Schedule = List<Int>?
 
-// If the finished rows come out the same when they aren't kept, that's the pattern. A job's pins
+// If the whole rows come out the same when they aren't kept, that's the pattern. A job's pins
 // are all put in at one time.
 fn plain_pattern(job: Job) -> Outcome {
   pins = List.filled_by(job.pins.size, cell => {
-    if job.pin(cell)?.kind == :kept and is_in_finished_row(job, cell) {
-      none
-    } else {
-      job.pins[cell]
-    }
+    if job.pin(cell)?.kind == :kept and is_in_whole_row(job, cell) { none } else { job.pins[cell] }
   })
 
   before = planned_afresh(Job { ..job, pins })
@@ -91,8 +87,8 @@ fn fit(job: Job, own: [Int], ideal: Outcome) -> List<Int> {
   free = steps(job, own, wishes(job), ideal, job.stocks, none)
   kept = steps(job, own, wishes(unkept), unlimited, held, :kept)
   List.filled_by(own.size, cell => {
-    // In a finished row, a kept cell misses its aim by as much as its item with no limits did.
-    if job.pin(cell) is some(pin) and pin.kind is :kept and is_in_finished_row(job, cell) {
+    // In a whole row, a kept cell misses its aim by as much as its item with no limits did.
+    if job.pin(cell) is some(pin) and pin.kind is :kept and is_in_whole_row(job, cell) {
       return own[cell] + job.levels[pin.swatch] - job.levels[unlimited.choices[cell] else 0]
     }
 
@@ -100,7 +96,7 @@ fn fit(job: Job, own: [Int], ideal: Outcome) -> List<Int> {
   })
 }
 
-fn is_in_finished_row(job: Job, cell: Int) -> Bool {
+fn is_in_whole_row(job: Job, cell: Int) -> Bool {
   first = cell - cell % job.width
   every at in first..first + job.width { job.shades[at] is none or job.pins[at] is not none }
 }
@@ -227,8 +223,8 @@ fn turn(job: Job, cell: Int, across: Int, down: Int) -> Int {
 // Cells take their turns in groups, each of which is a whole run and leaves room for the next.
 fn starts_group(job: Job, cell: Int) -> Bool {
   var before = 0, room = 1
-  while joins_next(job, cell - before - 1) { before += 1 }
-  while joins_next(job, cell + room - 1) { room += 1 }
+  while stretch_goes_on(job, cell - before - 1) { before += 1 }
+  while stretch_goes_on(job, cell + room - 1) { room += 1 }
   before == 0 or (before % job.min_run == 0 and room >= job.min_run)
 }
 
@@ -329,7 +325,7 @@ fn plain_sweep(
   Outcome { choices, leftovers }
 }
 
-fn joins_next(job: Job, cell: Int) -> Bool {
+fn stretch_goes_on(job: Job, cell: Int) -> Bool {
   cell >= 0
     and cell % job.width + 1 < job.width
     and not job.sealed_right[cell]
@@ -340,10 +336,12 @@ fn joins_next(job: Job, cell: Int) -> Bool {
 // Chooses for the cell after `choices`.
 fn plain_choice(job: Job, choices: [Size?], wanted: [Int], schedules: [Schedule]) -> Size {
   cell = choices.size
-  current = if joins_next(job, cell - 1) { choices[cell - 1] } else { none }
+  current = if stretch_goes_on(job, cell - 1) { choices[cell - 1] } else { none }
   var room = 1, length = 0
-  while joins_next(job, cell + room - 1) { room += 1 }
-  while joins_next(job, cell - length - 1) and choices[cell - length - 1] == current { length += 1 }
+  while stretch_goes_on(job, cell + room - 1) { room += 1 }
+  while stretch_goes_on(job, cell - length - 1) and choices[cell - length - 1] == current {
+    length += 1
+  }
 
   // Each item that's left is listed with what counts against it, worst first.
   ahead = wanted[cell..cell + if room >= 2 * job.min_run { job.min_run } else { room }]

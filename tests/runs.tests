@@ -114,12 +114,12 @@ test "a run is only short where an item has just run out, and the rest nearly ha
   choices = job.pattern().choices
   var start = 0, may_be_short = true
   for cell, choice in choices {
-    is_joined = choice is not none
+    goes_on = choice is not none
       and (cell + 1) % job.width != 0
       and choices[cell + 1] is not none
       and not job.sealed_right[cell]
       and job.pins[cell..cell + 2].all(pin => pin is none)
-    if is_joined and choices[cell + 1] == choice { continue }
+    if goes_on and choices[cell + 1] == choice { continue }
 
     left = List.filled_by(job.stocks.size, item => {
       (job.spare()[item] else 1000) - job.uses(choices[..cell + 1], item)
@@ -128,9 +128,9 @@ test "a run is only short where an item has just run out, and the rest nearly ha
     // A short run either ends with its item, or fills what's left of a stretch.
     runs_out = choice is some(item) and left[item] == 0 and left.all(n => n < 2 * job.min_run - 1)
     if cell + 1 - start < job.min_run {
-      expect if is_joined { runs_out } else { may_be_short }
+      expect if goes_on { runs_out } else { may_be_short }
     }
 
-    (start, may_be_short) = (cell + 1, not is_joined or runs_out)
+    (start, may_be_short) = (cell + 1, not goes_on or runs_out)
   }
 }
