@@ -184,6 +184,8 @@ pub fn Picture.pin_of(self, cell: Int) -> Pin? {
   if 0 <= cell < @pins.size and @shades[cell] is not none { @pins[cell] } else { none }
 }
 
+internal fn Picture.is_kept(self, cell: Int) -> Bool { @pin_of(cell)?.kind == :kept }
+
 internal fn Picture.has_kept_pins(self) -> Bool { @pins.any(pin => pin?.kind == :kept) }
 
 // Says for each row that has cells whether all of them are pinned or masked.
@@ -210,8 +212,7 @@ internal fn Picture.kept_row_batches(self) -> List<Size?> {
 
   is_whole = @whole_rows()
   List.filled_by(@shades.size, cell => {
-    is_kept = @pin_of(cell)?.kind == :kept
-    if is_kept and is_whole[cell / @width] { some(@history.batches[cell]) } else { none }
+    if @is_kept(cell) and is_whole[cell / @width] { some(@history.batches[cell]) } else { none }
   })
 }
 

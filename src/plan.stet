@@ -135,14 +135,14 @@ pub fn without_limits(
   sweep(picture, aims, levels, rations, kernel, min_run)
 }
 
-// Returns the ideal choices as they'd be if no cell were kept. If none is, they aren't needed.
+// Returns the ideal choices as they'd be without the kept pins, or none if there are no such pins.
 pub fn unkept_choices(
   picture: Picture,
   levels: [Int],
   kernel: Kernel,
   min_run: RunLength,
-) -> List<Size?> {
-  if not picture.has_kept_pins() { return [] }
+) -> List<Size?>? {
+  if not picture.has_kept_pins() { return none }
   without_limits(picture.without_kept_pins(), levels, kernel, min_run).choices
 }
 

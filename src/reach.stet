@@ -3,6 +3,18 @@
 
 import ./diffusion { clamped }
 
+// Returns the shades of just the cells that are to take part.
+pub fn only(shades: [Int?], takes_part: fn(Size) -> Bool) -> List<Int?> {
+  List.filled_by(shades.size, cell => if takes_part(cell) { shades[cell] } else { none })
+}
+
+// Returns the shades of the items that those cells were given.
+pub fn shown(choices: [Size?], levels: [Int], takes_part: fn(Size) -> Bool) -> List<Int?> {
+  List.filled_by(choices.size, cell => {
+    if takes_part(cell) { choices[cell].map(item => levels[item]) } else { none }
+  })
+}
+
 // Brings each shade into the palette's range.
 pub fn in_range(shades: [Int?], levels: [Int]) -> List<Int?> {
   claim result == shades.map(cell => clamped(cell, levels))

@@ -4,11 +4,11 @@
 // lighter than any mix of the stock, error would pile up and smear over whatever comes next. So
 // each cell aims for a shade that's within reach, and the difference is left over in that cell.
 
-import ./carry
 import ./choose { RunLength }
 import ./diffusion { ideal_targets }
+import ./kept
 import ./kernel { Kernel }
-import ./picture { Picture, PinKind }
+import ./picture { Picture }
 import ./reach
 import ./turns { Wish, take_turns }
 
@@ -41,113 +41,64 @@ pub fn own_targets(picture: Picture, levels: [Int]) -> List<Int?> {
   targets
 }
 
-// Returns the aims for when the stocks don't cover `ideal`, the choices that are made with no
-// limits. `unkept` has those that are made with no kept pins either, and `spare` is what the pins
-// leave of each stock.
+// Returns the aims for when the spare stock doesn't cover `ideal`, the choices that are made with
+// no limits. If any cell is kept, `unkept` has those that are made with no kept pins either.
 pub fn fit(
   picture: Picture,
   ideal: [Size?],
-  unkept: [Size?],
+  unkept: [Size?]?,
   levels: [Int],
   spare: [Size],
   kernel: Kernel,
   min_run: RunLength,
 ) -> Aims {
-  var amounts = reach.moves(pinned_as(picture, picture.shades, [none]), levels, spare)
-
-  // Error that's lost calls for no items, so the shades can overstate a shortage. It's never worse
-  // than that of the ideal pattern itself.
-  shortfalls = reach.moves(pinned_as(picture, shown(ideal, levels), [none]), levels, spare)
-  reach.cap_total(edit amounts, shortfalls)
-
-  if picture.has_kept_pins() {
-    is_whole = picture.whole_rows()
-    is_any_kept_in_part = any cell in 0..amounts.size {
-      picture.pin_of(cell)?.kind == :kept and not is_whole[cell / picture.width]
-    }
-
-    if is_any_kept_in_part { move_kept(edit amounts, picture, unkept, levels, spare) }
-    settle_whole_rows(edit amounts, picture, is_whole, unkept, levels)
+  moves = unpinned_moves(picture, ideal, levels, spare)
+  var write_offs = if unkept is some(choices) {
+    kept.write_offs(picture, choices, levels, spare)
+  } else {
+    List.filled(picture.shades.size, i128(0))
   }
 
   var targets = own_targets(picture, levels)
-  unhindered = if picture.has_kept_pins() { unkept } else { ideal }
-  wishes = List.filled_by(targets.size, cell => {
-    if picture.pin_of(cell) is not none { return none }
-    own = try targets[cell]
-    some(Wish { own, aim: Int(amounts[cell] + own), ideal: levels[try unhindered[cell]] })
-  })
-
-  var leaky = List<Size>()
+  wishes = find_wishes(picture, targets, moves, unkept else ideal, levels)
   for cell, entry in wishes {
-    wish = entry else continue
-    (targets[cell], amounts[cell]) = (wish.aim, 0)
-    if carry.loses_error(picture, kernel, cell) { leaky.push(cell) }
+    if entry is some(wish) { targets[cell] = wish.aim }
   }
 
   // A cell that takes a turn still measures its error from its aim.
-  for (cell, target) in take_turns(picture, leaky, wishes, levels, spare, min_run) {
+  for (cell, target) in take_turns(picture, wishes, levels, spare, kernel, min_run) {
     aim = replace(edit targets[cell], target) else panic("only a masked cell has no target")
-    amounts[cell] = i128(aim) - target
+    write_offs[cell] = i128(aim) - target
   }
 
-  Aims { targets, write_offs: amounts, error_limit: error_limit(levels, min_run) }
+  Aims { targets, write_offs, error_limit: error_limit(levels, min_run) }
 }
 
-// Sets the amounts of the kept cells. Work that was made with short stock is far from its shades,
-// and its error would pile up and draw a stripe of the scarce item below it. So these cells move as
-// if their items were still to be chosen.
-fn move_kept(
-  edit amounts: [i128],
+// Returns how far each unpinned cell's shade moves, and 0 for every other cell.
+fn unpinned_moves(picture: Picture, ideal: [Size?], levels: [Int], spare: [Size]) -> List<i128> {
+  shades = reach.only(picture.shades, cell => picture.pin_of(cell) is none)
+  var moves = reach.moves(shades, levels, spare)
+
+  // Error that's lost calls for no items, so the shades can overstate a shortage. It's never worse
+  // than that of the ideal pattern itself.
+  shown = reach.shown(ideal, levels, cell => picture.pin_of(cell) is none)
+  reach.cap_total(edit moves, most: reach.moves(shown, levels, spare))
+  moves
+}
+
+// Returns each cell's wish, or none if it's masked or pinned. `unkept` has the choices that are
+// made with no limits and no kept pins.
+fn find_wishes(
   picture: Picture,
+  targets: [Int?],
+  moves: [i128],
   unkept: [Size?],
   levels: [Int],
-  spare: [Size],
-) {
-  var held = List.filled(levels.size, Size(0))
-  for cell in 0..amounts.size {
-    if picture.pin_of(cell) is some(pin) and pin.kind is :kept { held[pin.swatch] += 1 }
-  }
-
-  stocks = List.filled_by(levels.size, item => Size(spare[item] + held[item]))
-  var own = reach.moves(pinned_as(picture, picture.shades, [none, :kept]), levels, stocks)
-  for cell, edit amount in own {
-    if picture.pin_of(cell) is none { amount = 0 }
-  }
-
-  // They move no further than their items are from those that they'd get with no limits, since work
-  // that was made before the shortage has nothing to pile up.
-  shortfalls = reach.moves(pinned_as(picture, shown(unkept, levels), [:kept]), levels, held)
-  reach.cap_total(edit own, shortfalls)
-
-  for cell, amount in own { amounts[cell] += amount }
-}
-
-// Moving is only right on the whole, and what it misses over many rows would spill below them. So
-// in a whole row, a kept cell passes on just the error that it would with no limits, unkept.
-fn settle_whole_rows(
-  edit amounts: [i128],
-  picture: Picture,
-  is_whole: [Bool],
-  unkept: [Size?],
-  levels: [Int],
-) {
-  for cell, choice in unkept {
-    (some(item), some(pin)) = (choice, picture.pin_of(cell)) else continue
-    if pin.kind is :kept and is_whole[cell / picture.width] {
-      amounts[cell] = i128(levels[pin.swatch]) - levels[item]
-    }
-  }
-}
-
-fn shown(choices: [Size?], levels: [Int]) -> List<Int?> {
-  choices.map(choice => choice.map(item => levels[item]))
-}
-
-// Returns the shades of just the cells that have these kinds of pin, where none is for no pin.
-fn pinned_as(picture: Picture, shades: [Int?], kinds: [PinKind?]) -> List<Int?> {
-  List.filled_by(shades.size, cell => {
-    if kinds.has(picture.pin_of(cell)?.kind) { shades[cell] } else { none }
+) -> List<Wish?> {
+  List.filled_by(targets.size, cell => {
+    if picture.pin_of(cell) is not none { return none }
+    own = try targets[cell]
+    some(Wish { own, aim: Int(moves[cell] + own), ideal: levels[try unkept[cell]] })
   })
 }
 

@@ -3,22 +3,25 @@
 // A cell that loses its error can't leave it to a neighbor to make up for its item. So such cells
 // take turns, in a fixed and evenly scattered order, at the items on either side of their aim.
 
+import ./carry
 import ./choose { RunLength }
+import ./kernel { Kernel }
 import ./picture { Picture }
 
 // What an unpinned cell wants: its own shade, the one that it aims for with this stock, and that of
 // the item that it gets with no limits.
 pub data Wish { own: Int, aim: Int, ideal: Int }
 
-// Returns each of the `leaky` cells with the shade that its item should be matched to.
+// Returns each unpinned cell that loses error, with the shade that its item should be matched to.
 pub fn take_turns(
   picture: Picture,
-  leaky: [Size],
   wishes: [Wish?],
   levels: [Int],
   spare: [Size],
+  kernel: Kernel,
   min_run: RunLength,
 ) -> List<(Size, Int)> {
+  leaky = find_leaky(picture, wishes, kernel)
   if leaky.is_empty() { return [] }
   slots = find_slots(picture, min_run)
   offers = find_offers(slots, wishes, levels, spare)
@@ -39,6 +42,15 @@ pub fn take_turns(
     debt += mix.mean - level
     (cell, level)
   })
+}
+
+fn find_leaky(picture: Picture, wishes: [Wish?], kernel: Kernel) -> List<Size> {
+  var leaky = List<Size>()
+  for cell, wish in wishes {
+    if wish is not none and carry.loses_error(picture, kernel, cell) { leaky.push(cell) }
+  }
+
+  leaky
 }
 
 // The shades that are still in stock from this serving turn on, darkest first.
