@@ -136,46 +136,57 @@ pub fn make<Item: Owned + Copy>(
     keeps_runs(picture, result.choices, spare_stocks(picture, palette), min_run)
   }
 
-  // Kept rows may be as they came out of the earlier picture with this stock, and then it's that
-  // picture's pattern, of which `within_stock` claims what follows. Otherwise a stock that covers
-  // the ideal pattern gets that pattern.
-  //
-  // Each cell's error is shared as the table says, except that a share stays where it is if it
-  // would cross a seal, even one with open ends. With short stock, cells aim for shades that it can
-  // show, and there's a limit to what they pass on. The stocks that those shades are fitted to are
-  // the real ones, or at most what the ideal pattern wants.
-  spec diffusion = Diffusion.ideal(picture, kernel, levels_of(palette))
-  claim if succeeds {
-    spare = spare_stocks(picture, palette)
-    ideal = plan.without_limits(picture, levels_of(palette), kernel, min_run)
-    is_as_it_came_out = any earlier: Picture {
-      any restored: List<Size> {
-        adds_kept_rows(earlier, picture) and restores(restored, spare, earlier, picture) and {
+  // Whether this is the pattern that some whole kept rows came out of, with this stock. The clause
+  // is written out, as it is in src/resume.stet and proved.stet, because a caller's release can't
+  // use a function's claims if one of them reaches `within_stock` through a spec function.
+  spec is_as_it_came_out = any earlier: Picture {
+    any restored: List<Size> {
+      adds_kept_rows(earlier, picture)
+        and restores(restored, spare_stocks(picture, palette), earlier, picture)
+        and {
           first = plan.within_stock(earlier, levels_of(palette), restored, kernel, min_run)
           result.choices == first.choices and result.leftovers == first.leftovers
         }
-      }
+    }
+  }
+
+  // Kept rows either give that pattern, or it's planned afresh. Both come from `within_stock`, so
+  // the next two rules also hold for such a pattern, with the earlier picture in place of this one.
+  claim if succeeds and not is_as_it_came_out {
+    spare = spare_stocks(picture, palette)
+    afresh = plan.within_stock(picture, levels_of(palette), spare, kernel, min_run)
+    result.choices == afresh.choices and result.leftovers == afresh.leftovers
+  }
+
+  // A stock that covers the ideal pattern gets that pattern. Each cell's error is shared as the
+  // table says, except that a share stays where it is if it would cross a seal, even one with open
+  // ends.
+  spec ideal = plan.without_limits(picture, levels_of(palette), kernel, min_run)
+  spec is_covered = is_within(ideal.counts, spare_stocks(picture, palette))
+  spec diffusion = Diffusion.ideal(picture, kernel, levels_of(palette))
+  spec is_ideal = result.choices == ideal.choices
+    and result.leftovers == ideal.leftovers
+    and every item, count in result.counts {
+      count == pin_count(picture, item) + ideal.counts[item]
     }
 
-    is_as_it_came_out
-      or if is_within(ideal.counts, spare) {
-        result.choices == ideal.choices
-          and result.leftovers == ideal.leftovers
-          and (every item, count in result.counts {
-            count == pin_count(picture, item) + ideal.counts[item]
-          })
-          and diffusion.leaves(result.choices, result.leftovers)
-      } else {
-        unkept = plan.unkept_choices(picture, levels_of(palette), kernel, min_run)
-        any assumed: List<Size> {
-          may_assume(assumed, spare, ideal.counts) and {
-            aims =
-              tone.fit(picture, ideal.choices, unkept, levels_of(palette), assumed, kernel, min_run)
-            Diffusion.aiming(picture, kernel, levels_of(palette), aims)
-              .leaves(result.choices, result.leftovers)
-          }
-        }
+  claim if succeeds and not is_as_it_came_out and is_covered {
+    is_ideal and diffusion.leaves(result.choices, result.leftovers)
+  }
+
+  // With a short stock, error is shared in the same way, but cells aim for shades that the stock
+  // can show, and there's a limit to what they pass on. The stocks that those shades are fitted to
+  // are the real ones, or at most what the ideal pattern wants.
+  claim if succeeds and not is_as_it_came_out and not is_covered {
+    unkept = plan.unkept_choices(picture, levels_of(palette), kernel, min_run)
+    any assumed: List<Size> {
+      may_assume(assumed, spare_stocks(picture, palette), ideal.counts) and {
+        aims =
+          tone.fit(picture, ideal.choices, unkept, levels_of(palette), assumed, kernel, min_run)
+        Diffusion.aiming(picture, kernel, levels_of(palette), aims)
+          .leaves(result.choices, result.leftovers)
       }
+    }
   }
 
   // With no limits, each unpinned cell gets the best item for its shade and the error that's
@@ -185,14 +196,7 @@ pub fn make<Item: Owned + Copy>(
   }
 
   // With no limits, it's always the ideal pattern.
-  claim if succeeds and has_no_limits(palette) {
-    ideal = plan.without_limits(picture, levels_of(palette), kernel, min_run)
-    result.choices == ideal.choices
-      and (every item, count in result.counts {
-        count == pin_count(picture, item) + ideal.counts[item]
-      })
-      and result.leftovers == ideal.leftovers
-  }
+  claim if succeeds and has_no_limits(palette) { is_ideal }
 
   pinned = reserve.set_aside(picture, palette.map(swatch => swatch.stock))
 

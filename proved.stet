@@ -35,6 +35,9 @@ pub fn a_covering_stock_changes_nothing(
   sweep = plan.without_limits(picture, unlimited.map(swatch => swatch.shade), kernel, min_run)
   prove every item, count in ideal.counts { count == pin_count(picture, item) + sweep.counts[item] }
   prove if covers(bought, ideal.counts) { is_within(sweep.counts, spare_stocks(picture, bought)) }
+
+  // The clause on an earlier picture is `make`'s. It's written out, as it is there and in
+  // src/resume.stet, because a caller's release can't use it as a spec function.
   proof_only(
     if covers(bought, ideal.counts) {
       (pattern.choices == ideal.choices and pattern.leftovers == ideal.leftovers)

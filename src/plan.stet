@@ -24,11 +24,15 @@ pub fn within_stock(
   claim every item, count in result.counts { count <= spare[item] }
   claim keeps_runs(picture, result.choices, spare, min_run)
 
-  // Whichever sweep is kept, it shared its error by the user's table.
-  claim if is_within(without_limits(picture, levels, kernel, min_run).counts, spare) {
-    Diffusion.ideal(picture, kernel, levels).leaves(result.choices, result.leftovers)
-  } else {
-    unlimited = without_limits(picture, levels, kernel, min_run)
+  // A stock that covers the ideal pattern mustn't change it.
+  spec unlimited = without_limits(picture, levels, kernel, min_run)
+  spec diffusion = Diffusion.ideal(picture, kernel, levels)
+  claim if is_within(unlimited.counts, spare) {
+    result == unlimited and diffusion.leaves(result.choices, result.leftovers)
+  }
+
+  // With a short stock, the sweep that's kept still shared its error by the user's table.
+  claim if not is_within(unlimited.counts, spare) {
     unkept = unkept_choices(picture, levels, kernel, min_run)
     any assumed: List<Size> {
       may_assume(assumed, spare, unlimited.counts) and {
@@ -38,15 +42,11 @@ pub fn within_stock(
     }
   }
 
-  // A stock that covers the ideal pattern mustn't change it.
-  claim if is_within(without_limits(picture, levels, kernel, min_run).counts, spare) {
-    result == without_limits(picture, levels, kernel, min_run)
-  }
-
+  // With no limits, each cell gets the best item.
   claim if every stock in spare { stock >= picture.items_needed() } {
-    result == without_limits(picture, levels, kernel, min_run)
-      and Diffusion.ideal(picture, kernel, levels).picks(result.choices, min_run)
-      and Diffusion.ideal(picture, kernel, levels).leaves(result.choices, result.leftovers)
+    result == unlimited
+      and diffusion.picks(result.choices, min_run)
+      and diffusion.leaves(result.choices, result.leftovers)
   }
 
   ideal = without_limits(picture, levels, kernel, min_run)

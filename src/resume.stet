@@ -31,8 +31,9 @@ pub fn as_it_came_out(
       and keeps_runs(picture, draft.choices, spare, min_run)
   }
 
-  // This is written out here and on `make`, because a caller's release can't use the claims of a
-  // function if one of them reaches `within_stock` through a spec function.
+  // It's the pattern of an earlier picture, with this stock. This is written out, as it is on
+  // `make` and in proved.stet, because a caller's release can't use a function's claims if one
+  // reaches `within_stock` through a spec function.
   claim if result is some(draft) {
     any earlier: Picture {
       any restored: List<Size> {
