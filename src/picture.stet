@@ -1,4 +1,7 @@
-// The grid of shades that a pattern is made from, with its masks, pins and seals.
+// The grid of shades that a pattern is made from, and the calls that mask, pin and seal it. The
+// parts have what the rest of the package asks about those seals and pins.
+
+part picture/edges, picture/history
 
 import ./rules {
   has_open_lower_edges, has_open_right_edges, has_open_way, is_whole_row, is_in_kept_row,
@@ -20,23 +23,6 @@ pub type Picture {
     and pins.size <= shades.size
     and history.batches.size == pins.size
     and joins.size == min(height, shades.size)
-
-// Which of a cell's edges are sealed. Its other two edges belong to its neighbors.
-data Seals { right: Bool = false, below: Bool = false }
-
-// In the round, a row's last cell meets the next row's first. This is what the seals say of that
-// edge. It's recorded for every picture, since one may be sealed before it's marked.
-data Join {
-  // `seal_regions` found the two cells in different regions.
-  is_border: Bool = false,
-  // `seal_below` was called on the row's first or last cell. A seal from `seal_regions` doesn't
-  // count.
-  has_end_sealed_by_hand: Bool = false,
-}
-
-// The order in which the pins were put in. Each call of `pin_each` is a batch, and so are the calls
-// of `pin` between two of those. A pin that's put in again as it was stays in its batch.
-data History { batches: List<Size> = [], current: Size = 0 }
 
 pub type PinKind =
   | painted  // For lettering and outlines. The cell's own error stays in it, and makes no halo.
@@ -159,6 +145,7 @@ pub fn Picture.pin_each(edit self, swatch_at: fn(Int, Int) -> Int?, kind: PinKin
       }
   }
 
+  // This call is a batch of its own, so it ends that of any calls of `pin` before it.
   @history.current += 1
   for cell in 0..@shades.size {
     invariant every at in 0..@shades.size {
@@ -176,65 +163,13 @@ pub fn Picture.pin_each(edit self, swatch_at: fn(Int, Int) -> Int?, kind: PinKin
     if swatch_at(x, y) is some(swatch) { @pin(x, y, swatch, kind) }
   }
 
+  // Any calls of `pin` after it mustn't be counted in it either.
   @history.current += 1
 }
 
 // Returns the pin on the cell at this position. A masked cell has none, whichever came first.
 pub fn Picture.pin_of(self, cell: Int) -> Pin? {
   if 0 <= cell < @pins.size and @shades[cell] is not none { @pins[cell] } else { none }
-}
-
-internal fn Picture.is_kept(self, cell: Int) -> Bool { @pin_of(cell)?.kind == :kept }
-
-internal fn Picture.has_kept_pins(self) -> Bool { @pins.any(pin => pin?.kind == :kept) }
-
-// Says for each row that has cells whether all of them are pinned or masked.
-internal fn Picture.whole_rows(self) -> List<Bool> {
-  claim every y, is_whole in result { is_whole == is_whole_row(self, y) }
-
-  List.filled_by(@joins.size, y => {
-    every cell in y * @width..(y + 1) * @width {
-      @shades[cell] is none or @pin_of(cell) is not none
-    }
-  })
-}
-
-internal fn Picture.without_kept_pins(self) -> Picture {
-  Picture { ..self, pins: @pins.map(pin => if pin?.kind == :kept { none } else { pin }) }
-}
-
-// Returns the batch of each kept pin that's in a whole row, and none for every other cell.
-internal fn Picture.kept_row_batches(self) -> List<Size?> {
-  claim result.size == @shades.size
-  claim every cell, batch in result {
-    if batch is not none { is_in_kept_row(self, cell) }
-  }
-
-  is_whole = @whole_rows()
-  List.filled_by(@shades.size, cell => {
-    if @is_kept(cell) and is_whole[cell / @width] { some(@history.batches[cell]) } else { none }
-  })
-}
-
-internal fn Picture.without_pins(self, is_dropped: [Bool]) -> Picture {
-  require is_dropped.size == @shades.size
-  claim result.is_repinning_of(self)
-  claim every cell, is_gone in is_dropped {
-    result.pin_of(cell) == if is_gone { none } else { @pin_of(cell) }
-  }
-
-  pins = List.filled_by(@pins.size, cell => if is_dropped[cell] { none } else { @pins[cell] })
-  Picture { ..self, pins }
-}
-
-// The two pictures differ in nothing but their pins.
-pub spec fn Picture.is_repinning_of(self, other: Picture) -> Bool {
-  @width == other.width
-    and @height == other.height
-    and @shades == other.shades
-    and @is_round == other.is_round
-    and @seals == other.seals
-    and @joins == other.joins
 }
 
 pub spec fn Picture.has_no_pins(self) -> Bool {
@@ -330,110 +265,4 @@ pub fn Picture.seal_regions<Region: Equal>(edit self, region_of: fn(Int, Int) ->
   for y, edit join in @joins {
     if y + 1 < @height and region_of(@width - 1, y) != region_of(0, y + 1) { join.is_border = true }
   }
-}
-
-pub fn Picture.is_sealed_right_of(self, x: Int, y: Int) -> Bool {
-  @has_cell(x, y) and @seals[@position(x, y)].right
-}
-
-pub fn Picture.is_sealed_below(self, x: Int, y: Int) -> Bool {
-  @has_cell(x, y) and @seals[@position(x, y)].below
-}
-
-// Whether, in the round, the edge between this row's last cell and the next row's first is sealed.
-pub fn Picture.is_sealed_at_join(self, y: Int) -> Bool {
-  join = @joins.get(y) else return false
-
-  // The spiral steps down a row here, which would leave a gap in a line that's level on the chart.
-  // Regions say for themselves which cells belong together, so they need no such help.
-  is_in_line =
-    join.has_end_sealed_by_hand and @is_sealed_below(0, y) and @is_sealed_below(@width - 1, y)
-  join.is_border or is_in_line or @is_sealed_right_of(@width - 1, y)
-}
-
-spec fn Picture.has_both_ends_sealed_below(self, y: Int) -> Bool {
-  @is_sealed_below(0, y) and @is_sealed_below(@width - 1, y)
-}
-
-pub spec fn Picture.has_no_seals(self) -> Bool {
-  @joins.all(join => join == Join {}) and every y in 0..@height {
-    not @is_sealed_at_join(y)
-      and every x in 0..@width { not @is_sealed_right_of(x, y) and not @is_sealed_below(x, y) }
-  }
-}
-
-// Whether no edge is sealed inside the rectangle that has these two cells at its corners. Looking
-// at all of it keeps error from jumping a thin strip, or cutting the corner of a seal.
-pub fn Picture.is_open_between(self, x: Int, y: Int, to_x: Int, to_y: Int) -> Bool {
-  require @has_cell(x, y) and @has_cell(to_x, to_y)
-
-  (left, right, top, bottom) = (min(x, to_x), max(x, to_x), min(y, to_y), max(y, to_y))
-  every row in top..=bottom {
-    every column in left..=right {
-      (column == right or not @is_sealed_right_of(column, row))
-        and (row == bottom or not @is_sealed_below(column, row))
-    }
-  }
-}
-
-// The same for a piece in the round, where the rectangle goes on across the join. A column beyond
-// either side stands for the cell that's so far on in reading order.
-internal fn Picture.is_open_around(self, x: Int, y: Int, to_x: Int, to_y: Int) -> Bool {
-  claim result == has_open_way(self, x, y, to_x, to_y)
-
-  (left, right, top, bottom) = (min(x, to_x), max(x, to_x), min(y, to_y), max(y, to_y))
-  for row in top..bottom + 1 {
-    (first, last) = (row * @width + left, row * @width + right)
-    if not @is_open_along(first, last) { return false }
-    if row < bottom and not @is_open_under(first, last) { return false }
-  }
-
-  // With just one row, the rest of the rectangle may be missing, and the only way is along the row.
-  (from, to) = (y * @width + x, to_y * @width + to_x)
-  @height > 1 or @is_open_along(min(from, to), max(from, to))
-}
-
-// Whether no edge is sealed along the spiral from one position to a later one.
-fn Picture.is_open_along(self, first: Int, last: Int) -> Bool {
-  claim result == has_open_right_edges(self, first, last)
-
-  every cell in max(first, 0)..min(last, @seals.size) {
-    not if (cell + 1) % @width == 0 {
-      @is_sealed_at_join(cell / @width)
-    } else {
-      @seals[cell].right
-    }
-  }
-}
-
-// Whether no cell from one position to a later one is sealed below.
-fn Picture.is_open_under(self, first: Int, last: Int) -> Bool {
-  claim result == has_open_lower_edges(self, first, last)
-
-  every cell in max(first, 0)..min(last + 1, @seals.size) { not @seals[cell].below }
-}
-
-// A stretch is the part of a row between two masks, pins, seals or ends, and a run lies within one.
-// This says whether the cell at this position is in the same stretch as the next.
-pub fn Picture.stretch_goes_on_after(self, cell: Int) -> Bool {
-  claim every y in 0..@height {
-    every x in 0..@width {
-      if cell == y * @width + x {
-        result
-          == (@shade_at(x, y) is not none
-            and @shade_at(x + 1, y) is not none
-            and @pin_of(cell) is none
-            and @pin_of(cell + 1) is none
-            and not @is_sealed_right_of(x, y))
-      }
-    }
-  }
-
-  0 <= cell < @shades.size - 1
-    and (cell + 1) % @width != 0
-    and @shades[cell] is not none
-    and @shades[cell + 1] is not none
-    and @pin_of(cell) is none
-    and @pin_of(cell + 1) is none
-    and not @seals[cell].right
 }

@@ -143,7 +143,8 @@ pub fn unkept_choices(
   min_run: RunLength,
 ) -> List<Size?>? {
   if not picture.has_kept_pins() { return none }
-  without_limits(picture.without_kept_pins(), levels, kernel, min_run).choices
+  is_kept = List.filled_by(picture.shades.size, cell => picture.is_kept(cell))
+  without_limits(picture.without_pins(is_kept), levels, kernel, min_run).choices
 }
 
 fn is_covered(draft: Draft, spare: [Size]) -> Bool {
