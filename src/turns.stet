@@ -24,7 +24,7 @@ pub fn take_turns(
   leaky = find_leaky(picture, wishes, kernel)
   if leaky.is_empty() { return [] }
   slots = find_slots(picture, min_run)
-  offers = find_offers(slots, wishes, levels, spare)
+  offers = find_offers(levels, find_stockouts(slots, wishes, levels, spare))
 
   // Turns only come out roughly even, so what each shade's cells are owed tips the next of them.
   var debts = Map<Int, i128>(), last_slot: Slot? = none, bias: i128 = 0
@@ -37,6 +37,10 @@ pub fn take_turns(
 
     mix = wish.mix(on_offer)
     edit debt = debts.get_or_insert(wish.own, 0)
+
+    // A slot's cells share one bias, so that they pick alike. There are fewer than `2 * min_run` of
+    // them, so with this part of the debt for each, a slot is never asked to repay more than is
+    // owed.
     if last_slot != slot { (last_slot, bias) = (slot, debt / 2 / min_run) }
     level = mix.pick(slot.mixing_turn(), bias)
     debt += mix.mean - level
@@ -56,45 +60,78 @@ fn find_leaky(picture: Picture, wishes: [Wish?], kernel: Kernel) -> List<Size> {
 // The shades that are still in stock from this serving turn on, darkest first.
 data Offer { first_turn: Int, levels: List<Int> }
 
-// Serves every cell on paper, to find when each shade runs out. The turns are scattered, so it runs
-// out for all areas alike, whether they want it for itself or to stand in for another.
-fn find_offers(slots: [Slot], wishes: [Wish?], levels: [Int], spare: [Size]) -> List<Offer> {
-  var supplies = List.filled_by(levels.size, item => (levels[item], spare[item])).sorted()
-  supplies.retain(((_, stock)) => stock > 0)
-  var on_offer = supplies.map(((level, _)) => level), left = supplies.map(((_, stock)) => stock)
-  var offers: List<Offer> = [Offer { first_turn: 0, levels: on_offer }]
+// An item of this shade is out of stock from this serving turn on.
+data Stockout { level: Int, turn: Int }
 
-  // Sorting the cells in parts is several times faster, as each part fits in the cache.
+// Returns what's on offer at the start, and after each turn in which something runs out.
+fn find_offers(levels: [Int], stockouts: [Stockout]) -> List<Offer> {
+  var on_offer = levels.sorted()
+  var offers: List<Offer> = [Offer { first_turn: 0, levels: on_offer }]
+  if stockouts is [only] and is_left_to_its_ration(only.level, levels) { return offers }
+
+  for together in stockouts.chunks_by(stockout => stockout.turn) {
+    for stockout in together {
+      _ = on_offer.remove(on_offer.partition_point(level => level < stockout.level))
+    }
+
+    offers.push(Offer { first_turn: together[0].turn, levels: on_offer })
+  }
+
+  offers
+}
+
+// A shortage that leaves the palette's range as it was moves no shades, and is spread by the item's
+// ration. If it's the only one, no cell wants that item as a stand-in, so the ration needs no help.
+fn is_left_to_its_ration(short: Int, levels: [Int]) -> Bool {
+  levels.count(level => level <= short) > 1 and levels.count(level => level >= short) > 1
+}
+
+// How many of one item are left.
+data Supply { level: Int, left: Int }
+
+// Serves every cell on paper, to find when each item runs out. The turns are scattered, so it runs
+// out for all areas alike, whether they want it for itself or to stand in for another.
+fn find_stockouts(slots: [Slot], wishes: [Wish?], levels: [Int], spare: [Size]) -> List<Stockout> {
+  var supplies = List<Supply>(), stockouts = List<Stockout>()
+  for (level, left) in List.filled_by(levels.size, item => (levels[item], spare[item])).sorted() {
+    if left > 0 {
+      supplies.push(Supply { level, left })
+    } else {
+      stockouts.push(Stockout { level, turn: 0 })
+    }
+  }
+
+  var on_offer = supplies.map(supply => supply.level)
+  for queue in serving_queues(slots, wishes) {
+    for (slot, wish) in queue {
+      served = wish.served_from(on_offer, slot)
+      at = supplies.partition_point(supply => supply.level < served)
+      supplies[at].left -= 1
+      if supplies[at].left > 0 { continue }
+
+      stockouts.push(Stockout { level: supplies.remove(at).level, turn: slot.serving_turn() + 1 })
+      on_offer = supplies.map(supply => supply.level)
+    }
+  }
+
+  stockouts
+}
+
+// Returns the unpinned cells in the order of their serving turns, as one queue after another.
+// Sorting them in parts is several times faster, as each part fits in the cache.
+fn serving_queues(slots: [Slot], wishes: [Wish?]) -> List<List<(Slot, Wish)>> {
   var queues = List.filled(turn_count / queue_span, List<(Slot, Wish)>())
   for cell, slot in slots {
     if wishes[cell] is some(wish) { queues[slot.serving_turn() / queue_span].push((slot, wish)) }
   }
 
-  for edit queue in queues {
-    queue.sort_by_int(((slot, _)) => slot.serving_turn())
-    for (slot, wish) in queue {
-      served = if wish.is_met_by(on_offer) {
-        wish.ideal
-      } else {
-        wish.mix(on_offer).pick(slot.mixing_turn())
-      }
+  for edit queue in queues { queue.sort_by_int(((slot, _)) => slot.serving_turn()) }
+  queues
+}
 
-      at = on_offer.partition_point(level => level < served)
-      left[at] -= 1
-      if left[at] > 0 { continue }
-      _ = (on_offer.remove(at), left.remove(at))
-      offers.push(Offer { first_turn: slot.serving_turn() + 1, levels: on_offer })
-    }
-  }
-
-  // A shortage in the middle of the range moves no shades, and is spread by the item's ration. If
-  // it's the only one, no cell wants that item as a stand-in, so the ration needs no help.
-  has_both_ends = on_offer.first() == levels.min() and on_offer.last() == levels.max()
-  if has_both_ends and on_offer.size + 1 == levels.size {
-    return [Offer { first_turn: 0, levels: levels.sorted() }]
-  }
-
-  offers
+// Returns the shade that a cell in this slot takes on paper.
+fn Wish.served_from(self, levels: [Int], slot: Slot) -> Int {
+  if @is_met_by(levels) { @ideal } else { @mix(levels).pick(slot.mixing_turn()) }
 }
 
 // Whether the shortage leaves this cell alone.
