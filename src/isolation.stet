@@ -1,6 +1,6 @@
 // Why nothing outside a sealed area makes a difference inside it, when there are no limits.
 
-import ./carry { open_cells_are_on_one_side, share_stays_on_one_side }
+import ./containment { share_stays_on_one_side }
 import ./diffusion { Diffusion, can_reach, moved, new_run_length, room_from, run_length }
 import ./picture { Picture }
 import ./rules { has_no_leak_at, is_in, stretch_goes_on, is_sealed_off, output_shade }
@@ -210,15 +210,11 @@ proof fn reaches_agree(twins: Twins, x: Int, y: Int, to_x: Int, to_y: Int) {
     is_in(twins.area, to_y * width + to_x) == is_in(twins.area, y * width + x)
   }
 
-  if twins.a.picture.is_round {
-    if ours {
-      share_stays_on_one_side(twins.a.picture, twins.area, x, y, to_x, to_y)
-    }
+  if ours {
+    share_stays_on_one_side(twins.a.picture, twins.area, x, y, to_x, to_y)
+  }
 
-    if theirs {
-      share_stays_on_one_side(twins.b.picture, twins.area, x, y, to_x, to_y)
-    }
-  } else if ours or theirs {
-    open_cells_are_on_one_side(twins.a.picture, twins.area, x, y, to_x, to_y)
+  if theirs {
+    share_stays_on_one_side(twins.b.picture, twins.area, x, y, to_x, to_y)
   }
 }

@@ -3,10 +3,10 @@
 // A cell that loses its error can't leave it to a neighbor to make up for its item. So such cells
 // take turns, in a fixed and evenly scattered order, at the items on either side of their aim.
 
-import ./carry
 import ./choose { RunLength }
 import ./kernel { Kernel }
 import ./picture { Picture }
+import ./route
 
 // What an unpinned cell wants: its own shade, the one that it aims for with this stock, and that of
 // the item that it gets with no limits.
@@ -51,7 +51,7 @@ pub fn take_turns(
 fn find_leaky(picture: Picture, wishes: [Wish?], kernel: Kernel) -> List<Size> {
   var leaky = List<Size>()
   for cell, wish in wishes {
-    if wish is not none and carry.loses_error(picture, kernel, cell) { leaky.push(cell) }
+    if wish is not none and route.loses_error(picture, kernel, cell) { leaky.push(cell) }
   }
 
   leaky
