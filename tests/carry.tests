@@ -1,8 +1,8 @@
 import dither { Kernel, Picture, Swatch, TooLittleStock, make }
-import ./helpers { black_and_white, chart, flat }
+import ./helpers { black_and_white, chart, one_shade }
 
 test "a middle gray becomes a checkerboard" {
-  pattern = make(flat(6, 3, 50), black_and_white())
+  pattern = make(one_shade(6, 3, 50), black_and_white())
   expect chart(pattern) == ["#.#.#.", ".#.#.#", "#.#.#."]
   expect pattern.counts == [9, 9]
 }
@@ -15,13 +15,13 @@ test "each neighbor gets its share, and what falls off the edge is left over" {
 }
 
 test "a kernel of the user's own carries error along a row" {
-  pattern = make(flat(9, 1, 25), black_and_white(), Kernel.new([1], [], 1))
+  pattern = make(one_shade(9, 1, 25), black_and_white(), Kernel.new([1], [], 1))
   expect chart(pattern) == ["##.###.##"] and pattern.leftover == 25
 }
 
 test "faint shades vanish in a single row or in lace, with the default table" {
-  expect make(flat(20, 1, 25), black_and_white()).counts == [20, 0]
-  var lace = flat(20, 6, 30)
+  expect make(one_shade(20, 1, 25), black_and_white()).counts == [20, 0]
+  var lace = one_shade(20, 6, 30)
   lace.mask((x, y) => (x + y) % 2 == 1)
   expect make(lace, black_and_white()).counts == [60, 0]
 }
@@ -32,7 +32,7 @@ test "an empty kernel just rounds, and a tie goes to the earlier item" {
 }
 
 test "a masked cell gets no item and no error" {
-  var picture = flat(3, 1, 40)
+  var picture = one_shade(3, 1, 40)
   picture.mask((x, _) => x == 1)
   pattern = make(picture, black_and_white(), Kernel.new([1], [], 1))
   expect chart(pattern) == ["# #"] and pattern.counts == [2, 0]
@@ -40,7 +40,7 @@ test "a masked cell gets no item and no error" {
 }
 
 test "a table that reaches two cells away passes error over a mask" {
-  var picture = flat(3, 1, 40)
+  var picture = one_shade(3, 1, 40)
   picture.mask((x, _) => x == 1)
   pattern = make(picture, black_and_white(), Kernel.new([0, 1], [], 1))
   expect chart(pattern) == ["# ."] and pattern.leftovers == [0, 0, -20]
@@ -48,22 +48,22 @@ test "a table that reaches two cells away passes error over a mask" {
 
 test "there are no items outside the pattern" {
   (x, y) = each((2, 0), (-1, 1), (0, 2), (0, -1))
-  expect make(flat(2, 2, 0), black_and_white()).item_at(x, y) is none
+  expect make(one_shade(2, 2, 0), black_and_white()).item_at(x, y) is none
 }
 
 test "the leftover is exact for the most extreme shades" {
-  pattern = make(flat(5, 4, Int.max_value()), [Swatch { item: "ink", shade: Int.min_value() }])
+  pattern = make(one_shade(5, 4, Int.max_value()), [Swatch { item: "ink", shade: Int.min_value() }])
   expect pattern.leftover == (i128(Int.max_value()) - Int.min_value()) * 20
 }
 
 test "an empty palette will only do for an empty picture" {
   palette = List<Swatch<Char>>()
-  expect make(flat(0, 3, 0), palette).choices == []
-  expect make(flat(2, 1, 0), palette) fails TooLittleStock { needed: 2, available: 0 }
+  expect make(one_shade(0, 3, 0), palette).choices == []
+  expect make(one_shade(2, 1, 0), palette) fails TooLittleStock { needed: 2, available: 0 }
 }
 
 test "a picture that's fully masked needs no palette either" {
-  var picture = flat(3, 2, 0)
+  var picture = one_shade(3, 2, 0)
   picture.mask((_, _) => true)
   pattern = make(picture, List<Swatch<Char>>())
   expect chart(pattern) == ["   ", "   "] and pattern.counts == [] and pattern.leftover == 0

@@ -16,7 +16,7 @@ pub fn three_grays(black: Size?, gray: Size?, white: Size?) -> List<Swatch<Char>
   ]
 }
 
-pub fn flat(width: Size, height: Size, shade: Int) -> Picture {
+pub fn one_shade(width: Size, height: Size, shade: Int) -> Picture {
   Picture.new(width, height, (_, _) => shade)
 }
 

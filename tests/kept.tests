@@ -2,7 +2,7 @@
 
 import dither { Kernel, Pattern, Picture, Pin, Swatch, make }
 import random
-import ./helpers { chart, flat, keep_rows, limited, three_grays }
+import ./helpers { chart, one_shade, keep_rows, limited, three_grays }
 import ./jobs { Job, any_job, any_round_job }
 
 // The lower half is black.
@@ -24,7 +24,7 @@ fn expect_same<Item: Owned>(one: Pattern<Item>, other: Pattern<Item>) {
 
 test "keeping rows as they came out gives the same pattern" {
   (picture, palette, rows) = each(
-    (flat(8, 100, 90), limited(none, 120), 97),
+    (one_shade(8, 100, 90), limited(none, 120), 97),
     (over_black(8, 100, 90), three_grays(none, none, 100), 50),
     (hat(), three_grays(none, none, 40), 30),
   )
@@ -36,7 +36,7 @@ test "keeping rows as they came out gives the same pattern" {
 }
 
 test "so does keeping more of them after a recount" {
-  var picture = flat(8, 100, 90)
+  var picture = one_shade(8, 100, 90)
   keep_rows(edit picture, make(picture, limited(none, 200)), 30)
   recounted = make(picture, limited(none, 120))
   for rows in [31, 60, 97] {
@@ -46,17 +46,17 @@ test "so does keeping more of them after a recount" {
 }
 
 test "a picture that's built again needs its rows kept in the order in which they were made" {
-  var picture = flat(8, 100, 90)
+  var picture = one_shade(8, 100, 90)
   keep_rows(edit picture, make(picture, limited(none, 200)), 30)
   recounted = make(picture, limited(none, 120))
   expect recounted.counts[1] == 104
 
-  var in_order = flat(8, 100, 90)
+  var in_order = one_shade(8, 100, 90)
   keep_rows(edit in_order, recounted, 30)
   in_order.pin_each((x, y) => if 30 <= y < 60 { recounted.choices[y * 8 + x] } else { none }, :kept)
   expect_same(make(in_order, limited(none, 120)), recounted)
 
-  var at_once = flat(8, 100, 90)
+  var at_once = one_shade(8, 100, 90)
   keep_rows(edit at_once, recounted, 60)
   afresh = make(at_once, limited(none, 120))
   differs = List.filled_by(800, cell => afresh.choices[cell] != recounted.choices[cell])
@@ -68,7 +68,7 @@ fn paint_dots(edit picture: Picture) {
 }
 
 test "keeping rows that have lettering gives the same pattern, once it's painted again" {
-  var picture = flat(8, 100, 90)
+  var picture = one_shade(8, 100, 90)
   paint_dots(edit picture)
   first = make(picture, limited(none, 120))
   expect first.counts[1] == 101
@@ -78,7 +78,7 @@ test "keeping rows that have lettering gives the same pattern, once it's painted
 }
 
 test "after a recount, the rest carries on from a row that's kept in part" {
-  var picture = flat(8, 6, 90)
+  var picture = one_shade(8, 6, 90)
   first = make(picture, limited(none, 16))
   expect chart(first) == ["##.###.#", ".##.#.##", "#.####.#", "##.#.##.", "#.##.#.#", "##.#####"]
   picture.pin_each((x, y) => if y * 8 + x < 20 { first.choices[y * 8 + x] } else { none }, :kept)
@@ -97,7 +97,7 @@ test "after a recount that finds less, a hat gets no ring below the kept rows" {
 }
 
 test "rows may be kept in pieces, or finished after a pattern was made with part of one" {
-  var picture = flat(8, 100, 90)
+  var picture = one_shade(8, 100, 90)
   first = make(picture, limited(none, 120))
   picture.pin_each((x, y) => if y * 8 + x < 404 { first.choices[y * 8 + x] } else { none }, :kept)
   followed = each(first, make(picture, limited(none, 120)))
@@ -109,7 +109,7 @@ test "rows may be kept in pieces, or finished after a pattern was made with part
 }
 
 test "in any other case, a stock that covers the pattern with no limits gets it, band and all" {
-  var picture = flat(8, 100, 90)
+  var picture = one_shade(8, 100, 90)
   first = make(picture, limited(none, 120))
 
   // There's more white, or less, or a row is only kept in part.

@@ -3,7 +3,7 @@ import dither {
   TooManyPins, make,
 }
 import random
-import ./helpers { black_and_white, chart, flat, keep_rows, limited, three_grays }
+import ./helpers { black_and_white, chart, one_shade, keep_rows, limited, three_grays }
 import ./jobs { Job, any_pinned_job }
 
 fn along_row(picture: Picture, min_run: RunLength = 1) -> Pattern<Char> {
@@ -11,7 +11,7 @@ fn along_row(picture: Picture, min_run: RunLength = 1) -> Pattern<Char> {
 }
 
 test "a painted cell's own error stays in it" {
-  var picture = flat(5, 1, 40)
+  var picture = one_shade(5, 1, 40)
   expect chart(along_row(picture)) == ["#.#.#"]
   picture.pin(0, 0, 1)
   pattern = along_row(picture)
@@ -19,7 +19,7 @@ test "a painted cell's own error stays in it" {
 }
 
 test "a kept cell passes on its error, even if it was painted before" {
-  var picture = flat(5, 1, 40)
+  var picture = one_shade(5, 1, 40)
   if each(false, true) { picture.pin(0, 0, 0) }
   picture.pin(0, 0, 1, :kept)
   pattern = along_row(picture)
@@ -42,7 +42,7 @@ test "the part of a pinned shade that's beyond the palette is left over where it
 }
 
 test "a pinned cell is exempt from the minimum run" {
-  var picture = flat(9, 1, 100)
+  var picture = one_shade(9, 1, 100)
   picture.pin(4, 0, 0)
   pattern = along_row(picture, min_run: 3)
   expect chart(pattern) == ["....#...."] and pattern.leftover == 100
@@ -58,7 +58,7 @@ test "a pin ends a run, but is read as part of its neighbors'" {
 }
 
 test "a painted square makes no halo" {
-  var picture = flat(40, 40, 100)
+  var picture = one_shade(40, 40, 100)
   picture.pin_each((x, y) => if 10 <= x < 20 and 10 <= y < 20 { some(0) } else { none })
   pattern = make(picture, three_grays(none, none, none))
   expect pattern.counts == [100, 0, 1500] and pattern.leftover == 10_000
@@ -81,7 +81,7 @@ test "rows that are kept stay as they were, even after a recount" {
 test "rows that were made with short stock draw no stripe of it below them" {
   (shade, gray) = each((50, some(Size(0))), (0, none))
   (min_run, recount) = (each(1, 3), each(400, 300))
-  var picture = flat(40, 40, shade)
+  var picture = one_shade(40, 40, shade)
   if each(false, true) { picture.work_in_round() }
   keep_rows(edit picture, make(picture, three_grays(400, gray, none), min_run: min_run), 20)
   pattern = make(picture, three_grays(recount, gray, none), min_run: min_run)
@@ -94,7 +94,7 @@ test "rows that were made with short stock draw no stripe of it below them" {
 }
 
 test "with more stock, the band below such rows can fill the rest, unless they're painted" {
-  var picture = flat(40, 40, 50)
+  var picture = one_shade(40, 40, 50)
   if each(false, true) { picture.work_in_round() }
   made = make(picture, limited(0, none))
   keep_rows(edit picture, made, 30)
@@ -120,14 +120,14 @@ test "with short stock, a kept cell passes on no more than the limit" {
 }
 
 test "the last bead is set aside for a pin at the end" {
-  var picture = flat(4, 1, 0)
+  var picture = one_shade(4, 1, 0)
   picture.pin(3, 0, 0)
   pattern = make(picture, limited(1, none), Kernel.new([1], [], 1))
   expect chart(pattern) == ["...#"] and pattern.counts == [1, 3] and pattern.leftover == -300
 }
 
 test "what isn't set aside is spread evenly" {
-  var picture = flat(40, 40, 50)
+  var picture = one_shade(40, 40, 50)
   picture.pin_each((_, y) => if y >= 35 { some(0) } else { none })
   bands = make(picture, limited(550, none)).choices
     .chunks(200)
@@ -138,7 +138,7 @@ test "what isn't set aside is spread evenly" {
 }
 
 test "stock that's set aside isn't left for a run" {
-  var picture = flat(9, 1, 0)
+  var picture = one_shade(9, 1, 0)
   picture.pin_each((x, _) => if x >= 7 { some(0) } else { none })
   expect chart(make(picture, limited(4, none), min_run: 3)) == [".......##"]
 }
@@ -185,7 +185,7 @@ test "with no limits, keeping whole rows changes nothing, nor any cells with run
 
 test "the first refusal that applies is given, and a masked pin is ignored" {
   is_masked_first = each(true, false)
-  var picture = flat(4, 1, 0)
+  var picture = one_shade(4, 1, 0)
   picture.pin_each((x, _) => if x < 2 { some(0) } else { none })
   if is_masked_first { picture.mask((x, _) => x == 3) }
   picture.pin(3, 0, 2)
@@ -200,7 +200,7 @@ test "the first refusal that applies is given, and a masked pin is ignored" {
 }
 
 test "of the pins outside the palette, the first in reading order is given" {
-  var picture = flat(3, 2, 0)
+  var picture = one_shade(3, 2, 0)
   picture.pin(0, 1, Int.max_value())
   picture.pin(2, 0, -1, :kept)
   picture.pin(1, 0, 1)
@@ -209,13 +209,13 @@ test "of the pins outside the palette, the first in reading order is given" {
 }
 
 test "of the swatches with too many pins, the first in the palette is given" {
-  var picture = flat(2, 3, 0)
+  var picture = one_shade(2, 3, 0)
   picture.pin_each((_, y) => 2 - y)
   expect make(picture, three_grays(2, 1, 0)) fails TooManyPins { swatch: 1, pins: 2, stock: 1 }
 }
 
 test "a caller can catch one refusal alone" {
-  var picture = flat(2, 1, 0)
+  var picture = one_shade(2, 1, 0)
   picture.pin_each((_, _) => 0)
   missing = make(picture, limited(1, 1)).counts[0] catch TooManyPins(excess) {
     excess.pins - excess.stock
@@ -225,7 +225,7 @@ test "a caller can catch one refusal alone" {
 }
 
 test "a pin that was replaced is no reason to refuse" {
-  var picture = flat(2, 1, 0)
+  var picture = one_shade(2, 1, 0)
   picture.pin(0, 0, each(0, 9))
   picture.pin(0, 0, 1)
   expect make(picture, limited(0, 2)).counts == [0, 2]

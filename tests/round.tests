@@ -1,5 +1,5 @@
 import dither { Kernel, Pattern, Picture, RunLength, Swatch, make }
-import ./helpers { black_and_white, chart, flat }
+import ./helpers { black_and_white, chart, one_shade }
 
 fn round(take picture: Picture) -> Picture {
   picture.work_in_round()
@@ -18,11 +18,11 @@ fn with_below(picture: Picture, weights: List<Int>) -> Pattern<Char> {
 
 fn rope(white: Size?) -> Pattern<Char> {
   palette = [Swatch { item: '#', shade: 0 }, Swatch { item: '.', shade: 100, stock: white }]
-  make(round(flat(8, 100, 10)), palette)
+  make(round(one_shade(8, 100, 10)), palette)
 }
 
 test "error goes on from the end of a row, once the picture is marked" {
-  var picture = flat(2, 3, 20)
+  var picture = one_shade(2, 3, 20)
   expect chart(with_next(picture)) == ["##", "##", "##"] and with_next(picture).leftover == 120
   for _ in 0..2 {
     picture.work_in_round()
@@ -44,35 +44,35 @@ test "a share that falls off the right comes in at the left, one row lower" {
 }
 
 test "a share that comes round to a mask is left over" {
-  var picture = round(flat(2, 2, 40))
+  var picture = round(one_shade(2, 2, 40))
   picture.mask((x, y) => (x, y) == (0, 1))
   pattern = with_next(picture)
   expect chart(pattern) == ["#.", " #"] and pattern.leftovers == [0, -20, 0, 40]
 }
 
 test "error that comes round goes through a painted cell" {
-  var picture = round(flat(2, 3, 20))
+  var picture = round(one_shade(2, 3, 20))
   picture.pin(0, 1, 0)
   pattern = with_next(picture)
   expect chart(pattern) == ["##", "#.", "##"] and pattern.leftovers == [0, 0, 20, 0, 0, 0]
 }
 
 test "a share that comes round to the giving cell is left over" {
-  pattern = make(round(flat(1, 3, 40)), black_and_white())
+  pattern = make(round(one_shade(1, 3, 40)), black_and_white())
   expect chart(pattern) == ["#", ".", "#"] and pattern.leftovers == [7, -7, 20]
 }
 
 test "a share that comes round to an earlier cell is left over" {
-  expect with_below(round(flat(1, 3, 40)), [1, 0, 0, 0, 0]).leftovers == [40, 40, 40]
+  expect with_below(round(one_shade(1, 3, 40)), [1, 0, 0, 0, 0]).leftovers == [40, 40, 40]
 }
 
 test "runs still end with the row" {
-  pattern = with_next(round(flat(3, 2, 40)), min_run: 3)
+  pattern = with_next(round(one_shade(3, 2, 40)), min_run: 3)
   expect chart(pattern) == ["###", "..."] and pattern.leftovers == [0, 0, 0, 0, 0, -60]
 }
 
 test "rows are still read one at a time" {
-  pattern = with_next(round(flat(3, 2, 0)))
+  pattern = with_next(round(one_shade(3, 2, 0)))
   expect pattern.runs(each(0, 1)).map(run => (run.x, run.length)) == [(0, 3)]
   expect pattern.item_at(3, 0) is none and pattern.item_at(-1, 1) is none
 }
@@ -91,18 +91,18 @@ test "a rope with half of the white that it wants has some all along it" {
 }
 
 test "a plain 50% is stripes at an even width, and a checkerboard at an odd one" {
-  expect chart(make(round(flat(4, 3, 50)), black_and_white())) == ["#.#.", "#.#.", "#.#."]
-  expect chart(make(round(flat(5, 3, 50)), black_and_white())) == ["#.#.#", ".#.#.", "#.#.#"]
+  expect chart(make(round(one_shade(4, 3, 50)), black_and_white())) == ["#.#.", "#.#.", "#.#."]
+  expect chart(make(round(one_shade(5, 3, 50)), black_and_white())) == ["#.#.#", ".#.#.", "#.#.#"]
 }
 
 test "an empty picture can be marked" {
   (width, height) = each((Size(0), Size(3)), (Size(3), Size(0)))
-  expect with_next(round(flat(width, height, 0))).choices == []
+  expect with_next(round(one_shade(width, height, 0))).choices == []
 }
 
 test "regions are sealed across the join, whether they come before or after the mark" {
   is_marked_first = each(true, false)
-  var picture = flat(2, 3, 20)
+  var picture = one_shade(2, 3, 20)
   if is_marked_first { picture.work_in_round() }
   picture.seal_regions((x, _) => x)
   if not is_marked_first { picture.work_in_round() }
@@ -110,13 +110,13 @@ test "regions are sealed across the join, whether they come before or after the 
 }
 
 test "a region that lies across the join passes its error over it" {
-  var picture = round(flat(2, 3, 20))
+  var picture = round(one_shade(2, 3, 20))
   picture.seal_regions((x, y) => (x, y) == (1, 0) or (x, y) == (0, 1))
   expect with_next(picture).leftovers == [20, 0, 40, 0, 0, -40]
 }
 
 test "error goes round the back of a line down the chart, unless the join is sealed too" {
-  var picture = round(flat(2, 3, 20))
+  var picture = round(one_shade(2, 3, 20))
   for y in 0..3 { picture.seal_right_of(0, y) }
   expect with_next(picture).leftovers == [20, 0, 40, 0, 40, 20]
   picture.seal_right_of(1, 0)

@@ -1,10 +1,10 @@
 import dither { Kernel, Picture, Swatch, make }
 import random
-import ./helpers { black_and_white, chart, flat, limited, three_grays }
+import ./helpers { black_and_white, chart, one_shade, limited, three_grays }
 import ./jobs { any_job, any_pinned_job, any_round_job }
 
 test "a middle gray is made of whole runs, and the last takes up the slack" {
-  pattern = make(flat(14, 1, 50), black_and_white(), Kernel.new([1], [], 1), min_run: 3)
+  pattern = make(one_shade(14, 1, 50), black_and_white(), Kernel.new([1], [], 1), min_run: 3)
   expect chart(pattern) == ["###...###....."]
 }
 
@@ -60,11 +60,11 @@ test "a minimum that's longer than a row gives each row the item nearest its mea
 }
 
 test "an item with too few for a run is passed over" {
-  expect make(flat(12, 4, 50), three_grays(none, 2, none), min_run: 3).counts[1] == 0
+  expect make(one_shade(12, 4, 50), three_grays(none, 2, none), min_run: 3).counts[1] == 0
 }
 
 test "a short run is better than no pattern" {
-  expect make(flat(6, 1, 50), three_grays(2, 2, 2), min_run: 3).counts == [2, 2, 2]
+  expect make(one_shade(6, 1, 50), three_grays(2, 2, 2), min_run: 3).counts == [2, 2, 2]
 }
 
 test "when every item is limited, no search is made for a way to avoid a short run" {
@@ -75,7 +75,7 @@ test "when every item is limited, no search is made for a way to avoid a short r
 
 test "long runs still show each shade, to within 2 in 100" {
   (shade, min_run) = (each(10, 35, 50, 80), each(1, 3, 6))
-  var picture = flat(60, 40, shade)
+  var picture = one_shade(60, 40, shade)
   if each(false, true) { picture.work_in_round() }
   pattern = make(picture, black_and_white(), min_run: min_run)
   expect (pattern.counts[1] * 100 - shade * 2400).abs() <= 2 * 2400
@@ -96,14 +96,14 @@ test "a row is listed as runs, with gaps for its masked cells" {
 test "while one item is unlimited, scarce ones never leave a short run" {
   for width in 3..=9 {
     for gray in 0..=20 {
-      pattern = make(flat(width, 3, 40), three_grays(4, gray, none), min_run: 3)
+      pattern = make(one_shade(width, 3, 40), three_grays(4, gray, none), min_run: 3)
       for y in 0..3 { expect pattern.runs(y).all(run => run.length >= 3) }
     }
   }
 }
 
 test "an item that's used up later has whole runs until then" {
-  pattern = make(flat(9, 4, 50), three_grays(13, 10, 13), min_run: 3)
+  pattern = make(one_shade(9, 4, 50), three_grays(13, 10, 13), min_run: 3)
   expect pattern.counts == [13, 10, 13]
   for y in 0..3 { expect pattern.runs(y).all(run => run.length >= 3) }
 }

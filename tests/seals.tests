@@ -1,10 +1,10 @@
 import dither { Kernel, Picture, make }
 import random
-import ./helpers { black_and_white, chart, flat }
+import ./helpers { black_and_white, chart, one_shade }
 import ./jobs { any_job, any_pinned_job, any_round_job }
 
 test "a seal stops error along a row" {
-  var picture = flat(2, 1, 40)
+  var picture = one_shade(2, 1, 40)
   expect chart(make(picture, black_and_white())) == ["#."]
   picture.seal_right_of(0, 0)
   expect make(picture, black_and_white()).leftovers == [40, 40]
@@ -111,7 +111,7 @@ test "with no limits, a piece in the round with every join sealed comes out flat
 }
 
 test "sealing regions seals just their borders, and keeps earlier seals" (regions: [u8; 12]) {
-  var picture = flat(4, 3, 0)
+  var picture = one_shade(4, 3, 0)
   picture.seal_below(1, 1)
   picture.seal_regions((x, y) => regions[y * 4 + x] % 3)
   for cell, region in regions {

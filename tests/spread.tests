@@ -1,7 +1,7 @@
 // Where scarce items go in pictures that lose error to seals, masks and edges.
 
 import dither { Kernel, Pattern, Picture, make }
-import ./helpers { chart, flat, limited, three_grays }
+import ./helpers { chart, one_shade, limited, three_grays }
 
 fn lace(take picture: Picture) -> Picture {
   picture.mask((x, y) => (x + y) % 2 == 1)
@@ -21,7 +21,7 @@ test "a seal between two rows draws no line of a scarce item" {
     (800, Kernel.floyd_steinberg(), 600, 24),
     (80, Kernel.jarvis(), 54, 12),
   )
-  var picture = sealed(flat(40, 40, 80), (_, y) => y / 20)
+  var picture = sealed(one_shade(40, 40, 80), (_, y) => y / 20)
   if each(false, true) { picture.work_in_round() }
   pattern = make(picture, limited(none, Size(stock)), kernel)
   expect pattern.counts[1] >= least_used
@@ -29,7 +29,7 @@ test "a seal between two rows draws no line of a scarce item" {
 }
 
 test "nor does a seal between two columns" {
-  var picture = sealed(flat(40, 40, 80), (x, _) => x / 20)
+  var picture = sealed(one_shade(40, 40, 80), (x, _) => x / 20)
   if each(false, true) { picture.work_in_round() }
   pattern = make(picture, limited(none, 160))
   expect pattern.counts[1] >= 120
@@ -37,13 +37,13 @@ test "nor does a seal between two columns" {
 }
 
 test "nor does one that leaves room for part of a run" {
-  picture = sealed(flat(40, 40, 73), (x, _) => x / 20)
+  picture = sealed(one_shade(40, 40, 73), (x, _) => x / 20)
   pattern = make(picture, limited(none, 480), Kernel.new([], [], 1), min_run: 3)
   for x in 0..40 { expect chart(pattern).count(row => row[x] == '.') <= 18 }
 }
 
 test "a masked disc gets no outline of a scarce item" {
-  var picture = flat(40, 40, 100)
+  var picture = one_shade(40, 40, 100)
   picture.mask((x, y) => (F64(x) - 19.5).hypot(F64(y) - 19.5) > 20.0)
   pattern = make(picture, limited(none, 200))
 
@@ -63,7 +63,7 @@ test "a masked disc gets no outline of a scarce item" {
 }
 
 test "beside a seal, stand-ins for a scarce item are mixed as they are elsewhere" {
-  picture = sealed(flat(40, 40, 50), (_, y) => y / 20)
+  picture = sealed(one_shade(40, 40, 50), (_, y) => y / 20)
   kernel = each(Kernel.floyd_steinberg(), Kernel.jarvis(), Kernel.atkinson())
   for row in chart(make(picture, three_grays(none, 400, none), kernel))[18..20] {
     expect 6 <= row.count("+") <= 14 and 11 <= row.count("#") <= 19
@@ -71,13 +71,13 @@ test "beside a seal, stand-ins for a scarce item are mixed as they are elsewhere
 }
 
 test "lace and sealed rows use a scarce item, from top to bottom" {
-  picture = each(lace(flat(40, 40, 80)), sealed(flat(40, 40, 80), (_, y) => y))
+  picture = each(lace(one_shade(40, 40, 80)), sealed(one_shade(40, 40, 80), (_, y) => y))
   rows = white_by_row(make(picture, limited(none, 160)))
   expect rows.sum() >= 120 and rows[..20].sum() >= 50 and rows[20..].sum() >= 50
 }
 
 test "the cells of lace take scattered turns at a scarce item" {
-  pattern = make(lace(flat(12, 4, 80)), limited(none, 6))
+  pattern = make(lace(one_shade(12, 4, 80)), limited(none, 6))
   whites = List
     .filled_by(48, cell => (cell % 12, cell / 12))
     .filter(((x, y)) => pattern.item_at(x, y) == '.')
@@ -86,7 +86,7 @@ test "the cells of lace take scattered turns at a scarce item" {
 }
 
 test "a single string uses a scarce item" {
-  expect make(flat(100, 1, 80), limited(none, 20)).counts[1] >= 14
+  expect make(one_shade(100, 1, 80), limited(none, 20)).counts[1] >= 14
 }
 
 // The first half of the cells, in reading order, has one shade, and the rest another.

@@ -1,8 +1,8 @@
 import dither { Kernel, Pattern, Picture, Swatch, TooLittleStock, make }
-import ./helpers { chart, flat, three_grays }
+import ./helpers { chart, one_shade, three_grays }
 
 test "one item too few is refused" {
-  expect make(flat(4, 3, 50), three_grays(5, 0, 6)) fails TooLittleStock {
+  expect make(one_shade(4, 3, 50), three_grays(5, 0, 6)) fails TooLittleStock {
     needed: 12,
     available: 11,
   }
@@ -12,26 +12,26 @@ expect "{TooLittleStock { needed: 12, available: 11 }}"
   == "the picture needs 12 items, but the stock is only 11"
 
 test "just enough stock is all used, however badly it suits the picture" {
-  expect make(flat(4, 3, each(0, 50, 100)), three_grays(5, 1, 6)).counts == [5, 1, 6]
+  expect make(one_shade(4, 3, each(0, 50, 100)), three_grays(5, 1, 6)).counts == [5, 1, 6]
 }
 
 test "masked cells need no stock" {
-  var picture = flat(4, 3, 50)
+  var picture = one_shade(4, 3, 50)
   picture.mask((x, _) => x > 0)
   expect make(picture, three_grays(1, 1, 1)).counts == [1, 1, 1]
 }
 
 test "other items are mixed to stand in for one that's out of stock" {
-  expect chart(make(flat(4, 2, 50), three_grays(none, 0, none))) == ["#.#.", ".#.#"]
+  expect chart(make(one_shade(4, 2, 50), three_grays(none, 0, none))) == ["#.#.", ".#.#"]
 }
 
 test "stocks may add up to more than an Int holds" {
   palette = List.filled_by(300, shade => Swatch { item: shade, shade, stock: 1 << 56 })
-  expect make(flat(1, 1, 7), palette).item_at(0, 0) == 7
+  expect make(one_shade(1, 1, 7), palette).item_at(0, 0) == 7
 }
 
 test "a scarce item lasts to the bottom of the picture" {
-  pattern = make(flat(20, 20, 50), three_grays(none, 100, none))
+  pattern = make(one_shade(20, 20, 50), three_grays(none, 100, none))
   for row in chart(pattern) { expect 4 <= row.count("+") <= 6 }
 }
 
@@ -43,7 +43,7 @@ test "a scarce item is spread over just the rows that want it" {
 }
 
 test "an item that's only scarce because it stands in for another is rationed too" {
-  pattern = make(flat(20, 20, 0), three_grays(100, 100, none))
+  pattern = make(one_shade(20, 20, 0), three_grays(100, 100, none))
 
   // The grain of this shade repeats every two rows.
   for rows in chart(pattern).chunks(2) {
@@ -62,7 +62,8 @@ fn leads(pattern: Pattern<Char>, item: Size, per_row: Int) -> List<Int> {
 
 test "with a minimum run, a scarce item keeps within two runs of an even pace" {
   (min_run, per_row) = (each(1..=7), each(2, 5, 10))
-  pattern = make(flat(20, 20, 50), three_grays(none, Size(20 * per_row), none), min_run: min_run)
+  pattern =
+    make(one_shade(20, 20, 50), three_grays(none, Size(20 * per_row), none), min_run: min_run)
 
   // It gets ahead by the rest of a run, and the slack at a row's end. It falls behind while the
   // carried error calls for other items.
@@ -71,7 +72,7 @@ test "with a minimum run, a scarce item keeps within two runs of an even pace" {
 
 test "with a minimum run, a stand-in that's scarce too lasts to the bottom" {
   min_run = each(1..=7)
-  pattern = make(flat(40, 20, 0), three_grays(200, 200, none), min_run: min_run)
+  pattern = make(one_shade(40, 20, 0), three_grays(200, 200, none), min_run: min_run)
 
   // These are paced by the grain of a trial pattern, so no rule gives their bounds. Each one is the
   // most that was measured with that run length, and has nothing to spare.
@@ -85,8 +86,12 @@ test "with a minimum run, a stand-in that's scarce too lasts to the bottom" {
 }
 
 test "with short stock, an empty table still passes nothing on" {
-  pattern =
-    make(flat(12, 6, 50), three_grays(none, 20, none), Kernel.new([], [], 1), min_run: each(1, 3))
+  pattern = make(
+    one_shade(12, 6, 50),
+    three_grays(none, 20, none),
+    Kernel.new([], [], 1),
+    min_run: each(1, 3),
+  )
   expect pattern.counts[1] > 0
   for cell, choice in pattern.choices {
     expect pattern.leftovers[cell] == 50 - pattern.palette[try choice].shade
@@ -96,7 +101,7 @@ test "with short stock, an empty table still passes nothing on" {
 test "with short stock, a table that only reaches down keeps error in its column" {
   // With 28 blacks, black only runs short once it has to stand in for gray.
   palette = three_grays(each(400, 28), 20, none)
-  pattern = make(flat(12, 6, 40), palette, Kernel.new([], [[1]], 1), min_run: each(1, 3))
+  pattern = make(one_shade(12, 6, 40), palette, Kernel.new([], [[1]], 1), min_run: each(1, 3))
   for x in 0..12 {
     column = List.filled_by(6, y => y * 12 + x)
     shown = column.filter_map(cell => pattern.choices[cell]).sum(item => palette[item].shade)
@@ -147,7 +152,7 @@ test "a single string that's one bead short loses just that bead" {
 }
 
 test "a thin bracelet gets most of the few white beads that there are" {
-  expect make(flat(100, 2, 17), few_whites(25)).counts[1] >= 18
+  expect make(one_shade(100, 2, 17), few_whites(25)).counts[1] >= 18
 }
 
 test "a shortage of black doesn't smear into the light area below" {
