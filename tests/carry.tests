@@ -1,5 +1,5 @@
 import dither { Kernel, Picture, Swatch, TooLittleStock, make }
-import ./helpers { black_and_white, chart, one_shade }
+import ./helpers { black_and_white, chart, one_shade, textured, with_next }
 
 test "a middle gray becomes a checkerboard" {
   pattern = make(one_shade(6, 3, 50), black_and_white())
@@ -15,15 +15,13 @@ test "each neighbor gets its share, and what falls off the edge is left over" {
 }
 
 test "a kernel of the user's own carries error along a row" {
-  pattern = make(one_shade(9, 1, 25), black_and_white(), Kernel.new([1], [], 1))
+  pattern = with_next(one_shade(9, 1, 25))
   expect chart(pattern) == ["##.###.##"] and pattern.leftover == 25
 }
 
 test "faint shades vanish in a single row or in lace, with the default table" {
   expect make(one_shade(20, 1, 25), black_and_white()).counts == [20, 0]
-  var lace = one_shade(20, 6, 30)
-  lace.mask((x, y) => (x + y) % 2 == 1)
-  expect make(lace, black_and_white()).counts == [60, 0]
+  expect make(textured(one_shade(20, 6, 30), :lace), black_and_white()).counts == [60, 0]
 }
 
 test "an empty kernel just rounds, and a tie goes to the earlier item" {
@@ -34,7 +32,7 @@ test "an empty kernel just rounds, and a tie goes to the earlier item" {
 test "a masked cell gets no item and no error" {
   var picture = one_shade(3, 1, 40)
   picture.mask((x, _) => x == 1)
-  pattern = make(picture, black_and_white(), Kernel.new([1], [], 1))
+  pattern = with_next(picture)
   expect chart(pattern) == ["# #"] and pattern.counts == [2, 0]
   expect pattern.leftovers == [40, 0, 40]
 }

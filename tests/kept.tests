@@ -1,20 +1,11 @@
 // Making a pattern again with whole rows kept, when stock is short.
 
-import dither { Kernel, Pattern, Picture, Pin, Swatch, make }
+import dither { Kernel, Pattern, Picture, Pin, make }
 import random
-import ./helpers { chart, one_shade, keep_rows, limited, three_grays }
+import ./helpers { chart, halves, in_round, keep_rows, limited, one_shade, three_grays }
 import ./jobs { Job, any_job, any_round_job }
 
-// The lower half is black.
-fn over_black(width: Size, height: Size, shade: Int) -> Picture {
-  Picture.new(width, height, (_, y) => if y < height / 2 { shade } else { 0 })
-}
-
-fn hat() -> Picture {
-  var picture = over_black(60, 60, 100)
-  picture.work_in_round()
-  picture
-}
+fn hat() -> Picture { in_round(halves(60, 60, 100, 0)) }
 
 fn expect_same<Item: Owned>(one: Pattern<Item>, other: Pattern<Item>) {
   expect one.choices == other.choices
@@ -25,7 +16,7 @@ fn expect_same<Item: Owned>(one: Pattern<Item>, other: Pattern<Item>) {
 test "keeping rows as they came out gives the same pattern" {
   (picture, palette, rows) = each(
     (one_shade(8, 100, 90), limited(none, 120), 97),
-    (over_black(8, 100, 90), three_grays(none, none, 100), 50),
+    (halves(8, 100, 90, 0), three_grays(none, none, 100), 50),
     (hat(), three_grays(none, none, 40), 30),
   )
   (kernel, min_run) = (each(Kernel.floyd_steinberg(), Kernel.jarvis()), each(1, 3))
@@ -172,7 +163,7 @@ test "with a stock that's still short, kept rows spill nothing into a plain area
   var rng = random.new(u64(each(0..300)))
   kernel = [Kernel.floyd_steinberg(), Kernel.jarvis(), Kernel.atkinson()][rng.below(3)]
   (width, min_run) = (Size(4 + rng.below(40)), [1, 1, 3][rng.below(3)])
-  var picture = over_black(width, 40, 76 + rng.below(25))
+  var picture = halves(width, 40, 76 + rng.below(25), 0)
   if each(false, true) { picture.work_in_round() }
   gray = each(none, some(Size(0)))
   unlimited = make(picture, three_grays(none, gray, none), kernel, min_run)

@@ -1,20 +1,15 @@
 import dither {
-  Kernel, Pattern, Picture, Pin, PinKind, RunLength, PinOutsidePalette, Swatch, TooLittleStock,
-  TooManyPins, make,
+  Kernel, Picture, Pin, PinKind, PinOutsidePalette, Swatch, TooLittleStock, TooManyPins, make,
 }
 import random
-import ./helpers { black_and_white, chart, one_shade, keep_rows, limited, three_grays }
+import ./helpers { black_and_white, chart, keep_rows, limited, one_shade, three_grays, with_next }
 import ./jobs { Job, any_pinned_job }
-
-fn along_row(picture: Picture, min_run: RunLength = 1) -> Pattern<Char> {
-  make(picture, black_and_white(), Kernel.new([1], [], 1), min_run)
-}
 
 test "a painted cell's own error stays in it" {
   var picture = one_shade(5, 1, 40)
-  expect chart(along_row(picture)) == ["#.#.#"]
+  expect chart(with_next(picture)) == ["#.#.#"]
   picture.pin(0, 0, 1)
-  pattern = along_row(picture)
+  pattern = with_next(picture)
   expect chart(pattern) == [".#.#."] and pattern.leftovers == [-60, 0, 0, 0, -40]
 }
 
@@ -22,37 +17,37 @@ test "a kept cell passes on its error, even if it was painted before" {
   var picture = one_shade(5, 1, 40)
   if each(false, true) { picture.pin(0, 0, 0) }
   picture.pin(0, 0, 1, :kept)
-  pattern = along_row(picture)
+  pattern = with_next(picture)
   expect chart(pattern) == [".##.#"] and pattern.leftovers == [0, 0, 0, 0, 0]
 }
 
 test "carried error goes through a painted cell, as far as a seal" {
   var picture = Picture.from_rows([[40, 100, 40]])
   picture.pin(1, 0, 0)
-  expect chart(along_row(picture)) == ["##."] and along_row(picture).leftovers == [0, 100, -20]
+  expect chart(with_next(picture)) == ["##."] and with_next(picture).leftovers == [0, 100, -20]
   picture.seal_right_of(1, 0)
-  expect chart(along_row(picture)) == ["###"] and along_row(picture).leftovers == [0, 140, 40]
+  expect chart(with_next(picture)) == ["###"] and with_next(picture).leftovers == [0, 140, 40]
 }
 
 test "the part of a pinned shade that's beyond the palette is left over where it is" {
   var picture = Picture.from_rows([[900, 0]])
   (kind, leftovers) = each((PinKind.painted, [900, 0]), (PinKind.kept, [800, 0]))
   picture.pin(0, 0, 0, kind)
-  expect along_row(picture).leftovers == leftovers.map(leftover => i128(leftover))
+  expect with_next(picture).leftovers == leftovers.map(leftover => i128(leftover))
 }
 
 test "a pinned cell is exempt from the minimum run" {
   var picture = one_shade(9, 1, 100)
   picture.pin(4, 0, 0)
-  pattern = along_row(picture, min_run: 3)
+  pattern = with_next(picture, min_run: 3)
   expect chart(pattern) == ["....#...."] and pattern.leftover == 100
 }
 
 test "a pin ends a run, but is read as part of its neighbors'" {
   var picture = Picture.from_rows([[0, 0, 100, 100, 100, 100, 100]])
-  expect chart(along_row(picture, min_run: 3)) == ["###...."]
+  expect chart(with_next(picture, min_run: 3)) == ["###...."]
   picture.pin(2, 0, 1)
-  pattern = along_row(picture, min_run: 3)
+  pattern = with_next(picture, min_run: 3)
   expect chart(pattern) == ["##....."]
   expect pattern.runs(0).map(run => (run.length, run.item)) == [(2, '#'), (5, '.')]
 }

@@ -1,10 +1,10 @@
 import dither { Kernel, Picture, Swatch, make }
 import random
-import ./helpers { black_and_white, chart, one_shade, limited, three_grays }
+import ./helpers { black_and_white, chart, limited, one_shade, three_grays, with_next }
 import ./jobs { any_job, any_pinned_job, any_round_job }
 
 test "a middle gray is made of whole runs, and the last takes up the slack" {
-  pattern = make(one_shade(14, 1, 50), black_and_white(), Kernel.new([1], [], 1), min_run: 3)
+  pattern = with_next(one_shade(14, 1, 50), min_run: 3)
   expect chart(pattern) == ["###...###....."]
 }
 

@@ -2,9 +2,7 @@
 
 import dither { Kernel, Picture, Swatch, make }
 import random
-
-// These lose different amounts of error.
-type Texture = solid | lace | sealed_rows | sealed_cells
+import ./helpers { Texture, halves, in_round, one_shade, textured }
 
 data Stripe { shade: Int, texture: Texture }
 
@@ -22,18 +20,8 @@ fn striped(stripes: [Stripe], sign: Int) -> Picture {
     stripes.size * stripe_height,
     (_, y) => stripes[y / stripe_height].shade * sign,
   )
-  picture.mask((x, y) => stripes[y / stripe_height].texture is :lace and (x + y) % 2 == 1)
-  picture.seal_regions((x, y) => match stripes[y / stripe_height].texture {
-    :solid | :lace => (-1, -1)
-    :sealed_rows => (0, y)
-    :sealed_cells => (x, y)
-  })
-
-  picture
-}
-
-fn worked(take picture: Picture, is_round: Bool) -> Picture {
-  if is_round { picture.work_in_round() }
+  picture.mask((x, y) => stripes[y / stripe_height].texture.masks(x, y))
+  picture.seal_regions((x, y) => stripes[y / stripe_height].texture.region_of(x, y))
   picture
 }
 
@@ -65,7 +53,7 @@ test "a shortage never smears more than three rows into a plain area" {
     Stripe { shade: rng.below(20), texture: :solid },
     Stripe { shade: 100, texture: :solid },
   ]
-  picture = worked(striped(stripes, sign), is_round: each(false, true))
+  picture = in_round(striped(stripes, sign), when: each(false, true))
   wanted = make(picture, grays(none, sign), kernel).counts[0]
   pattern = make(picture, grays(Size(rng.below(wanted)), sign), kernel)
   expect pattern.choices[(2 * stripe_height + 3) * width..].count(choice => choice != 2) == 0
@@ -75,7 +63,7 @@ test "an item that's short is nearly all used" {
   var rng = random.new(u64(each(0..100)))
   (kernel, sign) = (any_kernel(edit rng), each(1, -1))
   stripes = [any_stripe(edit rng, lightest: 24), any_stripe(edit rng, lightest: 50)]
-  picture = worked(striped(stripes, sign), is_round: each(false, true))
+  picture = in_round(striped(stripes, sign), when: each(false, true))
   wanted = make(picture, grays(none, sign), kernel).counts[0]
   stock = Size(each(wanted - 1, rng.below(wanted)))
 
@@ -89,10 +77,10 @@ test "an item that's short is mostly used, however thin the picture is" {
   (shade, thickness, min_run) = (rng.below(50), Size(1 + rng.below(10)), each(1, 3))
   (across, down) = each((Size(100), thickness), (thickness, Size(100)))
   is_round = each(false, true)
-  picture = worked(Picture.new(across, down, (_, _) => shade * sign), is_round)
+  picture = in_round(one_shade(across, down, shade * sign), when: is_round)
 
   // An item that's only called for by how a share happens to round isn't really wanted.
-  fainter = worked(Picture.new(across, down, (_, _) => (shade + 1) * sign), is_round)
+  fainter = in_round(one_shade(across, down, (shade + 1) * sign), when: is_round)
   wanted = make(fainter, grays(none, sign), kernel, min_run).counts[0]
   stock = Size(rng.below(wanted + 1))
   used = make(picture, grays(stock, sign), kernel, min_run).counts[0]
@@ -104,8 +92,7 @@ test "what the pins leave of a short item is mostly used, however they cut up th
   (kernel, sign, min_run) = (any_kernel(edit rng), each(1, -1), each(1, 3))
   (shade, period, is_by_row) = (rng.below(25), 4 + rng.below(12), rng.below(2) == 0)
   (painted, swatch) = (1 + rng.below(period - 3), rng.below(3))
-  var picture =
-    worked(Picture.new(width, width, (_, _) => shade * sign), is_round: each(false, true))
+  var picture = in_round(one_shade(width, width, shade * sign), when: each(false, true))
   picture.pin_each((x, y) => {
     if (if is_by_row { y } else { x }) % period < painted { some(swatch) } else { none }
   })
@@ -133,9 +120,9 @@ test "the cells beside a seal or a mask get about as much of a short item as the
   var rng = random.new(u64(each(0..100)))
   (kernel, sign, min_run) = (any_kernel(edit rng), [1, -1][rng.below(2)], [1, 1, 3][rng.below(3)])
   (slant, near, far) = (each(Slant.all), rng.below(40), rng.below(60))
-  var picture = worked(
+  var picture = in_round(
     Picture.new(40, 40, (x, y) => (if slant.line_at(x, y) < 20 { near } else { far }) * sign),
-    is_round: rng.below(2) == 0,
+    when: rng.below(2) == 0,
   )
   if each(false, true) {
     picture.mask((x, y) => 20 <= slant.line_at(x, y) < 24)
@@ -172,10 +159,8 @@ test "of two plain areas that are worked alike, the lighter never comes out dark
     (first, second) = (rng.below(101), rng.below(101))
     (across, down) = [(Size(20), Size(20)), (Size(200), Size(1))][rng.below(4) / 3]
     half = across * down / 2
-    picture = textured(
-      Picture.new(across, down, (x, y) => if y * across + x < half { first } else { second }),
-      Texture.all[rng.below(Texture.all.size)],
-    )
+    picture =
+      textured(halves(across, down, first, second), Texture.all[rng.below(Texture.all.size)])
     palette = any_short_palette(edit rng, picture.items_needed())
     totals = make(picture, palette, kernel, min_run).choices
       .chunks(half)
@@ -184,15 +169,4 @@ test "of two plain areas that are worked alike, the lighter never comes out dark
     // It may be out by four runs of white in place of black.
     expect (totals[0] - totals[1]) * (second - first).sign() <= 4 * min_run * 100
   }
-}
-
-fn textured(take picture: Picture, texture: Texture) -> Picture {
-  match texture {
-    :solid => {}
-    :lace => picture.mask((x, y) => (x + y) % 2 == 1)
-    :sealed_rows => picture.seal_regions((_, y) => y)
-    :sealed_cells => picture.seal_regions((x, y) => (x, y))
-  }
-
-  picture
 }

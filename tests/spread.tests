@@ -1,17 +1,7 @@
 // Where scarce items go in pictures that lose error to seals, masks and edges.
 
-import dither { Kernel, Pattern, Picture, make }
-import ./helpers { chart, one_shade, limited, three_grays }
-
-fn lace(take picture: Picture) -> Picture {
-  picture.mask((x, y) => (x + y) % 2 == 1)
-  picture
-}
-
-fn sealed(take picture: Picture, region_of: fn(Int, Int) -> Int) -> Picture {
-  picture.seal_regions(region_of)
-  picture
-}
+import dither { Kernel, Pattern, make }
+import ./helpers { Texture, chart, halves, limited, one_shade, textured, three_grays }
 
 fn white_by_row(pattern: Pattern<Char>) -> List<Size> { chart(pattern).map(row => row.count(".")) }
 
@@ -21,7 +11,8 @@ test "a seal between two rows draws no line of a scarce item" {
     (800, Kernel.floyd_steinberg(), 600, 24),
     (80, Kernel.jarvis(), 54, 12),
   )
-  var picture = sealed(one_shade(40, 40, 80), (_, y) => y / 20)
+  var picture = one_shade(40, 40, 80)
+  picture.seal_regions((_, y) => y / 20)
   if each(false, true) { picture.work_in_round() }
   pattern = make(picture, limited(none, Size(stock)), kernel)
   expect pattern.counts[1] >= least_used
@@ -29,7 +20,8 @@ test "a seal between two rows draws no line of a scarce item" {
 }
 
 test "nor does a seal between two columns" {
-  var picture = sealed(one_shade(40, 40, 80), (x, _) => x / 20)
+  var picture = one_shade(40, 40, 80)
+  picture.seal_regions((x, _) => x / 20)
   if each(false, true) { picture.work_in_round() }
   pattern = make(picture, limited(none, 160))
   expect pattern.counts[1] >= 120
@@ -37,7 +29,8 @@ test "nor does a seal between two columns" {
 }
 
 test "nor does one that leaves room for part of a run" {
-  picture = sealed(one_shade(40, 40, 73), (x, _) => x / 20)
+  var picture = one_shade(40, 40, 73)
+  picture.seal_regions((x, _) => x / 20)
   pattern = make(picture, limited(none, 480), Kernel.new([], [], 1), min_run: 3)
   for x in 0..40 { expect chart(pattern).count(row => row[x] == '.') <= 18 }
 }
@@ -63,7 +56,8 @@ test "a masked disc gets no outline of a scarce item" {
 }
 
 test "beside a seal, stand-ins for a scarce item are mixed as they are elsewhere" {
-  picture = sealed(one_shade(40, 40, 50), (_, y) => y / 20)
+  var picture = one_shade(40, 40, 50)
+  picture.seal_regions((_, y) => y / 20)
   kernel = each(Kernel.floyd_steinberg(), Kernel.jarvis(), Kernel.atkinson())
   for row in chart(make(picture, three_grays(none, 400, none), kernel))[18..20] {
     expect 6 <= row.count("+") <= 14 and 11 <= row.count("#") <= 19
@@ -71,13 +65,13 @@ test "beside a seal, stand-ins for a scarce item are mixed as they are elsewhere
 }
 
 test "lace and sealed rows use a scarce item, from top to bottom" {
-  picture = each(lace(one_shade(40, 40, 80)), sealed(one_shade(40, 40, 80), (_, y) => y))
+  picture = textured(one_shade(40, 40, 80), each(Texture.lace, Texture.sealed_rows))
   rows = white_by_row(make(picture, limited(none, 160)))
   expect rows.sum() >= 120 and rows[..20].sum() >= 50 and rows[20..].sum() >= 50
 }
 
 test "the cells of lace take scattered turns at a scarce item" {
-  pattern = make(lace(one_shade(12, 4, 80)), limited(none, 6))
+  pattern = make(textured(one_shade(12, 4, 80), :lace), limited(none, 6))
   whites = List
     .filled_by(48, cell => (cell % 12, cell / 12))
     .filter(((x, y)) => pattern.item_at(x, y) == '.')
@@ -87,15 +81,6 @@ test "the cells of lace take scattered turns at a scarce item" {
 
 test "a single string uses a scarce item" {
   expect make(one_shade(100, 1, 80), limited(none, 20)).counts[1] >= 14
-}
-
-// The first half of the cells, in reading order, has one shade, and the rest another.
-fn halves(width: Size, height: Size, first: Int, second: Int) -> Picture {
-  Picture.new(width, height, (x, y) => if 2 * (y * width + x) < width * height {
-    first
-  } else {
-    second
-  })
 }
 
 // Most of the gray is used, and the lighter half comes out as light, give or take three grays.
@@ -109,15 +94,15 @@ fn expect_in_order(pattern: Pattern<Char>, lighter_half: Int) {
 
 test "lace that's short of gray and white isn't a negative" {
   (gray, white) = each((Size(80), Size(0)), (Size(99), Size(0)), (Size(80), Size(10)))
-  expect_in_order(make(lace(halves(20, 20, 60, 100)), three_grays(none, gray, white)), 1)
+  expect_in_order(make(textured(halves(20, 20, 60, 100), :lace), three_grays(none, gray, white)), 1)
 }
 
 test "nor is lace that's short of gray and black" {
-  expect_in_order(make(lace(halves(20, 20, 40, 0)), three_grays(0, 80, none)), 0)
+  expect_in_order(make(textured(halves(20, 20, 40, 0), :lace), three_grays(0, 80, none)), 0)
 }
 
 test "nor are sealed rows" {
-  picture = sealed(halves(40, 40, 60, 100), (_, y) => y)
+  picture = textured(halves(40, 40, 60, 100), :sealed_rows)
   expect_in_order(make(picture, three_grays(none, 640, 0)), 1)
 }
 

@@ -1,5 +1,5 @@
 import dither { Kernel, Pattern, Picture, Swatch, TooLittleStock, make }
-import ./helpers { chart, one_shade, three_grays }
+import ./helpers { chart, halves, limited, one_shade, three_grays }
 
 test "one item too few is refused" {
   expect make(one_shade(4, 3, 50), three_grays(5, 0, 6)) fails TooLittleStock {
@@ -128,35 +128,31 @@ test "buying at least what a pattern takes gives that pattern again" (
   }
 }
 
-fn few_whites(stock: Size?) -> List<Swatch<Char>> {
-  [Swatch { item: '#', shade: 0 }, Swatch { item: '.', shade: 100, stock }]
-}
-
 test "a motif that's one bead short loses just that bead" {
   picture = Picture.new(30, 12, (x, y) => if 10 <= x < 20 and 3 <= y < 9 { 60 } else { 40 })
   just_round = Kernel.new([], [], 1)
-  expect make(picture, few_whites(none), just_round).counts[1] == 60
-  expect make(picture, few_whites(59), just_round).counts[1] == 59
+  expect make(picture, limited(none, none), just_round).counts[1] == 60
+  expect make(picture, limited(none, 59), just_round).counts[1] == 59
 }
 
 test "a faint background takes no beads from a motif, if the table gives it none" {
   picture = Picture.new(30, 12, (x, y) => if 10 <= x < 20 and 3 <= y < 9 { 30 } else { 10 })
-  expect make(picture, few_whites(none), Kernel.atkinson()).counts[1] == 16
-  expect make(picture, few_whites(15), Kernel.atkinson()).counts[1] == 15
+  expect make(picture, limited(none, none), Kernel.atkinson()).counts[1] == 16
+  expect make(picture, limited(none, 15), Kernel.atkinson()).counts[1] == 15
 }
 
 test "a single string that's one bead short loses just that bead" {
   picture = Picture.new(60, 1, (x, _) => if 20 <= x < 40 { 45 } else { 25 })
-  expect make(picture, few_whites(none)).counts[1] == 10
-  expect make(picture, few_whites(9)).counts[1] == 9
+  expect make(picture, limited(none, none)).counts[1] == 10
+  expect make(picture, limited(none, 9)).counts[1] == 9
 }
 
 test "a thin bracelet gets most of the few white beads that there are" {
-  expect make(one_shade(100, 2, 17), few_whites(25)).counts[1] >= 18
+  expect make(one_shade(100, 2, 17), limited(none, 25)).counts[1] >= 18
 }
 
 test "a shortage of black doesn't smear into the light area below" {
-  picture = Picture.new(20, 20, (_, y) => if y < 10 { 0 } else { 100 })
+  picture = halves(20, 20, 0, 100)
   rows = chart(make(picture, three_grays(50, none, none)))
   expect rows[..10].all(row => not row.contains("."))
   expect rows[10..].all(row => row == ".".repeat(20))
