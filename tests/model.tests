@@ -50,8 +50,66 @@ test "with no limits, it's plain error diffusion" (
 
 type Region = sky | land | masked
 type Stock = Int where 0 <= it <= 20
+type Position = Int where 0 <= it <= 2
 
 data Cell { shade: Int, region: Region }
+
+// The sky is sealed from the land. `entries` has each swatch's shade and stock.
+fn expect_rules(
+  width: Size,
+  grid: [(Cell, (Position, PinKind)?)],
+  entries: [(Int, Stock?)],
+  min_run: Side,
+) {
+  var picture = Picture.new(width, grid.size / width, (x, y) => grid[y * width + x].0.shade)
+  picture.mask((x, y) => grid[y * width + x].0.region is :masked)
+  picture.seal_regions((x, y) => grid[y * width + x].0.region is :sky)
+  if each(false, true) { picture.work_in_round() }
+  var pins = List.filled(entries.size, 0)
+  for at, (cell, pin) in grid {
+    (swatch, kind) = pin else continue
+    picture.pin(at % width, at / width, swatch, kind)
+    if cell.region is not :masked { pins[swatch] += 1 }
+  }
+
+  palette =
+    entries.map(((shade, stock)) => Swatch { item: shade, shade, stock: stock.map(n => Size(n)) })
+  needed = grid.count(((cell, _)) => cell.region is not :masked)
+  stocks = palette.map(swatch => swatch.stock else needed)
+  if any item, stock in stocks { pins[item] > stock } {
+    expect make(picture, palette) fails TooManyPins { .. }
+    return
+  }
+
+  if stocks.sum() < needed {
+    expect make(picture, palette) fails TooLittleStock { .. }
+    return
+  }
+
+  pattern = make(picture, palette, Kernel.jarvis(), min_run)
+  for item, stock in stocks {
+    expect pattern.choices.count(choice => choice == item) <= stock
+  }
+
+  for region in [Region.sky, Region.land] {
+    var balance: i128 = 0
+    for at, (cell, pin) in grid {
+      if cell.region != region { continue }
+      item = pattern.choices[at] else panic("a cell has no item")
+      if pin is some((swatch, _)) { expect item == swatch }
+      expect pattern.item_at(at % width, at / width) == palette[item].item
+      balance += pattern.leftovers[at] + palette[item].shade - cell.shade
+    }
+
+    expect balance == 0
+  }
+
+  for at, (cell, _) in grid {
+    if cell.region is :masked {
+      expect pattern.choices[at] is none and pattern.leftovers[at] == 0
+    }
+  }
+}
 
 test "masks, seals, stocks and runs together keep the rules, for any shades" (
   width: Side,
@@ -60,88 +118,13 @@ test "masks, seals, stocks and runs together keep the rules, for any shades" (
   entries: List<(Int, Stock?)>,
   min_run: Side,
 ) {
-  cells = grid[..width * height]
-  var picture = Picture.new(width, height, (x, y) => cells[y * width + x].shade)
-  picture.mask((x, y) => cells[y * width + x].region is :masked)
-  picture.seal_regions((x, y) => cells[y * width + x].region is :sky)
-  if each(false, true) { picture.work_in_round() }
-  palette =
-    entries.map(((shade, stock)) => Swatch { item: shade, shade, stock: stock.map(n => Size(n)) })
-
-  needed = cells.count(cell => cell.region is not :masked)
-  available = entries.sum(((_, stock)) => if stock is some(n) { Int(n) } else { 1000 })
-  if available < needed {
-    expect make(picture, palette) fails TooLittleStock { .. }
-    return
-  }
-
-  pattern = make(picture, palette, Kernel.jarvis(), min_run)
-  for item, swatch in palette {
-    expect pattern.choices.count(choice => choice == item) <= (swatch.stock else needed)
-  }
-
-  for region in [Region.sky, Region.land] {
-    var balance: i128 = 0
-    for at, cell in cells {
-      if cell.region != region { continue }
-      shown = try pattern.item_at(at % width, at / width)
-      balance += pattern.leftovers[at] + shown - cell.shade
-    }
-
-    expect balance == 0
-  }
-
-  for at, cell in cells {
-    if cell.region is :masked {
-      expect pattern.choices[at] is none and pattern.leftovers[at] == 0
-    }
-  }
+  expect_rules(width, grid[..width * height].map(cell => (cell, none)), entries, min_run)
 }
-
-type Position = Int where 0 <= it <= 2
 
 test "pins of either kind keep the rules, for any shades" (
   grid: [(Cell, (Position, PinKind)?); 12],
   entries: [(Int, Stock?); 3],
   min_run: Side,
 ) {
-  var picture = Picture.new(4, 3, (x, y) => grid[y * 4 + x].0.shade)
-  picture.mask((x, y) => grid[y * 4 + x].0.region is :masked)
-  picture.seal_regions((x, y) => grid[y * 4 + x].0.region is :sky)
-  if each(false, true) { picture.work_in_round() }
-  var pins = [0; 3]
-  for at, (cell, pin) in grid {
-    (swatch, kind) = pin else continue
-    picture.pin(at % 4, at / 4, swatch, kind)
-    if cell.region is not :masked { pins[swatch] += 1 }
-  }
-
-  stocks = entries.map(((_, stock)) => stock.map(n => Size(n)))
-  palette = List.filled_by(3, item => Swatch { item, shade: entries[item].0, stock: stocks[item] })
-  if List.filled_by(3, item => pins[item] > (stocks[item] else 12)).has(true) {
-    expect make(picture, palette) fails TooManyPins { .. }
-    return
-  }
-
-  if stocks.sum(stock => stock else 12) < picture.items_needed() {
-    expect make(picture, palette) fails TooLittleStock { .. }
-    return
-  }
-
-  pattern = make(picture, palette, Kernel.jarvis(), min_run)
-  for item, stock in stocks {
-    expect pattern.choices.count(choice => choice == item) <= (stock else 12)
-  }
-
-  for region in [Region.sky, Region.land] {
-    var balance: i128 = 0
-    for at, (cell, pin) in grid {
-      if cell.region != region { continue }
-      item = try pattern.choices[at]
-      if pin is some((swatch, _)) { expect item == swatch }
-      balance += pattern.leftovers[at] + palette[item].shade - cell.shade
-    }
-
-    expect balance == 0
-  }
+  expect_rules(4, grid, entries, min_run)
 }
