@@ -1,9 +1,11 @@
-// Making a pattern again with whole rows kept, when stock is short.
+// Making a pattern again with rows kept: first with nothing else changed, and then after a recount.
 
 import dither { Kernel, Pattern, Picture, Pin, make }
 import random
-import ./helpers { chart, halves, in_round, keep_rows, limited, one_shade, three_grays }
-import ./jobs { Job, any_job, any_round_job }
+import ./helpers {
+  black_and_white, chart, halves, in_round, keep_rows, limited, one_shade, three_grays,
+}
+import ./jobs { Job, any_job, any_pinned_job, any_round_job }
 
 fn hat() -> Picture { in_round(halves(60, 60, 100, 0)) }
 
@@ -68,25 +70,6 @@ test "keeping rows that have lettering gives the same pattern, once it's painted
   expect_same(make(picture, limited(none, 120)), first)
 }
 
-test "after a recount, the rest carries on from a row that's kept in part" {
-  var picture = one_shade(8, 6, 90)
-  first = make(picture, limited(none, 16))
-  expect chart(first) == ["##.###.#", ".##.#.##", "#.####.#", "##.#.##.", "#.##.#.#", "##.#####"]
-  picture.pin_each((x, y) => if y * 8 + x < 20 { first.choices[y * 8 + x] } else { none }, :kept)
-  second = make(picture, limited(none, 12))
-  expect chart(second) == ["##.###.#", ".##.#.##", "#.######", "####.#.#", "#.#.###.", "##.#####"]
-  expect second.leftover == 3120
-}
-
-test "after a recount that finds less, a hat gets no ring below the kept rows" {
-  var picture = hat()
-  first = make(picture, three_grays(none, none, 40))
-  keep_rows(edit picture, first, 30)
-  used = first.choices[..1800].count(choice => choice == 2)
-  recounted = make(picture, three_grays(none, none, Size((used + 40).ceil_div(2))))
-  expect used < 39 and recounted.choices[1800..].count(choice => choice != 0) <= 6
-}
-
 test "rows may be kept in pieces, or finished after a pattern was made with part of one" {
   var picture = one_shade(8, 100, 90)
   first = make(picture, limited(none, 120))
@@ -97,21 +80,6 @@ test "rows may be kept in pieces, or finished after a pattern was made with part
   }
 
   expect_same(make(picture, limited(none, 120)), followed)
-}
-
-test "in any other case, a stock that covers the pattern with no limits gets it, band and all" {
-  var picture = one_shade(8, 100, 90)
-  first = make(picture, limited(none, 120))
-
-  // There's more white, or less, or a row is only kept in part.
-  (kept_cells, white) = each((776, 140), (784, 119), (796, 120))
-  picture.pin_each(
-    (x, y) => if y * 8 + x < kept_cells { first.choices[y * 8 + x] } else { none },
-    :kept,
-  )
-  unlimited = make(picture, limited(none, none))
-  expect unlimited.counts[1] <= white and unlimited.choices[kept_cells..].all(choice => choice == 1)
-  expect_same(make(picture, limited(none, Size(white))), unlimited)
 }
 
 // Moves some of the stock that no pin needs from one item to another, and adds a little.
@@ -159,6 +127,76 @@ test "nor does it for any seed" (seed: u64) {
   keep_in_stages(edit rng)
 }
 
+test "with no limits, keeping whole rows changes nothing, nor any cells with runs of 1" (
+  seed: u64,
+) {
+  var rng = random.new(seed)
+  var job = Job { ..any_pinned_job(edit rng), is_round: each(false, true) }
+  job.stocks = job.stocks.map(_ => none)
+  is_by_row = each(true, false)
+  if not is_by_row { job.min_run = 1 }
+
+  first = job.pattern()
+  keeps = List.filled_by(job.shades.size, _ => rng.below(2) == 0)
+  for cell, choice in first.choices {
+    is_kept = keeps[if is_by_row { cell / job.width } else { cell }]
+    if is_kept and job.pins[cell] is none and choice is some(swatch) {
+      job.pins[cell] = Pin { swatch, kind: :kept }
+    }
+  }
+
+  again = job.pattern()
+  expect again.choices == first.choices and again.leftovers == first.leftovers
+}
+
+test "rows that are kept stay as they were, even after a recount" {
+  var picture = Picture.new(60, 40, (x, y) => x + y)
+  first = make(picture, three_grays(none, none, none), min_run: 3)
+  keep_rows(edit picture, first, 20)
+  again = make(picture, three_grays(none, none, none), min_run: 3)
+  expect again.choices == first.choices and again.leftovers == first.leftovers
+
+  used = first.choices[..1200].count(choice => choice == 2)
+  recounted = make(picture, three_grays(none, none, used), min_run: 3)
+  expect recounted.choices[..1200] == first.choices[..1200]
+  expect recounted.leftovers[..1200] == first.leftovers[..1200]
+  expect first.choices[1200..].has(2) and not recounted.choices[1200..].has(2)
+}
+
+test "after a recount, the rest carries on from a row that's kept in part" {
+  var picture = one_shade(8, 6, 90)
+  first = make(picture, limited(none, 16))
+  expect chart(first) == ["##.###.#", ".##.#.##", "#.####.#", "##.#.##.", "#.##.#.#", "##.#####"]
+  picture.pin_each((x, y) => if y * 8 + x < 20 { first.choices[y * 8 + x] } else { none }, :kept)
+  second = make(picture, limited(none, 12))
+  expect chart(second) == ["##.###.#", ".##.#.##", "#.######", "####.#.#", "#.#.###.", "##.#####"]
+  expect second.leftover == 3120
+}
+
+test "rows that were made with short stock draw no stripe of it below them" {
+  (shade, gray) = each((50, some(Size(0))), (0, none))
+  (min_run, recount) = (each(1, 3), each(400, 300))
+  var picture = one_shade(40, 40, shade)
+  if each(false, true) { picture.work_in_round() }
+  keep_rows(edit picture, make(picture, three_grays(400, gray, none), min_run: min_run), 20)
+  pattern = make(picture, three_grays(recount, gray, none), min_run: min_run)
+
+  // Each band of four rows gets its fifth of what's left, give or take a half.
+  left = recount - pattern.choices[..800].count(choice => choice == 0)
+  for band in pattern.choices[800..].chunks(160) {
+    expect left <= 10 * band.count(choice => choice == 0) <= 3 * left
+  }
+}
+
+test "after a recount that finds less, a hat gets no ring below the kept rows" {
+  var picture = hat()
+  first = make(picture, three_grays(none, none, 40))
+  keep_rows(edit picture, first, 30)
+  used = first.choices[..1800].count(choice => choice == 2)
+  recounted = make(picture, three_grays(none, none, Size((used + 40).ceil_div(2))))
+  expect used < 39 and recounted.choices[1800..].count(choice => choice != 0) <= 6
+}
+
 test "with a stock that's still short, kept rows spill nothing into a plain area below" {
   var rng = random.new(u64(each(0..300)))
   kernel = [Kernel.floyd_steinberg(), Kernel.jarvis(), Kernel.atkinson()][rng.below(3)]
@@ -183,4 +221,34 @@ test "with a stock that's still short, kept rows spill nothing into a plain area
   })
 
   expect strays[2] <= max(strays[0], strays[1]) + 2 * min_run
+}
+
+test "in any other case, a stock that covers the pattern with no limits gets it, band and all" {
+  var picture = one_shade(8, 100, 90)
+  first = make(picture, limited(none, 120))
+
+  // There's more white, or less, or a row is only kept in part.
+  (kept_cells, white) = each((776, 140), (784, 119), (796, 120))
+  picture.pin_each(
+    (x, y) => if y * 8 + x < kept_cells { first.choices[y * 8 + x] } else { none },
+    :kept,
+  )
+  unlimited = make(picture, limited(none, none))
+  expect unlimited.counts[1] <= white and unlimited.choices[kept_cells..].all(choice => choice == 1)
+  expect_same(make(picture, limited(none, Size(white))), unlimited)
+}
+
+test "with more stock, the band below such rows can fill the rest, unless they're painted" {
+  var picture = one_shade(40, 40, 50)
+  if each(false, true) { picture.work_in_round() }
+  made = make(picture, limited(0, none))
+  keep_rows(edit picture, made, 30)
+
+  // In a flat piece it thins out from the left, where error falls off the side.
+  for row in chart(make(picture, black_and_white()))[30..] {
+    expect row.ends_with("#".repeat(if picture.is_round { 40 } else { 31 }))
+  }
+
+  picture.pin_each((x, y) => if y < 30 { made.choices[y * 40 + x] } else { none })
+  expect make(picture, black_and_white()).choices[1200..].count(choice => choice == 0) == 200
 }

@@ -1,8 +1,11 @@
+// What a pin does in its own cell and to the stock, and when it's refused. Making a pattern again
+// with rows kept is in kept.tests.
+
 import dither {
-  Kernel, Picture, Pin, PinKind, PinOutsidePalette, Swatch, TooLittleStock, TooManyPins, make,
+  Kernel, Picture, PinKind, PinOutsidePalette, Swatch, TooLittleStock, TooManyPins, make,
 }
 import random
-import ./helpers { black_and_white, chart, keep_rows, limited, one_shade, three_grays, with_next }
+import ./helpers { black_and_white, chart, limited, one_shade, three_grays, with_next }
 import ./jobs { Job, any_pinned_job }
 
 test "a painted cell's own error stays in it" {
@@ -59,50 +62,6 @@ test "a painted square makes no halo" {
   expect pattern.counts == [100, 0, 1500] and pattern.leftover == 10_000
 }
 
-test "rows that are kept stay as they were, even after a recount" {
-  var picture = Picture.new(60, 40, (x, y) => x + y)
-  first = make(picture, three_grays(none, none, none), min_run: 3)
-  keep_rows(edit picture, first, 20)
-  again = make(picture, three_grays(none, none, none), min_run: 3)
-  expect again.choices == first.choices and again.leftovers == first.leftovers
-
-  used = first.choices[..1200].count(choice => choice == 2)
-  recounted = make(picture, three_grays(none, none, used), min_run: 3)
-  expect recounted.choices[..1200] == first.choices[..1200]
-  expect recounted.leftovers[..1200] == first.leftovers[..1200]
-  expect first.choices[1200..].has(2) and not recounted.choices[1200..].has(2)
-}
-
-test "rows that were made with short stock draw no stripe of it below them" {
-  (shade, gray) = each((50, some(Size(0))), (0, none))
-  (min_run, recount) = (each(1, 3), each(400, 300))
-  var picture = one_shade(40, 40, shade)
-  if each(false, true) { picture.work_in_round() }
-  keep_rows(edit picture, make(picture, three_grays(400, gray, none), min_run: min_run), 20)
-  pattern = make(picture, three_grays(recount, gray, none), min_run: min_run)
-
-  // Each band of four rows gets its fifth of what's left, give or take a half.
-  left = recount - pattern.choices[..800].count(choice => choice == 0)
-  for band in pattern.choices[800..].chunks(160) {
-    expect left <= 10 * band.count(choice => choice == 0) <= 3 * left
-  }
-}
-
-test "with more stock, the band below such rows can fill the rest, unless they're painted" {
-  var picture = one_shade(40, 40, 50)
-  if each(false, true) { picture.work_in_round() }
-  made = make(picture, limited(0, none))
-  keep_rows(edit picture, made, 30)
-
-  // In a flat piece it thins out from the left, where error falls off the side.
-  for row in chart(make(picture, black_and_white()))[30..] {
-    expect row.ends_with("#".repeat(if picture.is_round { 40 } else { 31 }))
-  }
-
-  picture.pin_each((x, y) => if y < 30 { made.choices[y * 40 + x] } else { none })
-  expect make(picture, black_and_white()).choices[1200..].count(choice => choice == 0) == 200
-}
-
 test "with short stock, a kept cell passes on no more than the limit" {
   // Only gray is short, and mixing makes up for it, so no shade is moved.
   var picture = Picture.from_rows([[0, 0, 0, 0, 50, 50, 50]])
@@ -154,28 +113,6 @@ test "any pins get their swatches, within the stock, and the totals balance" (se
   }
 
   expect job.shades.sum(shade => shade else 0) == pattern.leftover + output
-}
-
-test "with no limits, keeping whole rows changes nothing, nor any cells with runs of 1" (
-  seed: u64,
-) {
-  var rng = random.new(seed)
-  var job = Job { ..any_pinned_job(edit rng), is_round: each(false, true) }
-  job.stocks = job.stocks.map(_ => none)
-  is_by_row = each(true, false)
-  if not is_by_row { job.min_run = 1 }
-
-  first = job.pattern()
-  keeps = List.filled_by(job.shades.size, _ => rng.below(2) == 0)
-  for cell, choice in first.choices {
-    is_kept = keeps[if is_by_row { cell / job.width } else { cell }]
-    if is_kept and job.pins[cell] is none and choice is some(swatch) {
-      job.pins[cell] = Pin { swatch, kind: :kept }
-    }
-  }
-
-  again = job.pattern()
-  expect again.choices == first.choices and again.leftovers == first.leftovers
 }
 
 test "the first refusal that applies is given, and a masked pin is ignored" {
