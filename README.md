@@ -1,8 +1,12 @@
 # dither
-A Stet package that turns a grid of whole-number shades into a pattern of a few items, such as beads, yarns or pixels. Each cell's rounding error is passed to its neighbors, so that a few items suggest many shades. You can mask cells out, pin them to an item, seal boundaries, limit each item's stock, ask for a minimum run length and work in the round.
+This Stet package turns a picture with many shades into a pattern of a few items, such as beads, yarns or pixels. It gives each cell the item that matches it best, and passes the difference, which is called the error, to the cell's neighbors. From a distance, the mix of items then looks like the original shades.
 
-Add it with `stet add DIR local/dither`, where DIR is this folder.
+You can say how many of each item you have, and it never uses more. You can also leave cells out, pin cells to an item, seal boundaries so that no error crosses them, ask for a minimum run of each item, and work in the round.
 
+## Making a pattern
+Add the package to your program with `stet add DIR local/dither`, where DIR is this folder. Then describe a picture, list your items in a palette, and call `make`. Each line of the palette is a swatch, which has an item, the shade that it shows and, if it's limited, a stock.
+
+Save this as your src/main.stet, and `stet run` prints the chart below it.
 ```stet
 import local/dither { Picture, Swatch }
 
@@ -34,7 +38,9 @@ fn main() {
 #####++#########++####++++++++++++..+++..++..++.............
 counts [68, 99, 69], leftover 32
 ```
-demo/main.stet charts a moon with lettering, for beads and for knitting. Build and run it with `stet run demo/main.stet`.
+The counts say how many of each swatch the pattern uses. The leftover is the picture's total shade minus the pattern's. It's the error that wasn't made up for, such as what fell off an edge or stopped at a seal.
+
+For a larger example, run `stet run demo/main.stet` in this folder. It charts a moon with lettering, for beads and for knitting.
 
 ## The calls
 (0, 0) is the top left. A shade is any Int, and an item is a value of your own type.
@@ -55,10 +61,6 @@ demo/main.stet charts a moon with lettering, for beads and for knitting. Build a
 | `pattern.counts`, `pattern.leftover` | How many of each swatch were used, and the error left over. |
 | `pattern.choices`, `pattern.leftovers` | Each cell's position in the palette and its leftover, row by row. |
 
-Error is shared in whole numbers, so a scale such as 0 to 255 gives a smoother grain than 0 to 3.
-
-Error that would land on a mask, beyond an edge or across a seal is left over, so **faint shades can vanish in thin pieces and lace.** In black and white with the default table, a single row that's 25% white comes out all black, and so does 30% with every other cell masked. For a single row, use `Kernel.new(ahead: [1], below: [], divisor: 1)`, which gives all of the error to the next cell.
-
 `make` gives the first of these refusals that applies. Each has a readable message, and you can catch one alone, as in `catch dither.TooManyPins(excess) { … }`.
 
 | Refusal | When |
@@ -68,11 +70,22 @@ Error that would land on a mask, beyond an edge or across a seal is left over, s
 | `TooLittleStock { needed, available }` | The whole stock can't fill the picture, counting its pinned cells. |
 
 ## Pins
-A pinned cell gets the swatch that you name, uses its stock, and is exempt from the minimum run. A later pin replaces an earlier one, and a mask wins over any pin. There are two kinds:
-- **Painted** is for lettering and outlines. The difference between the cell's shade and its swatch's is left over in that cell, so it makes no halo. Error that's carried to it goes on by your table.
-- **Kept** is for work that you've already made. The cell passes on its error as if the package had chosen that swatch, so the new rows carry on from the old.
+A pinned cell gets the swatch that you name. It uses that swatch's stock, is in the counts and totals, and is exempt from the minimum run. A later pin replaces an earlier one, and a mask wins over any pin, whichever came first. There are two kinds of pin:
+- A **painted** pin is for lettering and outlines. The difference between the cell's shade and its swatch's is left over in that cell, so it makes no halo. Error that's carried to it goes on by your table.
+- A **kept** pin is for work that you've already made. The cell passes on its error as if the package had chosen that swatch, so the new rows carry on from the old.
 
-To go on from the example above:
+## When stock is short
+Your stock is short if it doesn't cover the pattern that you'd get with the same pins and no limits. The package then sets aside what the pins need, spreads the rest of each scarce item over the unpinned cells that want it, and mixes other items to stand in for it. If no mix is dark or light enough, it moves those shades about as far as the stock requires, and the difference is in the leftover.
+
+In lace, in thin pieces and beside seals and masks, too much error is lost for it to do the mixing. So those cells take turns at the items, in an evenly scattered order.
+
+## When you've made some rows and your stock has changed
+1. Keep the rows that you've made, by one call of `pin_each` with `:kept` on the same picture.
+2. If those rows have lettering, paint it again, since the kept pins have replaced the painted ones.
+3. Set each stock to what you have left plus what's already in those rows.
+4. Call `make` again. If the new rows start with a band of an item that was scarce, see "What to watch for".
+
+These lines go on from the first example:
 ```stet
 // The top two rows are already made, and a recount finds only 80 of '+'.
 picture.pin_each((x, y) => if y < 2 { pattern.choices[y * 60 + x] } else { none }, :kept)
@@ -85,6 +98,7 @@ picture.pin(2, 3, 2)
 
 revised = dither.make(picture, recounted, min_run: 2)
 ```
+Printed in the same way, `revised` is:
 ```text
   ##########++##++++##+++++++++++..++++++..++..++...........
   #####++#####++###++##++##+++++##+++..++++..++...++........
@@ -92,12 +106,13 @@ revised = dither.make(picture, recounted, min_run: 2)
 ##.###++######..##++..##++..++##++..##++...++............#..
 counts [75, 80, 81], leftover -218
 ```
-If you keep whole rows as they came out and change nothing else, you get the same pattern, whatever the stock. To keep more rows after a recount, call `pin_each` again on the same picture, which remembers which rows were kept first.
 
-Otherwise, later cells make up for kept ones that are far from their shades, which can show as a stripe. So paint any lettering again after you keep the rows that it's in. Rows that were made with short stock are far from their shades too. Whole ones don't spill below while the stock is still short, which means that it doesn't cover the pattern with those pins and no limits. But once it does, you get that pattern, in which the new rows make up for the kept ones in a band of the item that was scarce. **That band can fill the whole rest of the piece, and you can get it even if you haven't bought more:** near the end of a piece, a recount that finds one bead less may do it, or keeping part of a row. To avoid it, paint the rows that you've made, and don't keep them.
+A kept row is **whole** if each of its cells is kept, painted or masked. If you keep whole rows as they came out and change nothing else, you get the same pattern, whatever the stock. So after a recount you can go on keeping rows as you make them, with a new call of `pin_each` each time.
+
+**A program that saves a piece and loads it again must repeat its calls of `pin_each` in order.** A picture remembers which rows were kept by which call, and it needs that to find the same pattern after a recount. If the rows are all kept at once, or only by `pin`, they stay as you made them, but the rest of the pattern can differ.
 
 ## In the round
-A hat, a sock or a bead rope is worked as one spiral. Its flat chart can have a bare stripe at the join, because error falls off the sides. So mark the picture, at any time before you make its pattern:
+A hat, a sock or a bead rope is worked as one spiral. The join is where a row's last cell meets the next row's first. A flat chart can have a bare stripe there, because error falls off the sides. So mark the picture, at any time before you make its pattern:
 ```stet
 var rope = Picture.new(8, 100, (_, _) => 10)
 beads = [Swatch { item: '#', shade: 0 }, Swatch { item: '.', shade: 100 }]
@@ -120,58 +135,71 @@ flat                                        round
 ```
 Each row's first cell now follows the last cell of the row before, so a share for the cell `a` to the right and `b` down goes `a + b * width` cells further on in reading order. It's still left over if it would land on a mask or beyond the last cell, or on the giving cell or an earlier one, as it can in a very narrow piece. Runs still end with the row, and masks, pins, stocks and reading work as they do when flat.
 
-**An even width turns a plain 50% into lengthwise stripes,** where an odd width gives a checkerboard. That's with the default table, in black and white.
-
 Seals work across the join too, whether you add them before or after the mark:
 - `seal_regions` seals the join wherever a row's last cell and the next row's first are in different regions.
-- `seal_right_of` a row's last cell seals the join there. A line down the middle of the chart doesn't cut a tube in two, so seal the join as well if you want two sides.
+- `seal_right_of` a row's last cell seals the join there, so the left edge of row `y` is `seal_right_of(width - 1, y - 1)`. A line down the middle of the chart doesn't cut a tube in two, so seal the join as well if you want two sides.
 - A line of `seal_below` that's under both ends of a row goes on across the join, with no gap.
 
-## When stock is short
-If your stock covers the pattern that you'd get with the same pins and no limits, you get that pattern, unless whole rows are kept as they came out with that stock. Otherwise what the pins need is set aside, the rest of a scarce item is spread over the unpinned cells that want it, and other items are mixed to stand in for it. If no mix is dark or light enough, those shades are moved about as far as the stock requires, and the difference is in the leftover. In lace, in thin pieces and beside seals and masks, too much error is lost for it to do the mixing, so those cells take turns at the items in an evenly scattered order.
+## What to watch for
+- **A small scale of shades gives a rough grain.** Error is shared in whole numbers, so 0 to 255 works better than 0 to 3.
+- **Faint shades can vanish in thin pieces and lace,** flat or in the round. Error that would land on a mask, beyond an edge or across a seal is left over, and doesn't go to the other neighbors. In black and white with the default table, a single row that's 25% white comes out all black, and so does a flat piece of 30% with every other cell masked. For a single row, use `Kernel.new(ahead: [1], below: [], divisor: 1)`, which gives all of the error to the next cell.
+- **In the round, an even width turns a plain 50% into lengthwise stripes,** where an odd width gives a checkerboard. That's with the default table, in black and white.
+- **Sealed areas draw on one stock.** If a dark area is short of black, a pale one beyond a seal can lose all of its black.
+- **Kept cells that are far from their shades can draw a stripe,** because later cells make up for them. That's why lettering should be painted again.
+- **Rows that were made with short stock can be followed by a band of the scarce item, which may fill the rest of the piece.** Whole kept rows draw no band while the stock is still short. But once it covers the pattern with those pins and no limits, the new rows make up for all that the kept ones lacked. You needn't have bought more for that to happen. Near the end of a piece, finding one bead less may do it, and so may keeping part of a row. To avoid the band, paint the rows that you've made instead of keeping them.
 
-That can take one more pass for each scarce item, and starts again if a quarter of one is left unused, so it suits a palette of dozens of items better than one of hundreds. On one machine, 1920 × 1080 cells took under half a second in two unlimited items, and 4 seconds in 16 with none to spare. 200 × 200 cells in 256 items with none to spare took up to 10 seconds. With any limits, a picture with kept rows is also planned without them, which can double the time, or more if only that plan is short. If the stock has changed, it's planned again for each earlier call of `pin_each` that kept rows.
+## How long it takes
+With no limits, the package makes one pass over the picture. With short stock, it can take another pass for each scarce item, even one with no stock, and it starts again if a quarter of one is left unused. So it suits a palette of dozens of items better than one of hundreds. These times are from one machine:
+
+| Cells | Palette | Time |
+|-|-|-|
+| 1920 × 1080 | 2 items with no limits | about half a second |
+| 1920 × 1080 | 16 items with none to spare | 4 to 6 seconds |
+| 200 × 200 | 256 items with none to spare | up to 10 seconds |
+
+Kept rows add to the time if any stock is limited, because the package also plans the picture without them, to see whether they came out that way. That can take twice as long, or longer if the stock is only short without them. If the stock has changed, it makes one such plan for each call of `pin_each` that kept rows.
 
 ## What's proved
-These hold for any picture, flat or in the round, and any shades, pins, stocks, table and run length, whenever the call returns. They're checked for the types of item that this project uses, and the code that chooses never sees an item.
-
-**With short stock, how the pattern looks isn't proved.** The rules below still hold unless they say "with no limits". But which item an unpinned cell gets, and how much of its error any cell passes on, are then only tested.
+The compiler proves the rules below for any picture, flat or in the round, with any shades, pins, stocks, table and run length. They hold whenever a call returns. A rule that begins "with no limits" is for a palette that gives no stocks, and the others hold with short stock too.
 
 **Stock**
 - No swatch is used beyond its stock.
-- A picture is refused exactly when one of the three refusals applies. You get the first that does, with the cell or swatch and the numbers that the table above describes.
-- If your stock covers the pattern that you'd get with the same pins and no limits, you get that pattern and its leftovers. The one exception is where whole rows are kept, and agree with a pattern that's planned without them for the same stock. You may get that one instead.
+- A picture is refused exactly when one of the three refusals applies. You get the first that does, with the details that the table of refusals describes.
+- If your stock covers the pattern that you'd get with the same pins and no limits, you get that pattern and its leftovers. There's one exception. If whole kept rows agree with the pattern that this stock gives without them, you may get that one instead.
 
 **Cells and runs**
 - Every unmasked cell gets one item, a masked cell gets none, and the counts are those of the pattern.
 - Every pinned cell that isn't masked gets its swatch.
-- With no limits and a minimum run of 1, each unpinned cell gets the item that's nearest to its shade plus the error that's carried to it. In all of the rules for no limits, a shade beyond the palette's range counts as that end of the range, and the difference is left over in its cell.
-- With no limits and a longer minimum, wherever a new run may start, it gets the item that's nearest to the mean of the cells that it must cover, with their carried error. But the current item stays if it's nearer to the first of those cells, unless that's the last chance to change.
-- Between masks, pins, seals and the ends of a row, the item only changes after at least `min_run` cells, and with room for `min_run` more. The exception is where an item has just run out, and every other item has fewer than `min_run` left, not counting what's set aside for pins. Near the end of such a stretch it's fewer than `2 * min_run - 1`, since a run there may have to take up the slack.
+- Between masks, pins, seals and the ends of a row, the item only changes after at least `min_run` cells, and with room for `min_run` more. The exception is where an item has just run out and every other nearly has. "Nearly" means that fewer than `min_run` are left for unpinned cells, or near the end of such a stretch, fewer than `2 * min_run - 1`.
+- With no limits and a minimum run of 1, each unpinned cell gets the item that's nearest to its shade plus the error that's carried to it.
+- With no limits and a longer minimum, a new run gets the item that's nearest to the mean of the cells that it must cover, with their carried error. But the current item stays if it's nearer to the first of those cells, unless that's the last chance to change.
+- With no limits, a shade beyond the palette's range counts as that end of the range, and the difference is left over in its cell.
 
 **Error and seals**
 - The input total equals the output total plus the leftover, exactly.
 - The error that a cell passes on is split exactly as your table says. A share that would cross a seal stays in the cell as leftover, even if the seal has open ends.
+- In the round, each share goes as far on as "In the round" says, unless it's left over for one of the reasons there or because of a seal.
+- An area that's sealed all round neither gains error nor loses any. A mask doesn't count as a seal. In the round, the joins on the area's outline must be sealed too.
 - With no limits, a chosen or kept cell gives its whole error to the table to split. A painted cell gives just the error that's carried to it.
-- In the round, each share goes as far on in reading order as "In the round" says, or is left over for one of the reasons there or because of a seal.
-- An area that's sealed all round balances by itself, so it neither gains error nor loses any. A mask doesn't count as a seal. In the round, nor do the chart's sides, so the joins on the area's outline must be sealed too. `seal_regions` does that for you. By hand, the left edge of row `y` is `seal_right_of(width - 1, y - 1)`, on the row above.
-- With no limits, the shades, masks and pins outside such an area make no difference to the items or leftovers inside it. With short stock they can, since all areas draw on one stock.
+- With no limits, the shades, masks and pins outside a sealed area make no difference to the items or leftovers inside it.
 
 **Building and reading**
-- A picture has just the shades, masks, pins and seals that you gave it, with its joins sealed as above. It's flat until you mark it, and marking it changes nothing else. For the calls that take a function, that's checked for the functions that this project passes.
+- A picture has just the shades, masks, pins and seals that you gave it, with its joins sealed as above. It's flat until you mark it, and marking it changes nothing else.
 - `Kernel.new` accepts exactly the valid tables, and keeps each weight in its place.
 - `item_at` returns the item that `choices` names. `runs` lists all of a row's runs, in order and each at its full length, and nothing else. Neither can panic.
 - `make` never loops forever.
 
-The claims are on those functions, and the ones that compare two calls are in proved.stet. Their terms are defined in src/rules.stet, src/reserve.stet and src/diffusion.stet.
+Where a call takes your own type of item or your own function, the proofs are for the ones that this project uses. The code that chooses items only sees their shades and stocks.
+
+The claims are written on the functions themselves, and those that compare two calls are in proved.stet. Their terms are defined in src/rules.stet, src/reserve.stet and src/diffusion.stet.
 
 ## What's only tested
-- Which item a cell gets when stock is short, which includes how evenly a scarce item is spread, how far shades are moved, and how new rows carry on from kept ones. Small jobs that use every feature at once are compared with a slow, plain version. Larger ones are checked for an even pace, for smears, for lines beside seals and masks, for reversed shades, for spills below kept rows, and for scarce items left unused.
-- That keeping whole rows as they came out changes nothing, whatever the stock. With no limits and a minimum run of 1, nor does keeping any cells.
-- That with no limits, a piece in the round with every join sealed comes out as it does flat.
-- That the patterns look right. With no limits, flat ones are compared with textbook error diffusion. Long runs are checked to show each shade, and a rope to have no bare stripe.
-- That a program which adds the package can be released. Scripts in test/ release the first example above and the demo. A caller's release can need proof steps that this project doesn't, so run them after `stet prove --prune`.
-- That the three well-known tables are the published ones.
-- Which fault a refused table or an uneven picture reports, and the messages.
+- **With short stock, how the pattern looks is only tested.** That includes which item an unpinned cell gets, how much of its error any cell passes on, and how new rows carry on from kept ones. Small jobs that use every feature at once are compared with a slow, plain version. Larger ones are checked for an even pace, smears, lines beside seals and masks, reversed shades, spills below kept rows and scarce items left unused.
+- Keeping whole rows as they came out changes nothing, whatever the stock. With no limits and a minimum run of 1, nor does keeping any cells.
+- With no limits, a piece in the round with every join sealed comes out as it does flat.
+- With no limits, flat patterns match textbook error diffusion. Long runs still show each shade, and a rope has no bare stripe.
+- The three well-known tables are the published ones.
+- A refused table or an uneven picture reports the right fault, and the messages read as they should.
+- The first example prints what's shown above, and it and the demo can be released as programs that add the package.
 
-Apart from `item_at` and `runs`, indexes and overflow are checked at run time, and so is that a sealed or pinned cell is in the picture. Error is kept in 128 bits, and the tests include the most extreme shades and weights.
+Outside `item_at` and `runs`, indexes and overflow are checked as the program runs. So sealing or pinning a cell that isn't in the picture panics. Error is kept in 128 bits, and the tests include the most extreme shades and weights.

@@ -9,12 +9,23 @@ caller=$(mktemp -d)
 trap 'rm -rf "$caller"' EXIT
 cd "$caller"
 
+first_block() {
+  awk -v fence='```'"$1" '$0 == fence { found = 1; next } found && /^```/ { exit } found' \
+    "$package/README.md"
+}
+
 stet new . tool empty
 stet add "$package" local/dither
 if [ $# -gt 0 ]; then
   sed 's|^import dither|import local/dither|' "$package/$1"
 else
-  awk '/^```stet/ { found = 1; next } found && /^```/ { exit } found' "$package/README.md"
+  first_block stet
 fi > src/main.stet
 
 stet release
+
+# README.md's example must also print the chart that's shown under it.
+if [ $# -eq 0 ]; then
+  out/main > printed.txt
+  first_block text | diff - printed.txt
+fi

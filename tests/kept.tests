@@ -223,7 +223,7 @@ test "with a stock that's still short, kept rows spill nothing into a plain area
   expect strays[2] <= max(strays[0], strays[1]) + 2 * min_run
 }
 
-test "in any other case, a stock that covers the pattern with no limits gets it, band and all" {
+test "after a change, a stock that covers the pattern with no limits gets it, band and all" {
   var picture = one_shade(8, 100, 90)
   first = make(picture, limited(none, 120))
 
